@@ -1,0 +1,35 @@
+// The argan tree's shape when nothing stands on it. Places are in meters from the foot of the
+// trunk, with y up.
+
+// A short, straight piece of wood. Limbs are numbered so that all that grows from one comes
+// directly after it, and stops just before `end`. `tips` counts the twig ends among those.
+pub data Limb {
+  parent: Size?,
+  end: Size,
+  tips: Size,
+  bough: Size?,
+  length: F32,
+  angle: F32,
+  base_radius: F32,
+  tip_radius: F32,
+}
+
+// `twigs` lists the thin limbs, where fruit grows and goats perch. `boughs` shares the same twigs
+// out among the great branches that take turns at being the top.
+pub data Tree { limbs: List<Limb> = [], twigs: List<Size> = [], boughs: List<List<Size>> = [] }
+
+pub fn Limb.is_twig(self) -> Bool { @tips <= 12 }
+
+pub fn Tree.is_trunk(self, limb: Size) -> Bool { @limbs[limb].tips == @limbs[0].tips }
+
+// Whether `other` is this limb, or grows from it.
+pub fn Tree.carries(self, limb: Size, other: Size) -> Bool { limb <= other < @limbs[limb].end }
+
+// The next limb on the way up from `limb` to `goal`.
+pub fn Tree.toward(self, limb: Size, goal: Size) -> Size {
+  require limb < goal and @carries(limb, goal)
+
+  var child = limb + 1
+  while not @carries(child, goal) { child = @limbs[child].end }
+  child
+}
