@@ -1,0 +1,101 @@
+// One goat: where it is, and how it gets about.
+import ./flight { Flight, Step }
+import ./tree { Tree }
+
+// `x` is in micrometers from the trunk, and `along` runs from 0 at a limb's base to 1 at its tip. A
+// perched goat has `level` others under its hooves.
+pub type Place =
+  | trotting(x: Int)
+  | climbing(limb: Size, along: F32)
+  | perched(limb: Size, level: Level)
+  | flying(Flight)
+
+pub const tallest_tower = 4
+pub type Level = Int where 0 <= it < tallest_tower
+
+pub const spots_on_a_limb = 3
+
+// A spot on a limb, with room for one tower of goats.
+pub data Perch { limb: Size, spot: Size }
+
+pub fn Perch.along(self) -> F32 { (F32(@spot) + 0.7) / F32(spots_on_a_limb) }
+
+pub type Kilograms = Int where 30 <= it <= 50
+
+// In meters a second.
+pub type Pace = Int where 9 <= it <= 15
+
+pub data Goat { place: Place, goal: Perch, weight: Kilograms, pace: Pace }
+
+// The limb that bears this goat, whether it stands on the wood or on other goats.
+pub fn Goat.limb(self) -> Size? {
+  match @place {
+    :climbing(limb, _) | :perched(limb, _) => limb
+    :trotting(_) | :flying(_) => none
+  }
+}
+
+pub fn Goat.has_arrived(self) -> Bool {
+  @place is :climbing(limb, along) and limb == @goal.limb and along == @goal.along()
+}
+
+// Where the goat is after one more step.
+pub fn Goat.next_place(self, tree: Tree, step: Step) -> Place {
+  // A flight runs down with the clock, and ends on the ground with the goat's feet under it.
+  claim if @place is :flying(flight) {
+    if flight.left > step {
+      result is :flying(next) and next.left == flight.left - step
+    } else {
+      result is :trotting(_) and flight.tilt() == 0
+    }
+  }
+
+  // A goat on the ground gets nearer to the tree at every step, until it's on the trunk.
+  claim if @place is :trotting(x) {
+    if x.abs() > @pace * step {
+      result is :trotting(next) and next.abs() == x.abs() - @pace * step and (next > 0) == (x > 0)
+    } else {
+      result is :climbing(0, _)
+    }
+  }
+
+  match @place {
+    :trotting(x) => trot(x, @pace * step)
+    :climbing(limb, along) => climb(tree, limb, along, @goal, flight.to_seconds(@pace * step))
+    :perched(_, _) => @place
+    :flying(flight) if flight.left > step => :flying(Flight { ..flight, left: flight.left - step })
+    :flying(flight) => :trotting(flight.landing())
+  }
+}
+
+fn trot(x: Int, stride: Int) -> Place {
+  if x > stride { return :trotting(x - stride) }
+  if x < -stride { return :trotting(x + stride) }
+  :climbing(0, 0)
+}
+
+// Goes down the tree until the goal is somewhere above, and then up to it.
+fn climb(tree: Tree, take limb: Size, take along: F32, goal: Perch, take meters: F32) -> Place {
+  loop {
+    length = tree.limbs[limb].length
+    exit = exit_from(tree, limb, goal)
+    to_exit = (exit - along).abs() * length
+    if meters < to_exit {
+      return :climbing(limb, along + (meters / length).copysign(exit - along))
+    }
+
+    if limb == goal.limb { return :climbing(limb, exit) }
+
+    meters -= to_exit
+    (limb, along) = if tree.carries(limb, goal.limb) {
+      (tree.toward(limb, goal.limb), 0)
+    } else {
+      (tree.limbs[limb].parent else panic("the trunk carries every goal"), 1)
+    }
+  }
+}
+
+// How far along this limb a goat has to go on its way to the goal.
+pub fn exit_from(tree: Tree, limb: Size, goal: Perch) -> F32 {
+  if limb == goal.limb { goal.along() } else if tree.carries(limb, goal.limb) { 1 } else { 0 }
+}
