@@ -42,7 +42,7 @@ fn scatter_buds(edit dice: Dice) -> List<Vec2> {
   buds.map(bud => bud - off_center)
 }
 
-fn add_branch(edit tree: Tree, take fork: Fork, take buds: List<Vec2>, edit dice: Dice) {
+fn add_branch(edit tree: Tree, take fork: Fork, buds: [Vec2], edit dice: Dice) {
   if fork.bough is none and buds.size <= most_tips_on_a_bough {
     fork.bough = tree.boughs.size
     tree.boughs.push([])
@@ -54,10 +54,10 @@ fn add_branch(edit tree: Tree, take fork: Fork, take buds: List<Vec2>, edit dice
   last = tree.limbs.size
   if buds.size > 1 {
     across = parting(buds, next.at)
-    buds.sort_by(bud => bud.dot(across))
+    in_order = buds.sorted_by(bud => bud.dot(across))
     cut = (F32(buds.size) * dice.between(0.36, 0.64)).round().to_int_clamped(1, buds.size - 1)
-    add_branch(edit tree, next, buds[..cut], edit dice)
-    add_branch(edit tree, next, buds[cut..], edit dice)
+    add_branch(edit tree, next, in_order[..cut], edit dice)
+    add_branch(edit tree, next, in_order[cut..], edit dice)
   }
 
   for limb in first..last { tree.limbs[limb].end = tree.limbs.size }

@@ -1,0 +1,39 @@
+import shading { vec2 }
+import ./goat { Place }
+import ./growth
+
+const hop = Flight {
+  arc: flight.Arc { from: vec2(9, 9), velocity: vec2(0, 0) },
+  duration: 9,
+  left: 9,
+  spin: 0,
+}
+
+// The first goats are in these places, and the rest are 50 meters away.
+fn herd_with(places: [Place]) -> Herd {
+  Herd.new(id => Goat {
+    place: places.get(id) else :trotting(50_000_000),
+    goal: Perch { limb: 2, spot: 0 },
+    weight: 30 + id % 21,
+    pace: 10,
+  })
+}
+
+test "only goats in the tree weigh on it, each on its own limb" {
+  var herd = herd_with([:climbing(0, 0.5), :perched(2, 0), :perched(2, 1), :flying(hop)])
+  expect herd.loads(4) == [30, 0, 31 + 32, 0]
+  expect herd.census() == Census { in_tree: 3, on_ground: 19_996, in_air: 1 }
+
+  herd.launch(1, hop)
+  expect herd.loads(4) == [30, 0, 32, 0]
+}
+
+test "a perched goat stays put until it's sent somewhere" {
+  tree = growth.grow(1)
+  var herd = herd_with([:perched(2, 0), :perched(2, 1)])
+  herd.send(1, Perch { limb: 4, spot: 2 })
+  for _ in 0..20 { herd.walk(tree, 30_000) }
+  expect herd.goats[0].place == :perched(2, 0)
+  expect herd.goats[1].has_arrived() and herd.goats[1].limb() == 4
+  expect herd.goats[2].place == :trotting(44_000_000)
+}
