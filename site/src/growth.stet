@@ -4,16 +4,16 @@ import shading { Vec2, direction, mix, noise, vec2 }
 import ./dice { Dice }
 import ./tree { Limb, Tree }
 
-const crown_center = vec2(0, 50)
-const crown_half_width: F32 = 52
-const crown_rise: F32 = 30
+const crown_center = vec2(0, 46)
+const crown_half_width: F32 = 54
+const crown_rise: F32 = 33
 const crown_drop: F32 = 13
 const bud_spacing: F32 = 2.3
 const limb_length: F32 = 1.7
 const most_tips_on_a_bough = 105
 
 // The place that a branch starts from.
-type Fork { limb: Size?, bough: Size?, at: Vec2, heading: Vec2, radius: F32 }
+type Fork { limb: Size?, bough: Size?, at: Vec2, heading: Vec2, radius: F32, crook: F32 = 0 }
 
 pub fn grow(seed: u32) -> Tree {
   var dice = Dice(seed), tree = Tree {}
@@ -32,7 +32,7 @@ fn scatter_buds(edit dice: Dice) -> List<Vec2> {
       jitter = vec2(dice.between(-0.4, 0.4), dice.between(-0.4, 0.4))
       offset = (vec2(F32(column), F32(row)) + jitter) * bud_spacing
       in_dome = offset / vec2(crown_half_width, if offset.y > 0 { crown_rise } else { crown_drop })
-      edge = 0.86 + noise(in_dome.normalize_or_zero() * 3 + lumps) * 0.24
+      edge = 0.91 + noise(in_dome.normalize_or_zero() * 3 + lumps) * 0.16
       if in_dome.length() < edge { buds.push(crown_center + offset) }
     }
   }
@@ -43,13 +43,16 @@ fn scatter_buds(edit dice: Dice) -> List<Vec2> {
 }
 
 fn add_branch(edit tree: Tree, take fork: Fork, buds: [Vec2], edit dice: Dice) {
+  // All the wood of one bough bows the same way, which is outward.
+  if fork.bough is none and fork.limb is not none { fork.crook = middle_of(buds).x.sign() }
+
   if fork.bough is none and buds.size <= most_tips_on_a_bough {
     fork.bough = tree.boughs.size
     tree.boughs.push([])
   }
 
   first = tree.limbs.size
-  share = if buds.size == 1 { 1 } else { dice.between(0.38, 0.48) }
+  share = if buds.size == 1 { 1 } else { dice.between(0.36, 0.46) - girth(buds.size) * 0.012 }
   next = add_limbs(edit tree, fork, fork.at.mix(middle_of(buds), share), buds.size, edit dice)
   last = tree.limbs.size
   if buds.size > 1 {
@@ -69,7 +72,8 @@ fn add_limbs(edit tree: Tree, take fork: Fork, goal: Vec2, tips: Size, edit dice
   count = (distance / limb_length).round().to_int_clamped(1, 99)
   (length, phase) = (distance / F32(count), dice.between(0, 7))
   for k in 0..count {
-    twist = (phase + F32(k) * 1.5 / (1 + girth(tips) * 0.4)).sin() * 0.6 + dice.between(-0.3, 0.3)
+    wave = (phase + F32(k) * 1.5 / (1 + girth(tips) * 0.5)).sin()
+    twist = (wave * 0.6 + dice.between(-0.3, 0.3)) / (1 + girth(tips) * 0.15)
     wanted = (goal - fork.at).normalize_or_zero().rotate(direction(twist))
     heading = fork.heading.mix(wanted, 0.6).normalize_or_zero()
     limb = Limb {
@@ -79,6 +83,7 @@ fn add_limbs(edit tree: Tree, take fork: Fork, goal: Vec2, tips: Size, edit dice
       bough: fork.bough,
       length,
       angle: heading.y.atan2(heading.x),
+      crook: fork.crook,
       base_radius: min(fork.radius, girth(tips) * 1.5),
       tip_radius: mix(min(fork.radius, girth(tips) * 1.5), girth(tips), 0.4),
     }
@@ -123,4 +128,4 @@ fn middle_of(buds: [Vec2]) -> Vec2 {
 }
 
 // The radius of a branch that feeds this many twig ends.
-fn girth(tips: Size) -> F32 { 0.085 * F32(tips).pow(0.62) }
+fn girth(tips: Size) -> F32 { 0.085 * F32(tips).pow(0.6) }

@@ -3,6 +3,8 @@
 
 // A short, straight piece of wood. Limbs are numbered so that all that grows from one comes
 // directly after it, and stops just before `end`. `tips` counts the twig ends among those.
+// `crook` is the way that it bows if it's pressed from above: -1 for left, 1 for right, and 0 for
+// the trunk.
 pub data Limb {
   parent: Size?,
   end: Size,
@@ -10,6 +12,7 @@ pub data Limb {
   bough: Size?,
   length: F32,
   angle: F32,
+  crook: F32,
   base_radius: F32,
   tip_radius: F32,
 }

@@ -1,0 +1,124 @@
+// How the tree bends. Each limb is hinged to its parent by a spring, and the goats that it carries
+// pull on that hinge by their weight and their distance from it.
+import shading { Vec2, direction, mix, smoothstep, sqrt, tanh, vec2 }
+import ./tree { Limb, Tree }
+
+// Where a limb is now. `bend` is in radians at its own hinge, and `turn` adds those of all the
+// limbs below it. `squash` is the share of its length that it has lost.
+// `velocity` is its tip's.
+pub data Pose {
+  base: Vec2 = Vec2.zero(),
+  tip: Vec2 = Vec2.zero(),
+  velocity: Vec2 = Vec2.zero(),
+  bend: F32 = 0,
+  bend_speed: F32 = 0,
+  squash: F32 = 0,
+  turn: F32 = 0,
+  turn_speed: F32 = 0,
+}
+
+// What a load does to a limb, given time.
+type Sag { bend: F32 = 0, squash: F32 = 0 }
+
+pub type Wood { pub readonly poses: List<Pose> }
+
+pub fn Wood.new(tree: Tree) -> Wood {
+  var wood = Wood { poses: List.filled(tree.limbs.size, Pose {}) }
+  wood.join_limbs(tree)
+  wood
+}
+
+// `loads` has the kilograms on each limb, and `spring` runs from 0 for stiff wood to 1 for supple.
+pub fn Wood.bear(edit self, tree: Tree, loads: [Int], spring: F32, seconds: F32) {
+  for index, sag in @sags(tree, loads, spring) {
+    // Thick wood is slow and steady, and twigs quiver.
+    bulk = smoothstep(0, 4, tree.limbs[index].tip_radius)
+    @poses[index].swing_toward(sag, mix(6, 1.5, bulk), mix(0.25, 0.8, bulk), seconds)
+  }
+
+  @join_limbs(tree)
+}
+
+// Where each limb would come to rest under these loads.
+fn Wood.sags(self, tree: Tree, loads: [Int], spring: F32) -> List<Sag> {
+  // A limb that carries no weight has nothing to bend it.
+  claim result.size == tree.limbs.size
+  claim every index, limb in tree.limbs {
+    if loads[index..limb.end].sum() == 0 { result[index].bend == 0 and result[index].squash == 0 }
+  }
+
+  moments = @moments(tree, loads)
+  List.filled_by(tree.limbs.size, index => {
+    weight = loads[index..tree.limbs[index].end].sum()
+    if weight == 0 { return Sag {} }
+
+    overhang = moments[index] / F32(weight) - @poses[index].base.x
+    sag_under(F32(weight), overhang, tree.limbs[index], tree.is_trunk(index), spring)
+  })
+}
+
+// For each limb, the sum of each weight that it carries times that weight's x.
+fn Wood.moments(self, tree: Tree, loads: [Int]) -> List<F32> {
+  var moments = List.filled(loads.size, F32(0))
+  for index, pose in reverse @poses {
+    moments[index] += F32(loads[index]) * (pose.base.x + pose.tip.x) / 2
+    if tree.limbs[index].parent is some(parent) { moments[parent] += moments[index] }
+  }
+
+  moments
+}
+
+// What each twig end would bear if the herd were spread evenly, in kilograms.
+const fair_share: F32 = 1200
+
+// `overhang` is how far the center of the weight is to the right of the hinge.
+fn sag_under(weight: F32, overhang: F32, limb: Limb, is_trunk: Bool, spring: F32) -> Sag {
+  // Both are scaled to the branch, so 1 is a fair share of goats at the far end of a level one.
+  reach = 2.2 * sqrt(F32(limb.tips))
+  burden = weight / (F32(limb.tips) * fair_share) * mix(0.35, 1.65, spring)
+  leverage = overhang / reach
+  if is_trunk {
+    return Sag { bend: -limb.length / reach * trunk_curve(burden * leverage) }
+  }
+
+  // Argan wood is crooked, so even an upright bough bows under a crowd, and its kinks close up.
+  uprightness = max(limb.angle.sin(), 0)
+  curve = 0.3 * tanh(burden * (leverage * 0.35 + limb.crook * uprightness * 0.25))
+  Sag { bend: -limb.length / reach * curve, squash: 0.28 * uprightness * tanh(burden * 0.3) }
+}
+
+// The trunk hardly minds an ordinary crowd, but gives way once the herd is all on one side.
+fn trunk_curve(strain: F32) -> F32 {
+  mix(1.2, 9, smoothstep(0.15, 0.6, strain.abs())) * tanh(strain * 0.6)
+}
+
+// `rate` is in radians a second, and a `damping` of 1 is just enough to prevent any overshoot.
+fn Pose.swing_toward(edit self, rest: Sag, rate: F32, damping: F32, seconds: F32) {
+  @bend_speed += ((rest.bend - @bend) * rate - @bend_speed * 2 * damping) * rate * seconds
+  @bend += @bend_speed * seconds
+  @squash += (rest.squash - @squash) * rate * 0.4 * seconds
+}
+
+// Sets each limb on the tip of its parent.
+fn Wood.join_limbs(edit self, tree: Tree) {
+  for index, limb in tree.limbs {
+    below = if limb.parent is some(parent) { @poses[parent] } else { Pose {} }
+    edit pose = @poses[index]
+    pose.turn = below.turn + pose.bend
+    pose.turn_speed = below.turn_speed + pose.bend_speed
+    span = direction(limb.angle + pose.turn) * (limb.length * (1 - pose.squash))
+    pose.base = below.tip
+    pose.tip = below.tip + span
+    pose.velocity = below.velocity + vec2(-span.y, span.x) * pose.turn_speed
+  }
+}
+
+pub fn Wood.height(self, limb: Size) -> F32 { @poses[limb].tip.y }
+
+pub fn Wood.highest_twig(self, tree: Tree) -> Size {
+  tree.twigs.max_by(twig => @height(twig)) else panic("a tree has twigs")
+}
+
+pub fn Wood.lowest_twig(self, tree: Tree) -> Size {
+  tree.twigs.min_by(twig => @height(twig)) else panic("a tree has twigs")
+}

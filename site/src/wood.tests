@@ -1,0 +1,50 @@
+import ./growth
+
+fn loads_on(tree: Tree, twigs: [Size], kilograms: Int) -> List<Int> {
+  var loads = List.filled(tree.limbs.size, 0)
+  for twig in twigs { loads[twig] = kilograms }
+  loads
+}
+
+fn settled(tree: Tree, loads: [Int], spring: F32 = 0.5) -> Wood {
+  var wood = Wood(tree)
+  for _ in 0..200 { wood.bear(tree, loads, spring, 0.03) }
+  wood
+}
+
+fn top_bough(wood: Wood, tree: Tree) -> Size {
+  tree.limbs[wood.highest_twig(tree)].bough else panic("a twig is on a bough")
+}
+
+test "an empty tree stands quite still, with its crown well clear of the ground" (seed: u32) {
+  tree = growth.grow(seed)
+  var wood = Wood(tree)
+  for _ in 0..5 { wood.bear(tree, loads_on(tree, [], 0), 1, 0.03) }
+  expect wood == Wood(tree)
+  expect wood.height(wood.lowest_twig(tree)) > 25
+  expect 70 < wood.height(wood.highest_twig(tree)) < 86
+}
+
+test "the top bough sinks under a crowd, and another becomes the top" {
+  tree = growth.grow(each(1, 2, 3, 4))
+  top = top_bough(Wood(tree), tree)
+  expect top_bough(settled(tree, loads_on(tree, tree.boughs[top], 480)), tree) != top
+}
+
+test "one load bends the limbs that carry it, and no others" {
+  tree = growth.grow(1)
+  twig = tree.twigs[each(40, 700, 1300)]
+  wood = settled(tree, loads_on(tree, [twig], 400))
+  for index, pose in wood.poses { expect (pose.bend != 0) == tree.carries(index, twig) }
+  expect wood.height(twig) < Wood(tree).height(twig)
+}
+
+test "supple wood sinks further than stiff, and comes back when the goats leave" {
+  tree = growth.grow(1)
+  (twig, loads) = (tree.boughs[0][50], loads_on(tree, tree.boughs[0], 400))
+  var supple = settled(tree, loads, spring: 1)
+  expect supple.height(twig) < settled(tree, loads, spring: 0).height(twig) - 2
+
+  for _ in 0..300 { supple.bear(tree, loads_on(tree, [], 0), 1, 0.03) }
+  expect supple.height(twig).is_near(Wood(tree).height(twig), 0.01)
+}
