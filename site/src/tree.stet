@@ -25,6 +25,11 @@ pub fn Limb.is_twig(self) -> Bool { @tips <= 12 }
 
 pub fn Tree.is_trunk(self, limb: Size) -> Bool { @limbs[limb].tips == @limbs[0].tips }
 
+// All the twigs of the bough that this one is on.
+pub fn Tree.bough_of(self, twig: Size) -> [Size] {
+  @boughs[@limbs[twig].bough else panic("every twig is on a bough")]
+}
+
 // Whether `other` is this limb, or grows from it.
 pub fn Tree.carries(self, limb: Size, other: Size) -> Bool { limb <= other < @limbs[limb].end }
 

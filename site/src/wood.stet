@@ -115,10 +115,10 @@ fn Wood.join_limbs(edit self, tree: Tree) {
 
 pub fn Wood.height(self, limb: Size) -> F32 { @poses[limb].tip.y }
 
-pub fn Wood.highest_twig(self, tree: Tree) -> Size {
-  tree.twigs.max_by(twig => @height(twig)) else panic("a tree has twigs")
+pub fn Wood.highest_of(self, limbs: [Size]) -> Size {
+  limbs.max_by(limb => @height(limb)) else panic("there are no limbs to choose from")
 }
 
-pub fn Wood.lowest_twig(self, tree: Tree) -> Size {
-  tree.twigs.min_by(twig => @height(twig)) else panic("a tree has twigs")
+pub fn Wood.lowest_of(self, limbs: [Size]) -> Size {
+  limbs.min_by(limb => @height(limb)) else panic("there are no limbs to choose from")
 }

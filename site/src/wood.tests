@@ -13,7 +13,7 @@ fn settled(tree: Tree, loads: [Int], spring: F32 = 0.5) -> Wood {
 }
 
 fn top_bough(wood: Wood, tree: Tree) -> Size {
-  tree.limbs[wood.highest_twig(tree)].bough else panic("a twig is on a bough")
+  tree.limbs[wood.highest_of(tree.twigs)].bough else panic("a twig is on a bough")
 }
 
 test "an empty tree stands quite still, with its crown well clear of the ground" (seed: u32) {
@@ -21,8 +21,8 @@ test "an empty tree stands quite still, with its crown well clear of the ground"
   var wood = Wood(tree)
   for _ in 0..5 { wood.bear(tree, loads_on(tree, [], 0), 1, 0.03) }
   expect wood == Wood(tree)
-  expect wood.height(wood.lowest_twig(tree)) > 25
-  expect 70 < wood.height(wood.highest_twig(tree)) < 86
+  expect wood.height(wood.lowest_of(tree.twigs)) > 25
+  expect 70 < wood.height(wood.highest_of(tree.twigs)) < 86
 }
 
 test "the top bough sinks under a crowd, and another becomes the top" {

@@ -1,0 +1,68 @@
+// What the goats want, which is to stand higher than the others.
+import shading { mix }
+import ./dice { Dice }
+import ./goat { Perch, spots_on_a_limb }
+import ./herd { GoatId, Herd, head_count }
+import ./tree { Tree }
+import ./wood { Wood }
+
+// Another bough has to be this many meters higher before the herd will call it the top.
+const clear_lead: F32 = 0.8
+
+// `summit` is the highest twig of the top bough. The goats take turns at looking up to see where
+// that is, and `looks_due` carries the fraction of a turn from one step to the next.
+pub type Ambition {
+  pub readonly summit: Size,
+  next_to_look: GoatId = 0,
+  looks_due: F32 = 0,
+  dice: Dice,
+}
+
+pub fn Ambition.new(tree: Tree, wood: Wood, dice: Dice) -> Ambition {
+  Ambition { summit: wood.highest_of(tree.twigs), dice }
+}
+
+pub fn Ambition.find_top(edit self, tree: Tree, wood: Wood) {
+  holder = wood.highest_of(tree.bough_of(@summit))
+  rival = wood.highest_of(tree.twigs)
+  @summit = if wood.height(rival) > wood.height(holder) + clear_lead { rival } else { holder }
+}
+
+// The more stubborn the goats are, from 0 to 1, the longer each goes without looking up.
+pub fn Ambition.stir(
+  edit self,
+  edit herd: Herd,
+  tree: Tree,
+  wood: Wood,
+  stubbornness: F32,
+  seconds: F32,
+) {
+  @looks_due += F32(head_count) * seconds / mix(1, 18, stubbornness * stubbornness)
+  while @looks_due >= 1 {
+    id = @next_to_look
+    if @is_restless(id, herd.goats[id].goal, tree) { herd.send(id, @choose(id, tree, wood)) }
+    @next_to_look = (id + 1) % head_count
+    @looks_due -= 1
+  }
+}
+
+fn Ambition.is_restless(edit self, id: GoatId, goal: Perch, tree: Tree) -> Bool {
+  if is_short_sighted(id) { return @dice.roll() < 0.12 }
+  tree.limbs[goal.limb].bough != tree.limbs[@summit].bough
+}
+
+// Where this goat will go next.
+pub fn Ambition.choose(edit self, id: GoatId, tree: Tree, wood: Wood) -> Perch {
+  limb = if is_short_sighted(id) {
+    @dice.pick(tree.twigs)
+  } else {
+    top = tree.bough_of(@summit)
+    wood.highest_of([@dice.pick(top), @dice.pick(top), @dice.pick(tree.twigs)])
+  }
+
+  Perch { limb, spot: @dice.below(spots_on_a_limb) }
+}
+
+// One goat in four takes any twig for the top, and is slow to learn better. They bead the whole
+// crown.
+fn is_short_sighted(id: GoatId) -> Bool { id % 4 == 0 }

@@ -1,0 +1,38 @@
+import ./goat { Goat }
+import ./growth
+
+fn herd_bound_for(twig: Size) -> Herd {
+  Herd.new(_ => Goat {
+    place: :trotting(0),
+    goal: Perch { limb: twig, spot: 0 },
+    weight: 40,
+    pace: 10,
+  })
+}
+
+// How many goats turn toward the top bough in a second, when all were bound for the lowest.
+fn turned_in_a_second(stubbornness: F32) -> Int {
+  tree = growth.grow(1)
+  wood = Wood(tree)
+  var ambition = Ambition(tree, wood, Dice(1)), herd = herd_bound_for(wood.lowest_of(tree.twigs))
+  for _ in 0..50 { ambition.stir(edit herd, tree, wood, stubbornness, 0.02) }
+  herd.goats.count(goat => tree.limbs[goat.goal.limb].bough == tree.limbs[ambition.summit].bough)
+}
+
+test "a fickle herd turns toward the top at once, and a stubborn one hardly does" {
+  expect turned_in_a_second(0) > 11_000
+  expect 400 < turned_in_a_second(1) < 1000
+}
+
+test "the herd picks a new top when the old one sinks" {
+  tree = growth.grow(1)
+  var wood = Wood(tree), loads = List.filled(tree.limbs.size, 0)
+  var ambition = Ambition(tree, wood, Dice(1))
+  first = tree.bough_of(ambition.summit)
+  for twig in first { loads[twig] = 900 }
+  for _ in 0..100 { wood.bear(tree, loads, 0.5, 0.03) }
+
+  ambition.find_top(tree, wood)
+  expect not first.has(ambition.summit)
+  expect ambition.summit == wood.highest_of(tree.twigs)
+}
