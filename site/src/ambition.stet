@@ -65,4 +65,4 @@ pub fn Ambition.choose(edit self, id: GoatId, tree: Tree, wood: Wood) -> Perch {
 
 // One goat in four takes any twig for the top, and is slow to learn better. They bead the whole
 // crown.
-fn is_short_sighted(id: GoatId) -> Bool { id % 4 == 0 }
+pub fn is_short_sighted(id: GoatId) -> Bool { id % 4 == 0 }
