@@ -1,32 +1,46 @@
-import test_tabs { BrowserTab, TestColor, css, open_blank_tab, open_tab, wait }
+import test_tabs { open_tab }
+import ./ground
+import ./viewing { color_of, is_bark, is_leaf, is_white_goat, open_world, patch }
 
 with test_tabs
-
-// The window shows 240 meters by 150, at 4 pixels to the meter.
-fn open_world() -> BrowserTab {
-  tab = open_blank_tab()
-  tab.add_gpu()
-  tab.resize(960, 600)
-  tab.set_frame_rate(30)
-  tab.visit("/")
-  wait(100ms)
-  tab
-}
-
-// The color at a place in the world, in meters from the foot of the tree.
-fn color_of(tab: BrowserTab, x: F64, y: F64) -> TestColor {
-  tab.color_at(css("canvas"), 480.0 + x * 4.0, 468.0 - y * 4.0)
-}
 
 test "without WebGPU, the page says that it needs it" {
   expect open_tab("/").is_visible("This page needs WebGPU.")
 }
 
 test "the evening has a blue sky, a low sun and red ground" {
+  set_time_limit(5m)
   tab = open_world()
   (sky, sun, earth) =
-    (color_of(tab, 80.0, 105.0), color_of(tab, -84.0, 30.0), color_of(tab, 0.0, -16.0))
+    (color_of(tab, 80.0, 100.0), color_of(tab, -84.0, 30.0), color_of(tab, 0.0, -16.0))
   expect sky.b > sky.r + 20 and sky.b < 130
   expect sun.r > 240 and sun.g > 210
   expect earth.r > 120 and earth.r > 2 * earth.g
+}
+
+test "a dark trunk stands under a green crown, and casts a shadow away from the sun" {
+  set_time_limit(5m)
+  tab = open_world()
+  expect patch(tab, 3.0, 10.0, 9.0).count(is_bark) >= 10
+  expect patch(tab, -30.0, 52.0, 12.0).count(is_leaf) >= 10
+  expect patch(tab, 30.0, 52.0, 12.0).count(is_leaf) >= 10
+  expect patch(tab, 75.0, 52.0, 12.0).count(is_leaf) == 0
+
+  (shaded, sunny) = (patch(tab, 45.0, -16.0, 3.0), patch(tab, -20.0, -16.0, 3.0))
+  expect shaded.sum(color => color.r) < sunny.sum(color => color.r) * 9 / 10
+}
+
+test "goats bead the crown, and stream along the trails in white, brown and black" {
+  set_time_limit(5m)
+  tab = open_world()
+  on_trail = List.filled_by(100, k => {
+    x = F32(k) / 2 - 100
+    color_of(tab, x, ground.trail_y(6, x) + 0.4)
+  })
+
+  expect on_trail.count(is_white_goat) >= 5
+  expect on_trail.count(color => 85 < color.g < 120 and color.b < 65) >= 3
+  expect on_trail.count(color => color.r < 70) >= 3
+  expect patch(tab, 2.0, 68.0, 8.0).count(is_white_goat) >= 3
+  expect patch(tab, 0.0, -16.0, 8.0).count(is_white_goat) == 0
 }

@@ -21,6 +21,5 @@ pub fn trail_y(goat: Size, x: F32) -> F32 {
   nearness = trail / F32(trail_count - 1)
   winding = sin(x * (0.085 - nearness * 0.04) + trail * 2.4) * (0.9 + nearness * 2.2)
   straying = side_of(goat) * side_of(goat).abs() * (0.45 + nearness * 1.3)
-  (mix(6.5, -21, nearness * (0.6 + nearness * 0.4)) + winding) * smoothstep(0, 62, x.abs())
-    + straying
+  (mix(7, -14, nearness * (0.6 + nearness * 0.4)) + winding) * smoothstep(0, 62, x.abs()) + straying
 }

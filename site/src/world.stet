@@ -7,6 +7,7 @@ import ./goat { Goat, Perch, Place }
 import ./ground
 import ./growth
 import ./herd { GoatId, Herd }
+import ./stance { Stance }
 import ./towers
 import ./tree { Tree }
 import ./wood { Wood }
@@ -48,6 +49,8 @@ fn first_place(id: GoatId, goal: Perch, tree: Tree, edit dice: Dice) -> Place {
   :climbing(limb, dice.roll())
 }
 
+pub fn World.stance_of(self, id: GoatId) -> Stance { stance.of(id, @herd.goats[id], @tree, @wood) }
+
 pub fn World.step(edit self, temper: Temper, step: Step) {
   seconds = flight.to_seconds(step)
   @seconds += seconds
@@ -61,7 +64,7 @@ pub fn World.step(edit self, temper: Temper, step: Step) {
 // A goat that finds its perch full tries another, unless it loses its footing in the scuffle.
 fn World.turn_away(edit self, id: GoatId) {
   if @dice.roll() < 0.06 {
-    from = @wood.poses[@herd.goats[id].goal.limb].tip
+    from = @stance_of(id).feet
     velocity = vec2(from.x * 0.4 + @dice.between(-8, 8), @dice.between(4, 14))
     @herd.launch(id, Flight.new(id, Arc { from, velocity }, 300))
   }

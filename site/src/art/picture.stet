@@ -1,10 +1,14 @@
 // Draws the world, from far to near.
 import browser
-import graphics { Frame }
+import gpu
+import graphics { Frame, RenderPass }
 import shading { Camera2d, black }
 import ../world { World }
+import ./foliage
+import ./goats
 import ./landscape
 import ./stage { Stage }
+import ./timber
 
 pub fn draw(canvas: HTMLCanvasElement, world: World, view: Camera2d) {
   frame = Frame.new(canvas)
@@ -12,5 +16,45 @@ pub fn draw(canvas: HTMLCanvasElement, world: World, view: Camera2d) {
   frame.render_to_screen(black, (edit pass) => {
     pass.camera = view
     pass.fill(pixel => landscape.color_at(pixel.position_2d(), stage))
+    draw_tree(edit pass, world, stage)
+    draw_goats(edit pass, world, stage)
   })
+}
+
+fn draw_tree(edit pass: RenderPass, world: World, stage: Stage) {
+  limbs = timber.sticks(world)
+  wood = gpu.Buffer.of(timber.roots + limbs)
+  twigs = gpu.Buffer.of(limbs.filter(limb => limb.is_twig))
+  pass.draw_quads(
+    wood,
+    :alpha,
+    limb => limb.shadow_quad(),
+    (pixel, limb) => limb.shadow_at(pixel.uv),
+  )
+  for index in 0..foliage.layer_count {
+    layer = F32(index)
+    pass.draw_quads(
+      twigs,
+      :alpha,
+      twig => foliage.quad(twig, layer, stage),
+      (pixel, twig) => foliage.color_at(pixel.uv, twig, layer, stage),
+    )
+  }
+
+  pass.draw_quads(
+    wood,
+    :alpha,
+    limb => limb.quad(stage),
+    (pixel, limb) => limb.color_at(pixel.position_2d(), stage),
+  )
+}
+
+fn draw_goats(edit pass: RenderPass, world: World, stage: Stage) {
+  herd = gpu.Buffer.of(goats.sprites(world))
+  pass.draw_quads(
+    herd,
+    :alpha,
+    goat => goat.quad(),
+    (pixel, goat) => goat.color_at(pixel.uv, stage),
+  )
 }

@@ -1,0 +1,43 @@
+// Helpers for the tests that open the page and look at its picture.
+import test_tabs { BrowserTab, TestColor, css, open_blank_tab, wait }
+
+pub fn open_world() -> BrowserTab {
+  tab = open_blank_tab()
+  tab.add_gpu()
+  tab.resize(1040, 650)
+  tab.set_frame_rate(30)
+  tab.set_gpu_drawing(false)
+  tab.visit("/")
+  watch(tab, 100ms)
+  tab
+}
+
+// Lets time pass, and draws only the last frames, since a test's GPU is slow.
+pub fn watch(tab: BrowserTab, time: Duration) {
+  wait(time)
+  tab.set_gpu_drawing(true)
+  wait(70ms)
+  tab.set_gpu_drawing(false)
+}
+
+// The pixel that shows a place in the world. The window is 208 meters by 130, at 5 pixels a meter.
+pub fn pixel_of(x: F64, y: F64) -> (F64, F64) { (520.0 + x * 5.0, 520.0 - y * 5.0) }
+
+pub fn color_of(tab: BrowserTab, x: F64, y: F64) -> TestColor {
+  (column, row) = pixel_of(x, y)
+  tab.color_at(css("canvas"), column, row)
+}
+
+// The colors at 49 places in a square that's centered there, and is `size` meters wide.
+pub fn patch(tab: BrowserTab, x: F64, y: F64, size: F64) -> List<TestColor> {
+  gap = size / 6.0
+  List.filled_by(49, k => color_of(tab, x + F64(k % 7 - 3) * gap, y + F64(k / 7 - 3) * gap))
+}
+
+pub fn is_leaf(color: TestColor) -> Bool { color.g > color.r and color.g > color.b }
+
+pub fn is_bark(color: TestColor) -> Bool {
+  color.g < color.r < 115 and color.r > 45 and color.b < 65
+}
+
+pub fn is_white_goat(color: TestColor) -> Bool { color.r > 195 and color.g > 180 and color.b > 160 }
