@@ -1,6 +1,7 @@
 // What the goats want, which is to stand higher than the others.
 import shading { mix }
 import ./dice { Dice }
+import ./fruit { Fruit }
 import ./goat { Perch, spots_on_a_limb }
 import ./herd { GoatId, Herd, head_count }
 import ./tree { Tree }
@@ -8,6 +9,9 @@ import ./wood { Wood }
 
 // Another bough has to be this many meters higher before the herd will call it the top.
 const clear_lead: F32 = 0.8
+
+// What a goat sees when it looks about.
+pub data Outlook { tree: read Tree, wood: read Wood, fruit: read Fruit }
 
 // `summit` is the highest twig of the top bough. The goats take turns at looking up to see where
 // that is, and `looks_due` carries the fraction of a turn from one step to the next.
@@ -32,32 +36,38 @@ pub fn Ambition.find_top(edit self, tree: Tree, wood: Wood) {
 pub fn Ambition.stir(
   edit self,
   edit herd: Herd,
-  tree: Tree,
-  wood: Wood,
+  outlook: Outlook,
   stubbornness: F32,
   seconds: F32,
 ) {
   @looks_due += F32(head_count) * seconds / mix(1, 18, stubbornness * stubbornness)
   while @looks_due >= 1 {
     id = @next_to_look
-    if @is_restless(id, herd.goats[id].goal, tree) { herd.send(id, @choose(id, tree, wood)) }
+    if @is_restless(id, herd.goats[id].goal, outlook) { herd.send(id, @choose(id, outlook)) }
     @next_to_look = (id + 1) % head_count
     @looks_due -= 1
   }
 }
 
-fn Ambition.is_restless(edit self, id: GoatId, goal: Perch, tree: Tree) -> Bool {
+fn Ambition.is_restless(edit self, id: GoatId, goal: Perch, outlook: Outlook) -> Bool {
+  if outlook.fruit.clusters[goal.limb].crop > 0 {
+    return @dice.roll() > outlook.fruit.temptation() * 1.1
+  }
+
+  if @dice.roll() < outlook.fruit.temptation() { return true }
   if is_short_sighted(id) { return @dice.roll() < 0.12 }
-  tree.limbs[goal.limb].bough != tree.limbs[@summit].bough
+  outlook.tree.limbs[goal.limb].bough != outlook.tree.limbs[@summit].bough
 }
 
 // Where this goat will go next.
-pub fn Ambition.choose(edit self, id: GoatId, tree: Tree, wood: Wood) -> Perch {
-  limb = if is_short_sighted(id) {
-    @dice.pick(tree.twigs)
+pub fn Ambition.choose(edit self, id: GoatId, outlook: Outlook) -> Perch {
+  limb = if not outlook.fruit.ripe.is_empty() and @dice.roll() < outlook.fruit.temptation() {
+    @dice.pick(outlook.fruit.ripe)
+  } else if is_short_sighted(id) {
+    @dice.pick(outlook.tree.twigs)
   } else {
-    top = tree.bough_of(@summit)
-    wood.highest_of([@dice.pick(top), @dice.pick(top), @dice.pick(tree.twigs)])
+    top = outlook.tree.bough_of(@summit)
+    outlook.wood.highest_of([@dice.pick(top), @dice.pick(top), @dice.pick(outlook.tree.twigs)])
   }
 
   Perch { limb, spot: @dice.below(spots_on_a_limb) }

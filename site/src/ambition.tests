@@ -15,7 +15,11 @@ fn turned_in_a_second(stubbornness: F32) -> Int {
   tree = growth.grow(1)
   wood = Wood(tree)
   var ambition = Ambition(tree, wood, Dice(1)), herd = herd_bound_for(wood.lowest_of(tree.twigs))
-  for _ in 0..50 { ambition.stir(edit herd, tree, wood, stubbornness, 0.02) }
+  fruit = Fruit(tree)
+  for _ in 0..50 {
+    ambition.stir(edit herd, Outlook { tree, wood, fruit }, stubbornness, 0.02)
+  }
+
   herd.goats.count(goat => tree.limbs[goat.goal.limb].bough == tree.limbs[ambition.summit].bough)
 }
 

@@ -1,8 +1,9 @@
 // The tree and its herd, and the order in which things happen to them. Nothing here draws.
 import shading { vec2 }
-import ./ambition { Ambition }
+import ./ambition { Ambition, Outlook }
 import ./dice { Dice }
 import ./flight { Arc, Flight, Step }
+import ./fruit { Fruit, Stroke }
 import ./goat { Goat, Perch, Place }
 import ./ground
 import ./growth
@@ -18,6 +19,7 @@ pub data Temper { stubbornness: F32 = 0.5, spring: F32 = 0.5 }
 pub type World {
   pub readonly tree: Tree,
   pub readonly wood: Wood,
+  pub readonly fruit: Fruit,
   pub readonly herd: Herd,
   pub readonly ambition: Ambition,
   pub readonly seconds: F64 = 0.0,
@@ -26,15 +28,15 @@ pub type World {
 
 pub fn World.new(seed: u32) -> World {
   tree = growth.grow(seed)
-  wood = Wood(tree)
+  (wood, fruit) = (Wood(tree), Fruit(tree))
   var dice = Dice(seed +% 1), ambition = Ambition(tree, wood, Dice(seed +% 2))
   var herd = Herd.new(id => {
-    goal = ambition.choose(id, tree, wood)
+    goal = ambition.choose(id, Outlook { tree, wood, fruit })
     place = first_place(id, goal, tree, edit dice)
     Goat { place, goal, weight: 30 + dice.below(21), pace: 9 + dice.below(7) }
   })
 
-  World { tree, wood, herd, ambition, dice }
+  World { tree, wood, fruit, herd, ambition, dice }
 }
 
 // The world opens with half of the herd still on its way in, and the rest strung out up the tree.
@@ -51,14 +53,20 @@ fn first_place(id: GoatId, goal: Perch, tree: Tree, edit dice: Dice) -> Place {
 
 pub fn World.stance_of(self, id: GoatId) -> Stance { stance.of(id, @herd.goats[id], @tree, @wood) }
 
+pub fn World.brush(edit self, stroke: Stroke) { @fruit.ripen(stroke, @tree, @wood) }
+
 pub fn World.step(edit self, temper: Temper, step: Step) {
   seconds = flight.to_seconds(step)
   @seconds += seconds
   @ambition.find_top(@tree, @wood)
-  @ambition.stir(edit @herd, @tree, @wood, temper.stubbornness, seconds)
+  outlook = Outlook { tree: @tree, wood: @wood, fruit: @fruit }
+  @ambition.stir(edit @herd, outlook, temper.stubbornness, seconds)
   @herd.walk(@tree, step)
   for id in towers.stack(edit @herd, @tree.limbs.size) { @turn_away(id) }
-  @wood.bear(@tree, @herd.loads(@tree.limbs.size), temper.spring, seconds)
+
+  loads = @herd.loads(@tree.limbs.size)
+  @fruit.graze(loads, seconds)
+  @wood.bear(@tree, loads, temper.spring, seconds)
 }
 
 // A goat that finds its perch full tries another, unless it loses its footing in the scuffle.
@@ -69,5 +77,5 @@ fn World.turn_away(edit self, id: GoatId) {
     @herd.launch(id, Flight.new(id, Arc { from, velocity }, 300))
   }
 
-  @herd.send(id, @ambition.choose(id, @tree, @wood))
+  @herd.send(id, @ambition.choose(id, Outlook { tree: @tree, wood: @wood, fruit: @fruit }))
 }

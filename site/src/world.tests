@@ -9,3 +9,12 @@ test "the herd fills the tree, and the top keeps passing from bough to bough" {
   expect changes >= 4
   expect world.herd.census().in_tree > 17_000
 }
+
+test "ripe fruit draws most of the herd out along its side" {
+  set_time_limit(2m)
+  side = each(F32(-1), F32(1))
+  var world = World(1)
+  world.brush(Stroke { from: vec2(side * 32, 60), to: vec2(side * 40, 40), radius: 12 })
+  for _ in 0..150 { world.step(Temper {}, 33_333) }
+  expect world.herd.goats.count(goat => world.wood.poses[goat.goal.limb].tip.x * side > 15) > 15_000
+}
