@@ -34,6 +34,10 @@ pub fn Fruit.ripen(edit self, stroke: Stroke, tree: Tree, wood: Wood) {
   }
 }
 
+pub fn Fruit.shake_off(edit self) {
+  for edit cluster in @clusters { cluster.crop = 0 }
+}
+
 // `loads` has the kilograms of goat on each limb.
 pub fn Fruit.graze(edit self, loads: [Int], seconds: F32) {
   @ripe.clear()

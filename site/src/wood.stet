@@ -39,6 +39,18 @@ pub fn Wood.bear(edit self, tree: Tree, loads: [Int], spring: F32, seconds: F32)
   @join_limbs(tree)
 }
 
+// The earth has stopped the crown.
+pub fn Wood.rest(edit self, tree: Tree) {
+  for edit pose in @poses { pose.bend_speed = 0 }
+  @join_limbs(tree)
+}
+
+// The wood springs back toward the shape that it grew in, whoever is still aboard.
+pub fn Wood.recoil(edit self, tree: Tree, spring: F32, seconds: F32) {
+  for edit pose in @poses { pose.swing_toward(Sag {}, mix(2, 2.7, spring), 0.3, seconds) }
+  @join_limbs(tree)
+}
+
 // Where each limb would come to rest under these loads.
 fn Wood.sags(self, tree: Tree, loads: [Int], spring: F32) -> List<Sag> {
   // A limb that carries no weight has nothing to bend it.

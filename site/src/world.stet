@@ -9,6 +9,7 @@ import ./ground
 import ./growth
 import ./herd { GoatId, Herd }
 import ./stance { Stance }
+import ./tipping { Tipping }
 import ./towers
 import ./tree { Tree }
 import ./wood { Wood }
@@ -22,6 +23,7 @@ pub type World {
   pub readonly fruit: Fruit,
   pub readonly herd: Herd,
   pub readonly ambition: Ambition,
+  pub readonly tipping: Tipping = Tipping(),
   pub readonly seconds: F64 = 0.0,
   dice: Dice,
 }
@@ -62,11 +64,29 @@ pub fn World.step(edit self, temper: Temper, step: Step) {
   outlook = Outlook { tree: @tree, wood: @wood, fruit: @fruit }
   @ambition.stir(edit @herd, outlook, temper.stubbornness, seconds)
   @herd.walk(@tree, step)
+  @tipping.advance(@tree, @wood, seconds)
+  if @tipping.phase != :standing { @shed_goats() }
   for id in towers.stack(edit @herd, @tree.limbs.size) { @turn_away(id) }
 
   loads = @herd.loads(@tree.limbs.size)
+  if @tipping.phase == :whipping { @fruit.shake_off() }
   @fruit.graze(loads, seconds)
-  @wood.bear(@tree, loads, temper.spring, seconds)
+  match @tipping.phase {
+    :standing => @wood.bear(@tree, loads, temper.spring, seconds)
+    :resting => @wood.rest(@tree)
+    :whipping => @wood.recoil(@tree, temper.spring, seconds)
+  }
+}
+
+fn World.shed_goats(edit self) {
+  for id in 0..herd.head_count {
+    if not @tipping.is_moment_of(id) { continue }
+    limb = @herd.goats[id].limb() else continue
+    from = @stance_of(id).feet
+    velocity = @tipping.departure(from, @wood.poses[limb].velocity, edit @dice) else continue
+    spin = i16((velocity.x * -6).to_int_clamped(-700, 700))
+    @herd.launch(id, Flight.new(id, Arc { from, velocity }, spin))
+  }
 }
 
 // A goat that finds its perch full tries another, unless it loses its footing in the scuffle.

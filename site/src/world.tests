@@ -1,4 +1,22 @@
+fn run_for(edit world: World, seconds: Int, temper: Temper = Temper {}) {
+  for _ in 0..seconds * 30 { world.step(temper, 33_333) }
+}
+
+fn run_until(edit world: World, phase: tipping.Phase) {
+  for _ in 0..900 {
+    if world.tipping.phase == phase { return }
+    world.step(Temper {}, 33_333)
+  }
+
+  panic("the tree was never {phase.name}")
+}
+
+fn ripen_side(edit world: World, side: F32) {
+  world.brush(Stroke { from: vec2(side * 32, 60), to: vec2(side * 42, 36), radius: 12 })
+}
+
 test "the herd fills the tree, and the top keeps passing from bough to bough" {
+  set_time_limit(2m)
   var world = World(1), changes = 0
   for _ in 0..900 {
     top = world.tree.limbs[world.ambition.summit].bough
@@ -14,7 +32,43 @@ test "ripe fruit draws most of the herd out along its side" {
   set_time_limit(2m)
   side = each(F32(-1), F32(1))
   var world = World(1)
-  world.brush(Stroke { from: vec2(side * 32, 60), to: vec2(side * 40, 40), radius: 12 })
-  for _ in 0..150 { world.step(Temper {}, 33_333) }
+  ripen_side(edit world, side)
+  run_for(edit world, 5)
   expect world.herd.goats.count(goat => world.wood.poses[goat.goal.limb].tip.x * side > 15) > 15_000
+}
+
+test "a laden crown touches down, the nearest step off, and the rest are thrown and come back" {
+  set_time_limit(4m)
+  (seed, side) = each((u32(1), F32(1)), (u32(2), F32(-1)))
+  var world = World(seed)
+  ripen_side(edit world, side)
+  run_until(edit world, :resting)
+  touch = world.wood.poses[world.wood.lowest_of(world.tree.twigs)].tip
+  expect -1.5 < touch.y <= 0 and touch.x * side > 20
+
+  lowest = List
+    .filled_by(herd.head_count, id => id)
+    .filter(id => world.herd.goats[id].place is :perched(_, _) and world.stance_of(id).feet.y < 5)
+  run_until(edit world, :whipping)
+  expect lowest.size > 20 and lowest.all(id => world.herd.goats[id].limb() is none)
+  expect world.herd.census().in_tree > 9000
+
+  run_for(edit world, 1)
+  expect world.herd.goats.count(
+    goat => goat.place is :flying(flight) and flight.arc.velocity.x * side < 0
+  ) > 8000
+  expect world.fruit.ripe.is_empty()
+
+  run_for(edit world, 25)
+  expect world.tipping.count == 1
+  expect world.herd.census().in_tree > 17_000
+  expect world.wood.height(world.wood.lowest_of(world.tree.twigs)) > 15
+}
+
+test "the same fruit doesn't tip stiff wood" {
+  set_time_limit(2m)
+  var world = World(1)
+  ripen_side(edit world, 1)
+  run_for(edit world, 30, Temper { spring: 0 })
+  expect world.tipping.count == 0
 }

@@ -1,0 +1,64 @@
+// A tipping: the crown touches the earth, the nearest goats step off, and the tree whips upright
+// and throws the rest.
+import shading { Vec2, fract, mix, vec2 }
+import ./dice { Dice }
+import ./herd { GoatId }
+import ./tree { Tree }
+import ./wood { Wood }
+
+const resting_seconds: F32 = 1.3
+const whipping_seconds: F32 = 2
+
+// A goat that's nearer than this to the earth steps off, in meters.
+const step_down: F32 = 9
+
+// A goat keeps its footing on wood that's slower than this, in meters a second.
+const grip: F32 = 14
+
+pub type Phase = standing | resting | whipping
+
+// The last step lasted from `before` to `now`, in seconds since the phase began.
+pub type Tipping {
+  pub readonly phase: Phase = :standing,
+  pub readonly count: Size = 0,
+  before: F32 = 0,
+  now: F32 = 0,
+}
+
+pub fn Tipping.new() -> Tipping { Tipping {} }
+
+pub fn Tipping.advance(edit self, tree: Tree, wood: Wood, seconds: F32) {
+  next: Phase = match @phase {
+    :standing if wood.height(wood.lowest_of(tree.twigs)) <= 0 => :resting
+    :resting if @now >= resting_seconds => :whipping
+    :whipping if @now >= whipping_seconds => :standing
+    else => @phase
+  }
+
+  if @phase == :resting and next == :whipping { @count += 1 }
+  @before = if next == @phase { @now } else { 0 }
+  @now = @before + seconds
+  @phase = next
+}
+
+// How long a goat holds on, from 0 for the first to let go to 1 for the last. The wood points
+// another way at each moment of its swing, so this is what spreads the goats into a fan.
+pub fn nerve_of(id: GoatId) -> F32 { fract(F32(id) * 0.0569840) }
+
+// Each goat has one moment in the rest, and one in the whip, when it may leave the tree.
+pub fn Tipping.is_moment_of(self, id: GoatId) -> Bool {
+  match @phase {
+    :standing => false
+    :resting => @before <= nerve_of(id) * resting_seconds < @now
+    :whipping => @before <= mix(0.16, 0.72, nerve_of(id)) < @now
+  }
+}
+
+// The velocity with which a goat leaves when its moment comes, or none if it stays on.
+pub fn Tipping.departure(self, feet: Vec2, wood_velocity: Vec2, edit dice: Dice) -> Vec2? {
+  match @phase {
+    :resting if feet.y < step_down => vec2(feet.x.sign() * dice.between(-4, 22), dice.between(2, 9))
+    :whipping if wood_velocity.length() > grip => wood_velocity * dice.between(0.9, 1)
+    else => none
+  }
+}
