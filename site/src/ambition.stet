@@ -7,9 +7,6 @@ import ./herd { GoatId, Herd, head_count }
 import ./tree { Tree }
 import ./wood { Wood }
 
-// Another bough has to be this many meters higher before the herd will call it the top.
-const clear_lead: F32 = 0.8
-
 // What a goat sees when it looks about.
 pub data Outlook { tree: read Tree, wood: read Wood, fruit: read Fruit }
 
@@ -17,6 +14,7 @@ pub data Outlook { tree: read Tree, wood: read Wood, fruit: read Fruit }
 // that is, and `looks_due` carries the fraction of a turn from one step to the next.
 pub type Ambition {
   pub readonly summit: Size,
+  denial: F32 = 0,
   next_to_look: GoatId = 0,
   looks_due: F32 = 0,
   dice: Dice,
@@ -26,10 +24,13 @@ pub fn Ambition.new(tree: Tree, wood: Wood, dice: Dice) -> Ambition {
   Ambition { summit: wood.highest_of(tree.twigs), dice }
 }
 
-pub fn Ambition.find_top(edit self, tree: Tree, wood: Wood) {
+// When another bough has become the highest, a stubborn herd denies it for a while. That gives the
+// goats time to arrive, and to weigh their bough right down.
+pub fn Ambition.find_top(edit self, tree: Tree, wood: Wood, stubbornness: F32, seconds: F32) {
   holder = wood.highest_of(tree.bough_of(@summit))
   rival = wood.highest_of(tree.twigs)
-  @summit = if wood.height(rival) > wood.height(holder) + clear_lead { rival } else { holder }
+  @denial = if rival == holder { 0 } else { @denial + seconds }
+  @summit = if @denial > mix(0.5, 12, stubbornness * stubbornness) { rival } else { holder }
 }
 
 // The more stubborn the goats are, from 0 to 1, the longer each goes without looking up.
@@ -40,7 +41,7 @@ pub fn Ambition.stir(
   stubbornness: F32,
   seconds: F32,
 ) {
-  @looks_due += F32(head_count) * seconds / mix(1, 18, stubbornness * stubbornness)
+  @looks_due += F32(head_count) * seconds / mix(1, 7, stubbornness * stubbornness)
   while @looks_due >= 1 {
     id = @next_to_look
     if @is_restless(id, herd.goats[id].goal, outlook) { herd.send(id, @choose(id, outlook)) }
@@ -55,7 +56,7 @@ fn Ambition.is_restless(edit self, id: GoatId, goal: Perch, outlook: Outlook) ->
   }
 
   if @dice.roll() < outlook.fruit.temptation() { return true }
-  if is_short_sighted(id) { return @dice.roll() < 0.12 }
+  if is_short_sighted(id) { return @dice.roll() < 0.04 }
   outlook.tree.limbs[goal.limb].bough != outlook.tree.limbs[@summit].bough
 }
 

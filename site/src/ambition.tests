@@ -25,10 +25,10 @@ fn turned_in_a_second(stubbornness: F32) -> Int {
 
 test "a fickle herd turns toward the top at once, and a stubborn one hardly does" {
   expect turned_in_a_second(0) > 11_000
-  expect 400 < turned_in_a_second(1) < 1000
+  expect 1200 < turned_in_a_second(1) < 2500
 }
 
-test "the herd picks a new top when the old one sinks" {
+test "when the top sinks, a stubborn herd denies it and a fickle one picks another" {
   tree = growth.grow(1)
   var wood = Wood(tree), loads = List.filled(tree.limbs.size, 0)
   var ambition = Ambition(tree, wood, Dice(1))
@@ -36,7 +36,10 @@ test "the herd picks a new top when the old one sinks" {
   for twig in first { loads[twig] = 900 }
   for _ in 0..100 { wood.bear(tree, loads, 0.5, 0.03) }
 
-  ambition.find_top(tree, wood)
+  ambition.find_top(tree, wood, 1, 2)
+  expect first.has(ambition.summit)
+
+  ambition.find_top(tree, wood, 0, 0.01)
   expect not first.has(ambition.summit)
   expect ambition.summit == wood.highest_of(tree.twigs)
 }

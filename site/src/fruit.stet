@@ -4,7 +4,7 @@ import ./tree { Tree }
 import ./wood { Wood }
 
 // A kilogram of goat eats this share of a twig's crop in a second.
-const appetite: F32 = 0.00011
+const appetite: F32 = 0.00006
 
 // Fruit that nobody eats drops off after this many seconds.
 const keeping_time: F32 = 60

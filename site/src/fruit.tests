@@ -26,9 +26,9 @@ test "goats strip the twig that they stand on, and the rest drops in time" {
   fruit.graze(loads, 0.01)
   at_first = fruit.ripe
   loads[at_first[0]] = 500
-  for _ in 0..200 { fruit.graze(loads, 0.1) }
+  for _ in 0..250 { fruit.graze(loads, 0.1) }
   expect fruit.ripe == at_first[1..]
 
-  for _ in 0..410 { fruit.graze(loads, 0.1) }
+  for _ in 0..360 { fruit.graze(loads, 0.1) }
   expect fruit.ripe.is_empty()
 }

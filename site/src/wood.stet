@@ -95,13 +95,13 @@ fn sag_under(weight: F32, overhang: F32, limb: Limb, is_trunk: Bool, spring: F32
 
   // Argan wood is crooked, so even an upright bough bows under a crowd, and its kinks close up.
   uprightness = max(limb.angle.sin(), 0)
-  curve = 0.3 * tanh(burden * (leverage * 0.35 + limb.crook * uprightness * 0.25))
-  Sag { bend: -limb.length / reach * curve, squash: 0.28 * uprightness * tanh(burden * 0.3) }
+  curve = 0.36 * tanh(burden * (leverage * 0.22 + limb.crook * uprightness * 0.24))
+  Sag { bend: -limb.length / reach * curve, squash: 0.34 * uprightness * tanh(burden * 0.3) }
 }
 
 // The trunk hardly minds an ordinary crowd, but gives way once the herd is all on one side.
 fn trunk_curve(strain: F32) -> F32 {
-  mix(1.2, 9, smoothstep(0.15, 0.6, strain.abs())) * tanh(strain * 0.6)
+  mix(3.2, 10, smoothstep(0.25, 0.65, strain.abs())) * tanh(strain * 0.6)
 }
 
 // `rate` is in radians a second, and a `damping` of 1 is just enough to prevent any overshoot.

@@ -60,7 +60,7 @@ pub fn World.brush(edit self, stroke: Stroke) { @fruit.ripen(stroke, @tree, @woo
 pub fn World.step(edit self, temper: Temper, step: Step) {
   seconds = flight.to_seconds(step)
   @seconds += seconds
-  @ambition.find_top(@tree, @wood)
+  @ambition.find_top(@tree, @wood, temper.stubbornness, seconds)
   outlook = Outlook { tree: @tree, wood: @wood, fruit: @fruit }
   @ambition.stir(edit @herd, outlook, temper.stubbornness, seconds)
   @herd.walk(@tree, step)
@@ -91,7 +91,7 @@ fn World.shed_goats(edit self) {
 
 // A goat that finds its perch full tries another, unless it loses its footing in the scuffle.
 fn World.turn_away(edit self, id: GoatId) {
-  if @dice.roll() < 0.06 {
+  if @dice.roll() < 0.15 {
     from = @stance_of(id).feet
     velocity = vec2(from.x * 0.4 + @dice.between(-8, 8), @dice.between(4, 14))
     @herd.launch(id, Flight.new(id, Arc { from, velocity }, 300))
