@@ -55,8 +55,11 @@ fn Ambition.is_restless(edit self, id: GoatId, goal: Perch, outlook: Outlook) ->
     return @dice.roll() > outlook.fruit.temptation() * 1.1
   }
 
+  if is_short_sighted(id) {
+    return @dice.roll() < 0.04 + outlook.fruit.temptation() * 0.15
+  }
+
   if @dice.roll() < outlook.fruit.temptation() { return true }
-  if is_short_sighted(id) { return @dice.roll() < 0.04 }
   outlook.tree.limbs[goal.limb].bough != outlook.tree.limbs[@summit].bough
 }
 

@@ -4,8 +4,8 @@ import shading { Vec2, exp, vec2 }
 import ./ground
 
 // A goat is woolly, so the air soon slows it. That gives each arc the droop of a feather.
-const drag: F32 = 0.8
-const sinking = vec2(0, -34)
+const drag: F32 = 0.65
+const sinking = vec2(0, -27)
 const longest_seconds: F32 = 30
 
 // The length of one step of the world, in microseconds.

@@ -47,7 +47,10 @@ pub fn Wood.rest(edit self, tree: Tree) {
 
 // The wood springs back toward the shape that it grew in, whoever is still aboard.
 pub fn Wood.recoil(edit self, tree: Tree, spring: F32, seconds: F32) {
-  for edit pose in @poses { pose.swing_toward(Sag {}, mix(2, 2.7, spring), 0.3, seconds) }
+  for edit pose in @poses {
+    pose.swing_toward(Sag {}, mix(2.6, 3.4, spring), 0.3, seconds)
+  }
+
   @join_limbs(tree)
 }
 
@@ -95,13 +98,14 @@ fn sag_under(weight: F32, overhang: F32, limb: Limb, is_trunk: Bool, spring: F32
 
   // Argan wood is crooked, so even an upright bough bows under a crowd, and its kinks close up.
   uprightness = max(limb.angle.sin(), 0)
-  curve = 0.36 * tanh(burden * (leverage * 0.22 + limb.crook * uprightness * 0.24))
-  Sag { bend: -limb.length / reach * curve, squash: 0.34 * uprightness * tanh(burden * 0.3) }
+  suppleness = mix(0.38, 0.15, smoothstep(60, 250, F32(limb.tips)))
+  curve = suppleness * tanh(burden * (leverage * 0.16 + limb.crook * uprightness * 0.26))
+  Sag { bend: -limb.length / reach * curve, squash: 0.4 * uprightness * tanh(burden * 0.3) }
 }
 
 // The trunk hardly minds an ordinary crowd, but gives way once the herd is all on one side.
 fn trunk_curve(strain: F32) -> F32 {
-  mix(3.2, 10, smoothstep(0.25, 0.65, strain.abs())) * tanh(strain * 0.6)
+  mix(3.2, 11, smoothstep(0.22, 0.55, strain.abs())) * tanh(strain * 0.6)
 }
 
 // `rate` is in radians a second, and a `damping` of 1 is just enough to prevent any overshoot.

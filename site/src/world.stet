@@ -8,6 +8,7 @@ import ./goat { Goat, Perch, Place }
 import ./ground
 import ./growth
 import ./herd { GoatId, Herd }
+import ./plumes { Plumes }
 import ./stance { Stance }
 import ./tipping { Tipping }
 import ./towers
@@ -24,6 +25,7 @@ pub type World {
   pub readonly herd: Herd,
   pub readonly ambition: Ambition,
   pub readonly tipping: Tipping = Tipping(),
+  pub readonly plumes: Plumes = Plumes(),
   pub readonly seconds: F64 = 0.0,
   dice: Dice,
 }
@@ -83,9 +85,13 @@ fn World.shed_goats(edit self) {
     if not @tipping.is_moment_of(id) { continue }
     limb = @herd.goats[id].limb() else continue
     from = @stance_of(id).feet
-    velocity = @tipping.departure(from, @wood.poses[limb].velocity, edit @dice) else continue
+    velocity = @tipping.departure(id, from, @wood.poses[limb].velocity, edit @dice) else continue
     spin = i16((velocity.x * -6).to_int_clamped(-700, 700))
-    @herd.launch(id, Flight.new(id, Arc { from, velocity }, spin))
+    thrown = Flight.new(id, Arc { from, velocity }, spin)
+    @herd.launch(id, thrown)
+    if @tipping.phase == :whipping {
+      @plumes.trace(u32(@tipping.count), id, thrown, F32(@seconds))
+    }
   }
 }
 
@@ -93,7 +99,7 @@ fn World.shed_goats(edit self) {
 fn World.turn_away(edit self, id: GoatId) {
   if @dice.roll() < 0.15 {
     from = @stance_of(id).feet
-    velocity = vec2(from.x * 0.4 + @dice.between(-8, 8), @dice.between(4, 14))
+    velocity = vec2(from.x * 0.3 + @dice.between(-8, 8), @dice.between(4, 14))
     @herd.launch(id, Flight.new(id, Arc { from, velocity }, 300))
   }
 

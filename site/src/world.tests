@@ -58,6 +58,10 @@ test "a laden crown touches down, the nearest step off, and the rest are thrown 
     goat => goat.place is :flying(flight) and flight.arc.velocity.x * side < 0
   ) > 8000
   expect world.fruit.ripe.is_empty()
+  expect world.plumes.threads.size > 300
+  for thread in world.plumes.threads[..20] {
+    expect world.herd.goats.any(goat => goat.place is :flying(flight) and flight.arc == thread.arc)
+  }
 
   run_for(edit world, 25)
   expect world.tipping.count == 1

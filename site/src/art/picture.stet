@@ -8,14 +8,18 @@ import ./foliage
 import ./goats
 import ./landscape
 import ./stage { Stage }
+import ./threads
 import ./timber
 
 pub fn draw(canvas: HTMLCanvasElement, world: World, view: Camera2d) {
   frame = Frame.new(canvas)
-  stage = Stage { view, pixel: view.size.x / F32(frame.width), time: F32(world.seconds) }
+  pixel_size = view.size.x / F32(frame.width)
+  hairline = max(pixel_size, view.size.y.abs() / 1100)
+  stage = Stage { view, pixel: pixel_size, hairline, time: F32(world.seconds) }
   frame.render_to_screen(black, (edit pass) => {
     pass.camera = view
     pass.fill(pixel => landscape.color_at(pixel.position_2d(), stage))
+    threads.draw(edit pass, world.plumes.threads, stage)
     draw_tree(edit pass, world, stage)
     draw_goats(edit pass, world, stage)
   })

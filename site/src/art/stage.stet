@@ -2,8 +2,9 @@
 // share.
 import shading { Camera2d, Vec2, mix, rgb, saturate, vec2 }
 
-// `pixel` is the width of one pixel, in meters.
-pub data Stage { view: Camera2d, pixel: F32, time: F32 }
+// `pixel` is the width of one pixel, in meters. `hairline` is that of the finest line, which is
+// more than a pixel on a dense screen.
+pub data Stage { view: Camera2d, pixel: F32, hairline: F32, time: F32 }
 
 pub const sun = vec2(-84, 27)
 pub const toward_sun = vec2(-0.93, 0.37)
