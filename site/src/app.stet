@@ -3,8 +3,8 @@ import browser
 import gpu
 import graphics
 import ./art/picture
-import ./camera
 import ./flight
+import ./hand
 import ./world { Temper, World }
 
 var screen: HTMLCanvasElement? = none
@@ -24,19 +24,32 @@ task find_gpu {
 }
 
 task play {
-  run while @has_gpu == true and @screen is some(canvas)
+  run while @screen is some(canvas)
 
   var world = World(1)
   var last_frame = await Window.next_frame()
+  hand.reset(fit(canvas))
   loop {
     now = await Window.next_frame()
 
     // A hidden tab gets no frames, so the gap is limited.
-    world.step(Temper {}, ((now - last_frame) * 1000.0).to_int_clamped(1, flight.longest_step))
+    seconds = F32(min(now - last_frame, 100.0) / 1000.0)
     last_frame = now
-    graphics.resize_to_display(canvas)
-    picture.draw(canvas, world, camera.whole_view(F32(canvas.width) / F32(max(canvas.height, 1))))
+
+    // The world waits while there's no GPU. None of it is kept there, so nothing is lost.
+    if @has_gpu != true { continue }
+
+    step = (seconds * hand.lens.time_scale() * 1e6).to_int_clamped(1, flight.longest_step)
+    world.step(Temper {}, step)
+    hand.track(world, fit(canvas), seconds)
+    picture.draw(canvas, world, hand.lens.view())
   }
+}
+
+// Sizes the canvas to the window, and returns its width over its height.
+fn fit(canvas: HTMLCanvasElement) -> F32 {
+  graphics.resize_to_display(canvas)
+  F32(max(canvas.width, 1)) / F32(max(canvas.height, 1))
 }
 
 view Page() {
@@ -45,6 +58,11 @@ view Page() {
       role="img"
       aria-label="Twenty thousand goats climb an enormous argan tree, which bends under them."
       on.mount={@screen = element}
+      on.pointerdown={hand.press(event)}
+      on.pointermove={hand.move(event)}
+      on.pointerup={hand.lift(event)}
+      on.pointercancel={hand.lift(event)}
+      on.wheel={hand.turn_wheel(event)}
     ></canvas>
     if @has_gpu == false { <p>"This page needs WebGPU."</p> }
   </main>

@@ -1,6 +1,6 @@
-import test_tabs { open_tab }
+import test_tabs { css, open_tab }
 import ./ground
-import ./viewing { color_of, is_bark, is_leaf, is_white_goat, open_world, patch }
+import ./viewing { color_of, is_bark, is_leaf, is_white_goat, open_world, patch, pixel_of, watch }
 
 with test_tabs
 
@@ -43,4 +43,23 @@ test "goats bead the crown, and stream along the trails in white, brown and blac
   expect on_trail.count(color => color.r < 70) >= 3
   expect patch(tab, 2.0, 68.0, 8.0).count(is_white_goat) >= 3
   expect patch(tab, 0.0, -16.0, 8.0).count(is_white_goat) == 0
+}
+
+test "a pinch zooms in on what's between the fingers, and the wheel zooms out again" {
+  set_time_limit(5m)
+  tab = open_world()
+  expect color_of(tab, -84.0, 42.0).g < 200
+
+  (column, row) = pixel_of(-84.0, 28.0)
+  tab.finger_down(css("canvas"), column, row - 15.0, finger: 1)
+  tab.finger_down(css("canvas"), column, row + 15.0, finger: 2)
+  tab.finger_move(css("canvas"), column, row - 120.0, finger: 1)
+  tab.finger_move(css("canvas"), column, row + 120.0, finger: 2)
+  tab.cancel_touch()
+  watch(tab, 100ms)
+  expect color_of(tab, -84.0, 42.0).g > 210
+
+  for _ in 0..12 { tab.scroll_by(css("canvas"), 0.0, 100.0) }
+  watch(tab, 100ms)
+  expect color_of(tab, -84.0, 42.0).g < 200
 }

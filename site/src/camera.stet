@@ -1,9 +1,49 @@
-// The part of the world that the window shows.
-import shading { Camera2d, vec2 }
+// The part of the world that the window shows. A `uv` is a place in the window, from (0, 0) at its
+// top left to (1, 1).
+import shading { Camera2d, Vec2, clamp, exp, mix, smoothstep, vec2 }
 
-// The whole scene, in a window whose width over its height is `aspect`. The view's height is
-// negative, since the world's y runs up.
-pub fn whole_view(aspect: F32) -> Camera2d {
-  height = max(130, 150 / aspect)
-  Camera2d { top_left: vec2(-0.5 * aspect, 0.8) * height, size: vec2(aspect, -1) * height }
+const closest: F32 = 3
+
+// `height` is how many meters the window shows from top to bottom.
+pub data Shot { center: Vec2, height: F32 }
+
+// `aspect` is the window's width over its height.
+pub data Camera { shot: Shot, aspect: F32 }
+
+pub fn Camera.new(aspect: F32) -> Camera { Camera { shot: tree_shot(aspect), aspect } }
+
+pub fn tree_shot(aspect: F32) -> Shot { standing_shot(max(130, 135 / aspect)) }
+
+// This one has room for the plumes, and is as far back as the camera goes.
+pub fn sky_shot(aspect: F32) -> Shot { standing_shot(max(168, 175 / aspect)) }
+
+// The foot of the tree is a fifth of the way up the window, or more in a tall one.
+fn standing_shot(height: F32) -> Shot { Shot { center: vec2(0, min(height * 0.3, 52)), height } }
+
+// The view's height is negative, since the world's y runs up.
+pub fn Camera.view(self) -> Camera2d {
+  size = vec2(@aspect, -1) * @shot.height
+  Camera2d { top_left: @shot.center - size / 2, size }
 }
+
+pub fn Camera.place_at(self, uv: Vec2) -> Vec2 { @view().top_left + uv * @view().size }
+
+// Magnifies the picture by `scale`, and moves what was at `from` in the window to `to`. It stops at
+// the edges of the widest shot.
+pub fn Camera.drag(edit self, from: Vec2, to: Vec2, scale: F32) {
+  (held, widest) = (@place_at(from), sky_shot(@aspect))
+  @shot.height = clamp(@shot.height / max(scale, 0.001), closest, widest.height)
+  wanted = @shot.center + held - @place_at(to)
+  slack = vec2(@aspect, 1) * ((widest.height - @shot.height) / 2)
+  @shot.center = wanted.max(widest.center - slack).min(widest.center + slack)
+}
+
+// The center moves faster than the zoom, so that the subject stays in the window on the way.
+pub fn Camera.glide(edit self, goal: Shot, seconds: F32) {
+  rate: F32 = if goal.height < @shot.height * 1.001 { 9 } else { 2.5 * @shot.height / goal.height }
+  @shot.center = goal.center.mix(@shot.center, exp(-rate * seconds))
+  @shot.height = goal.height * (@shot.height / goal.height).pow(exp(-2.5 * seconds))
+}
+
+// How fast time runs. It slows as the camera closes in, or a goat would be past in a blink.
+pub fn Camera.time_scale(self) -> F32 { mix(0.2, 1, smoothstep(5, 70, @shot.height)) }
