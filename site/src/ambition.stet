@@ -1,5 +1,5 @@
 // What the goats want, which is to stand higher than the others.
-import shading { mix }
+import shading { Vec2, mix }
 import ./dice { Dice }
 import ./fruit { Fruit }
 import ./goat { Perch, spots_on_a_limb }
@@ -10,10 +10,12 @@ import ./wood { Wood }
 // What a goat sees when it looks about.
 pub data Outlook { tree: read Tree, wood: read Wood, fruit: read Fruit }
 
-// `summit` is the highest twig of the top bough. The goats take turns at looking up to see where
-// that is, and `looks_due` carries the fraction of a turn from one step to the next.
+// `summit` is the highest twig of the top bough, and `beacon` glides after it. The goats take turns
+// at looking up to see where it is, and `looks_due` carries the fraction of a turn from one step to
+// the next.
 pub type Ambition {
   pub readonly summit: Size,
+  pub readonly beacon: Vec2,
   denial: F32 = 0,
   next_to_look: GoatId = 0,
   looks_due: F32 = 0,
@@ -21,7 +23,8 @@ pub type Ambition {
 }
 
 pub fn Ambition.new(tree: Tree, wood: Wood, dice: Dice) -> Ambition {
-  Ambition { summit: wood.highest_of(tree.twigs), dice }
+  summit = wood.highest_of(tree.twigs)
+  Ambition { summit, beacon: wood.poses[summit].tip, dice }
 }
 
 // When another bough has become the highest, a stubborn herd denies it for a while. That gives the
@@ -31,6 +34,7 @@ pub fn Ambition.find_top(edit self, tree: Tree, wood: Wood, stubbornness: F32, s
   rival = wood.highest_of(tree.twigs)
   @denial = if rival == holder { 0 } else { @denial + seconds }
   @summit = if @denial > mix(0.5, 12, stubbornness * stubbornness) { rival } else { holder }
+  @beacon = @beacon.mix(wood.poses[@summit].tip, 5 * seconds)
 }
 
 // The more stubborn the goats are, from 0 to 1, the longer each goes without looking up.

@@ -39,10 +39,11 @@ task play {
     // The world waits while there's no GPU. None of it is kept there, so nothing is lost.
     if @has_gpu != true { continue }
 
+    if hand.take_stroke() is some(stroke) { world.brush(stroke) }
     step = (seconds * hand.lens.time_scale() * 1e6).to_int_clamped(1, flight.longest_step)
     world.step(Temper {}, step)
     hand.track(world, fit(canvas), seconds)
-    picture.draw(canvas, world, hand.lens.view())
+    picture.draw(canvas, world, hand.lens.view(), hand.brush())
   }
 }
 
@@ -61,7 +62,9 @@ view Page() {
       on.pointerdown={hand.press(event)}
       on.pointermove={hand.move(event)}
       on.pointerup={hand.lift(event)}
-      on.pointercancel={hand.lift(event)}
+      on.pointercancel={hand.cancel(event)}
+      on.pointerleave={hand.leave()}
+      on.contextmenu={event.prevent_default()}
       on.wheel={hand.turn_wheel(event)}
     ></canvas>
     if @has_gpu == false { <p>"This page needs WebGPU."</p> }

@@ -1,6 +1,8 @@
 import test_tabs { css, open_tab }
 import ./ground
-import ./viewing { color_of, is_bark, is_leaf, is_white_goat, open_world, patch, pixel_of, watch }
+import ./viewing {
+  color_of, is_bark, is_fruit, is_leaf, is_white_goat, open_world, paint, patch, pixel_of, watch,
+}
 
 with test_tabs
 
@@ -62,4 +64,26 @@ test "a pinch zooms in on what's between the fingers, and the wheel zooms out ag
   for _ in 0..12 { tab.scroll_by(css("canvas"), 0.0, 100.0) }
   watch(tab, 100ms)
   expect color_of(tab, -84.0, 42.0).g < 200
+}
+
+test "the brush has an outline, and turns the fruit gold along its stroke alone" {
+  set_time_limit(5m)
+  tab = open_world()
+  expect patch(tab, 30.0, 52.0, 11.0).count(is_fruit) == 0
+
+  paint(tab, (30.0, 30.0), (30.0, 85.0))
+  watch(tab, 500ms)
+  expect patch(tab, 30.0, 52.0, 11.0).count(is_fruit) >= 4
+  expect patch(tab, -30.0, 52.0, 11.0).count(is_fruit) == 0
+  expect color_of(tab, 30.0, 97.3).r > color_of(tab, 30.0, 99.0).r + 60
+}
+
+test "a star hangs over the highest twig" {
+  set_time_limit(5m)
+  tab = open_world()
+  var twin = World(1)
+  for _ in 0..4 { twin.step(Temper {}, 33_333) }
+  top = twin.ambition.beacon
+  expect top.y.is_near(twin.wood.height(twin.wood.highest_of(twin.tree.twigs)), 1)
+  expect patch(tab, top.x, top.y + 5, 1.5).count(color => color.r > 240 and color.g > 220) >= 10
 }

@@ -1,7 +1,9 @@
 // What a mouse or fingers do to the picture.
 import shading { Vec2, vec2 }
 import extra/gestures
+import ./art/markers { Circle }
 import ./camera { Camera }
+import ./fruit { Stroke }
 import ./world { World }
 
 // What the camera keeps to. It's `free` once a person has moved it.
@@ -11,16 +13,56 @@ pub var lens = Camera(1.6)
 pub var subject = Subject.scene
 var pointers = gestures.Pointers.new()
 
-pub fn press(event: PointerEvent) { @pointers.press(event) }
+// Where the brush is in the window, and where its stroke had got to at the last frame.
+var cursor: Vec2? = none
+var stroke_start: Vec2? = none
+var is_panning = false
+var is_hovering = false
 
-// Two fingers move the camera, and so does a drag with Shift held.
-pub fn move(event: PointerEvent) {
-  if @pointers.move(event) is some(motion) and (motion.pointer_count > 1 or event.shift) {
-    steer(motion, event)
-  }
+pub fn press(event: PointerEvent) {
+  @pointers.press(event)
+  @is_panning = @pointers.count() > 1 or event.button != 0 or event.shift
+  @cursor = uv_of(event.x, event.y, event)
+
+  // A finger may be the first of a pinch, so it doesn't paint until it moves or lifts.
+  if not @is_panning and not event.touch { @stroke_start = @cursor }
 }
 
-pub fn lift(event: PointerEvent) { @pointers.cancel(event) }
+// A plain drag paints. Two fingers move the camera, as does a drag with Shift or another button.
+pub fn move(event: PointerEvent) {
+  if @pointers.move(event) is some(motion) {
+    if @is_panning {
+      steer(motion, event)
+    } else if @stroke_start is none {
+      @stroke_start = @cursor
+    }
+  }
+
+  @cursor = uv_of(event.x, event.y, event)
+  @is_hovering = true
+}
+
+pub fn lift(event: PointerEvent) {
+  if @pointers.lift(event) and not @is_panning { @stroke_start = @cursor }
+}
+
+pub fn cancel(event: PointerEvent) { @pointers.cancel(event) }
+
+pub fn leave() { @is_hovering = false }
+
+// The brush keeps its size in the window, so zooming in makes it finer.
+fn brush_radius() -> F32 { min(@lens.shot.height * 0.095, 13) }
+
+pub fn brush() -> Circle? {
+  if not @is_hovering { return none }
+  Circle { center: @lens.place_at(try @cursor), radius: brush_radius() }
+}
+
+// What has been painted since the last call.
+pub fn take_stroke() -> Stroke? {
+  from = @lens.place_at(try @stroke_start.take())
+  Stroke { from, to: @lens.place_at(try @cursor), radius: brush_radius() }
+}
 
 pub fn turn_wheel(event: PointerEvent) {
   event.prevent_default()

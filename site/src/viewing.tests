@@ -41,3 +41,14 @@ pub fn is_bark(color: TestColor) -> Bool {
 }
 
 pub fn is_white_goat(color: TestColor) -> Bool { color.r > 195 and color.g > 180 and color.b > 160 }
+
+pub fn is_fruit(color: TestColor) -> Bool { color.r > 225 and color.g > 150 and color.b < 90 }
+
+// Drags the brush in a straight line between two places in the world.
+pub fn paint(tab: BrowserTab, from: (F64, F64), to: (F64, F64)) {
+  (start, end) = (pixel_of(from.0, from.1), pixel_of(to.0, to.1))
+  tab.point_at(css("canvas"), start.0, start.1)
+  tab.pointer_down()
+  tab.point_at(css("canvas"), end.0, end.1)
+  tab.pointer_up()
+}

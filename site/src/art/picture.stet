@@ -2,16 +2,18 @@
 import browser
 import gpu
 import graphics { Frame, RenderPass }
-import shading { Camera2d, black }
+import shading { Camera2d, black, vec2 }
 import ../world { World }
+import ./berries
 import ./foliage
 import ./goats
 import ./landscape
+import ./markers { Circle }
 import ./stage { Stage }
 import ./threads
 import ./timber
 
-pub fn draw(canvas: HTMLCanvasElement, world: World, view: Camera2d) {
+pub fn draw(canvas: HTMLCanvasElement, world: World, view: Camera2d, brush: Circle?) {
   frame = Frame.new(canvas)
   pixel_size = view.size.x / F32(frame.width)
   hairline = max(pixel_size, view.size.y.abs() / 1100)
@@ -22,6 +24,7 @@ pub fn draw(canvas: HTMLCanvasElement, world: World, view: Camera2d) {
     threads.draw(edit pass, world.plumes.threads, stage)
     draw_tree(edit pass, world, stage)
     draw_goats(edit pass, world, stage)
+    draw_markers(edit pass, world, brush, stage)
   })
 }
 
@@ -46,10 +49,22 @@ fn draw_tree(edit pass: RenderPass, world: World, stage: Stage) {
   }
 
   pass.draw_quads(
+    twigs,
+    :alpha,
+    twig => berries.glow_quad(twig),
+    (pixel, _) => berries.glow_at(pixel.uv),
+  )
+  pass.draw_quads(
     wood,
     :alpha,
     limb => limb.quad(stage),
     (pixel, limb) => limb.color_at(pixel.position_2d(), stage),
+  )
+  pass.draw_quads(
+    twigs,
+    :alpha,
+    twig => berries.quad(twig),
+    (pixel, twig) => berries.color_at(pixel.position_2d(), twig, stage),
   )
 }
 
@@ -60,5 +75,24 @@ fn draw_goats(edit pass: RenderPass, world: World, stage: Stage) {
     :alpha,
     goat => goat.quad(),
     (pixel, goat) => goat.color_at(pixel.uv, stage),
+  )
+}
+
+fn draw_markers(edit pass: RenderPass, world: World, brush: Circle?, stage: Stage) {
+  radius = min(2.6, stage.view.size.y.abs() * 0.04)
+  top = Circle { center: world.ambition.beacon + vec2(0, 2.6 + radius), radius }
+  pass.draw_quads(
+    gpu.Buffer.of([top]),
+    :alpha,
+    star => star.quad(),
+    (pixel, star) => star.star_at(pixel.position_2d(), stage),
+  )
+
+  outline = brush else return
+  pass.draw_quads(
+    gpu.Buffer.of([outline]),
+    :alpha,
+    ring => ring.quad(),
+    (pixel, ring) => ring.outline_at(pixel.position_2d(), stage),
   )
 }

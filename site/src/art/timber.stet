@@ -15,6 +15,7 @@ pub data Stick {
   tip_radius: F32,
   run: F32 = 0,
   luck: F32 = 0,
+  blush: F32 = 0,
   is_twig: Bool = false,
 }
 
@@ -35,6 +36,7 @@ pub fn sticks(world: World) -> List<Stick> {
       tip_radius: limb.tip_radius,
       run,
       luck: shading.random(index),
+      blush: world.fruit.clusters[index].blush,
       is_twig: limb.is_twig(),
     })
   }
