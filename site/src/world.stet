@@ -10,6 +10,7 @@ import ./growth
 import ./herd { GoatId, Herd }
 import ./plumes { Plumes }
 import ./stance { Stance }
+import ./sunbeam { Sunbeam }
 import ./tipping { Tipping }
 import ./towers
 import ./tree { Tree }
@@ -27,6 +28,7 @@ pub type World {
   pub readonly tipping: Tipping = Tipping(),
   pub readonly plumes: Plumes = Plumes(),
   pub readonly seconds: F64 = 0.0,
+  sunbeam: Sunbeam = Sunbeam(),
   dice: Dice,
 }
 
@@ -57,7 +59,10 @@ fn first_place(id: GoatId, goal: Perch, tree: Tree, edit dice: Dice) -> Place {
 
 pub fn World.stance_of(self, id: GoatId) -> Stance { stance.of(id, @herd.goats[id], @tree, @wood) }
 
-pub fn World.brush(edit self, stroke: Stroke) { @fruit.ripen(stroke, @tree, @wood) }
+pub fn World.brush(edit self, stroke: Stroke) {
+  @fruit.ripen(stroke, @tree, @wood)
+  @sunbeam.put_off()
+}
 
 pub fn World.step(edit self, temper: Temper, step: Step) {
   seconds = flight.to_seconds(step)
@@ -71,13 +76,19 @@ pub fn World.step(edit self, temper: Temper, step: Step) {
   for id in towers.stack(edit @herd, @tree.limbs.size) { @turn_away(id) }
 
   loads = @herd.loads(@tree.limbs.size)
-  if @tipping.phase == :whipping { @fruit.shake_off() }
-  @fruit.graze(loads, seconds)
+  @tend_fruit(loads, seconds)
   match @tipping.phase {
     :standing => @wood.bear(@tree, loads, temper.spring, seconds)
     :resting => @wood.rest(@tree)
     :whipping => @wood.recoil(@tree, temper.spring, seconds)
   }
+}
+
+fn World.tend_fruit(edit self, loads: [Int], seconds: F32) {
+  @sunbeam.advance(seconds)
+  if @sunbeam.stroke() is some(stroke) { @fruit.ripen(stroke, @tree, @wood) }
+  if @tipping.phase == :whipping { @fruit.shake_off() }
+  @fruit.graze(loads, seconds)
 }
 
 fn World.shed_goats(edit self) {

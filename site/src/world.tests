@@ -15,7 +15,7 @@ fn ripen_side(edit world: World, side: F32) {
   world.brush(Stroke { from: vec2(side * 32, 60), to: vec2(side * 42, 36), radius: 12 })
 }
 
-test "the herd fills the tree, and the top keeps passing from bough to bough" {
+test "left alone, the herd chases the top from bough to bough, until the sun tips the tree" {
   set_time_limit(2m)
   var world = World(1), changes = 0
   for _ in 0..900 {
@@ -26,6 +26,10 @@ test "the herd fills the tree, and the top keeps passing from bough to bough" {
 
   expect changes >= 4
   expect world.herd.census().in_tree > 17_000
+  expect world.tipping.count == 0
+
+  run_for(edit world, 20)
+  expect world.tipping.count == 1
 }
 
 test "ripe fruit draws most of the herd out along its side" {
