@@ -5,7 +5,11 @@ import graphics
 import ./art/picture
 import ./flight
 import ./hand
-import ./world { Temper, World }
+import ./panel { Controls, Heading }
+import ./world { World }
+
+// The figures on the page change this often, in milliseconds, so that they can be read.
+const report_gap = 250.0
 
 var screen: HTMLCanvasElement? = none
 var has_gpu: Bool? = none
@@ -25,8 +29,9 @@ task find_gpu {
 
 task play {
   run while @screen is some(canvas)
+  restart on panel.seed
 
-  var world = World(1)
+  var world = World(panel.seed), next_report = 0.0
   var last_frame = await Window.next_frame()
   hand.reset(fit(canvas))
   loop {
@@ -41,9 +46,13 @@ task play {
 
     if hand.take_stroke() is some(stroke) { world.brush(stroke) }
     step = (seconds * hand.lens.time_scale() * 1e6).to_int_clamped(1, flight.longest_step)
-    world.step(Temper {}, step)
+    world.step(panel.temper, step)
     hand.track(world, fit(canvas), seconds)
     picture.draw(canvas, world, hand.lens.view(), hand.brush())
+    if now >= next_report {
+      panel.report(world)
+      next_report = now + report_gap
+    }
   }
 }
 
@@ -54,7 +63,7 @@ fn fit(canvas: HTMLCanvasElement) -> F32 {
 }
 
 view Page() {
-  <main>
+  <main class="dark">
     <canvas
       role="img"
       aria-label="Twenty thousand goats climb an enormous argan tree, which bends under them."
@@ -67,6 +76,7 @@ view Page() {
       on.contextmenu={event.prevent_default()}
       on.wheel={hand.turn_wheel(event)}
     ></canvas>
-    if @has_gpu == false { <p>"This page needs WebGPU."</p> }
+    <Heading/>
+    if @has_gpu == false { <p class="notice">"This page needs WebGPU."</p> } else { <Controls/> }
   </main>
 }

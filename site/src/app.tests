@@ -1,10 +1,23 @@
-import test_tabs { css, open_tab }
+import test_tabs { BrowserTab, becomes_true, css, open_tab, wait }
 import ./ground
+import ./world { Temper }
 import ./viewing {
   color_of, is_bark, is_fruit, is_leaf, is_white_goat, open_world, paint, patch, pixel_of, watch,
 }
 
 with test_tabs
+
+// The goats in the tree, on the ground and in the air, and then the plumes.
+fn tally(tab: BrowserTab) -> List<Int> {
+  tab.texts(css(".tally dd")).map(text => text.replace(",", "").to_int() else panic("not a number"))
+}
+
+// How many places on a line across the high sky aren't the blue of dusk.
+fn marks_in_the_sky(tab: BrowserTab) -> Int {
+  List
+    .filled_by(150, k => tab.color_at(css("canvas"), 300.0 + F64(k) * 2.0, 110.0))
+    .count(color => color.r > 90)
+}
 
 test "without WebGPU, the page says that it needs it" {
   expect open_tab("/").is_visible("This page needs WebGPU.")
@@ -86,4 +99,70 @@ test "a star hangs over the highest twig" {
   top = twin.ambition.beacon
   expect top.y.is_near(twin.wood.height(twin.wood.highest_of(twin.tree.twigs)), 1)
   expect patch(tab, top.x, top.y + 5, 1.5).count(color => color.r > 240 and color.g > 220) >= 10
+}
+
+test "brushing one side tips the tree, and the goats fly, land and leave a plume" {
+  set_time_limit(10m)
+  tab = open_world()
+  expect tab.is_visible("Brush one side of the crown to ripen its fruit.")
+  expect tab.texts(css(".tally dt")) == ["in the tree", "on the ground", "in the air", "plumes"]
+  expect tally(tab)[..3].sum() == 20_000 and tally(tab)[3] == 0
+
+  paint(tab, (34.0, 62.0), (44.0, 32.0))
+  expect becomes_true(30s, () => tab.has_text(css(".remark"), "The crown touches the earth"))
+  watch(tab, 900ms)
+  on_the_earth = List.filled_by(600, k => color_of(tab, 30.0 + F64(k) / 24.0, F64(k % 4)))
+  expect on_the_earth.count(is_fruit) >= 3
+  expect patch(tab, -35.0, 40.0, 8.0).count(is_leaf) == 0
+  expect marks_in_the_sky(tab) <= 2
+
+  wait(2s)
+  expect tally(tab)[2] > 12_000 and tally(tab)[..3].sum() == 20_000
+
+  // By now every goat is down, so what's left in the sky is thread.
+  watch(tab, 9s)
+  expect tally(tab)[1] > 5000 and tally(tab)[2] < 500 and tally(tab)[3] == 1
+  expect marks_in_the_sky(tab) > 50
+
+  tab.lose_gpu(1s)
+  watch(tab, 5s)
+  expect marks_in_the_sky(tab) > 50
+}
+
+test "with the wood set stiff, the same stroke doesn't tip the tree, and the page says why" {
+  set_time_limit(10m)
+  tab = open_world()
+  tab.type("Spring of the wood", "0")
+  paint(tab, (34.0, 62.0), (44.0, 32.0))
+  wait(1s)
+  expect tab.is_visible("They're coming, but this wood needs more spring to tip.")
+
+  wait(25s)
+  expect tally(tab)[3] == 0
+}
+
+test "stubborn goats crowd one bough until they tumble off it, and fickle ones don't" {
+  set_time_limit(10m)
+  stubbornness = each("0", "100")
+  tab = open_world()
+  tab.type("Stubbornness", stubbornness)
+  wait(12s)
+  expect (tally(tab)[2] > 200) == (stubbornness == "100")
+}
+
+test "another seed grows another tree, and the first seed grows the first again" {
+  set_time_limit(10m)
+  tab = open_world()
+  var crowns = List<List<Bool>>()
+  for seed in ["7", "8", "7"] {
+    tab.type("Seed", seed)
+    tab.press("enter")
+    watch(tab, 130ms)
+    crowns.push(patch(tab, -20.0, 52.0, 30.0).map(is_leaf))
+  }
+
+  expect crowns[0] != crowns[1] and crowns[0] == crowns[2]
+
+  tab.click("New tree")
+  expect tab.value("Seed") != "7"
 }
