@@ -26,6 +26,7 @@ footer label { width: 10.5rem; margin: 0; gap: 0; font-size: 0.8rem; font-weight
 footer .seed { display: flex; align-items: center; gap: 0.5rem; width: auto; }
 .seed input { width: 5.6rem; text-align: center; }
 .seed input, footer button { border: 1px solid #fff0d850; border-radius: 2rem; background: #2a0c1460; color: inherit; }
+.camera { min-width: 10.6rem; }
 footer button:hover { background: #2a0c14b0; }
 
 @media (max-width: 56rem) {

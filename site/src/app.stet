@@ -48,7 +48,7 @@ task play {
     step = (seconds * hand.lens.time_scale() * 1e6).to_int_clamped(1, flight.longest_step)
     world.step(panel.temper, step)
     hand.track(world, fit(canvas), seconds)
-    picture.draw(canvas, world, hand.lens.view(), hand.brush())
+    picture.draw(canvas, world, hand.lens.view(), hand.brush(), hand.followed_goat())
     if now >= next_report {
       panel.report(world)
       next_report = now + report_gap

@@ -166,3 +166,20 @@ test "another seed grows another tree, and the first seed grows the first again"
   tab.click("New tree")
   expect tab.value("Seed") != "7"
 }
+
+test "meeting the top goat fills the middle of the window with it, until you stand back" {
+  set_time_limit(10m)
+  tab = open_world()
+  tab.click("Meet the top goat")
+  watch(tab, 4s)
+
+  // Its flank is one coat from end to end, and that's white, brown or black.
+  flank = [495.0, 520.0, 545.0].map(column => tab.color_at(css("canvas"), column, 302.0))
+  expect flank[0] == flank[1] == flank[2]
+  expect flank[0].r > 140 or flank[0].b < 50
+  expect tab.color_at(css("canvas"), 200.0, 5.0) != flank[0]
+
+  tab.click("Stand back")
+  watch(tab, 4s)
+  expect color_of(tab, -84.0, 30.0).g > 210
+}

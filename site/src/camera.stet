@@ -17,6 +17,8 @@ pub fn tree_shot(aspect: F32) -> Shot { standing_shot(max(130, 135 / aspect)) }
 // This one has room for the plumes, and is as far back as the camera goes.
 pub fn sky_shot(aspect: F32) -> Shot { standing_shot(max(168, 175 / aspect)) }
 
+pub fn close_up(feet: Vec2) -> Shot { Shot { center: feet + vec2(0, 0.2), height: 4 } }
+
 // The foot of the tree is a fifth of the way up the window, or more in a tall one.
 fn standing_shot(height: F32) -> Shot { Shot { center: vec2(0, min(height * 0.3, 52)), height } }
 

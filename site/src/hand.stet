@@ -4,10 +4,12 @@ import extra/gestures
 import ./art/markers { Circle }
 import ./camera { Camera }
 import ./fruit { Stroke }
+import ./herd { GoatId }
 import ./world { World }
 
-// What the camera keeps to. It's `free` once a person has moved it.
-pub type Subject = scene | free
+// What the camera keeps to. It's `free` once a person has moved it. A `top_goat` becomes a `goat`
+// at the next frame, and `feet` is where that one was last seen.
+pub type Subject = scene | free | top_goat | goat(id: GoatId, feet: Vec2)
 
 pub var lens = Camera(1.6)
 pub var subject = Subject.scene
@@ -79,6 +81,12 @@ fn uv_of(x: F64, y: F64, event: PointerEvent) -> Vec2 {
   vec2(F32(x / max(event.width, 1.0)), F32(y / max(event.height, 1.0)))
 }
 
+pub fn look_at(chosen: Subject) { @subject = chosen }
+
+pub fn followed_goat() -> GoatId? {
+  if @subject is :goat(id, _) { id } else { none }
+}
+
 pub fn reset(aspect: F32) {
   @lens = Camera(aspect)
   @subject = :scene
@@ -92,5 +100,16 @@ pub fn track(world: World, aspect: F32, seconds: F32) {
     :scene if has_tipped => @lens.glide(camera.sky_shot(aspect), seconds)
     :scene => @lens.glide(camera.tree_shot(aspect), seconds)
     :free => {}
+    :top_goat => {
+      id = world.top_goat()
+      @subject = :goat(id, world.stance_of(id).feet)
+    }
+    :goat(id, last_seen) => {
+      // The camera rides along as well as gliding, or a thrown goat would leave it behind.
+      feet = world.stance_of(id).feet
+      @lens.shot.center += feet - last_seen
+      @lens.glide(camera.close_up(feet), seconds)
+      @subject = :goat(id, feet)
+    }
   }
 }

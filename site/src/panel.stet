@@ -1,5 +1,6 @@
 // The words and the controls that lie over the picture.
 import icons { Icon }
+import ./hand
 import ./news { News }
 import ./world { Temper, World }
 
@@ -42,6 +43,18 @@ pub view Controls() {
     </label>
     <button on.click={@seed = u32(Random.below(most_seeds))}>
       <Icon name={icons.sprout}/>"New tree"
+    </button>
+    <button
+      class="camera"
+      on.click={hand.look_at(if hand.subject == :scene { :top_goat } else { :scene })}
+    >
+      if hand.subject == :scene {
+        <Icon name={icons.crown}/>
+        "Meet the top goat"
+      } else {
+        <Icon name={icons.tree_deciduous}/>
+        "Stand back"
+      }
     </button>
   </footer>
 }

@@ -59,6 +59,15 @@ fn first_place(id: GoatId, goal: Perch, tree: Tree, edit dice: Dice) -> Place {
 
 pub fn World.stance_of(self, id: GoatId) -> Stance { stance.of(id, @herd.goats[id], @tree, @wood) }
 
+pub fn World.top_goat(self) -> GoatId {
+  var top: GoatId = 0
+  for id in 1..herd.head_count {
+    if @stance_of(id).feet.y > @stance_of(top).feet.y { top = id }
+  }
+
+  top
+}
+
 pub fn World.brush(edit self, stroke: Stroke) {
   @fruit.ripen(stroke, @tree, @wood)
   @sunbeam.put_off()

@@ -3,6 +3,7 @@ import browser
 import gpu
 import graphics { Frame, RenderPass }
 import shading { Camera2d, black, vec2 }
+import ../herd { GoatId }
 import ../world { World }
 import ./berries
 import ./foliage
@@ -13,7 +14,13 @@ import ./stage { Stage }
 import ./threads
 import ./timber
 
-pub fn draw(canvas: HTMLCanvasElement, world: World, view: Camera2d, brush: Circle?) {
+pub fn draw(
+  canvas: HTMLCanvasElement,
+  world: World,
+  view: Camera2d,
+  brush: Circle?,
+  followed: GoatId?,
+) {
   frame = Frame.new(canvas)
   pixel_size = view.size.x / F32(frame.width)
   hairline = max(pixel_size, view.size.y.abs() / 1100)
@@ -23,7 +30,7 @@ pub fn draw(canvas: HTMLCanvasElement, world: World, view: Camera2d, brush: Circ
     pass.fill(pixel => landscape.color_at(pixel.position_2d(), stage))
     threads.draw(edit pass, world.plumes.threads, stage)
     draw_tree(edit pass, world, stage)
-    draw_goats(edit pass, world, stage)
+    draw_goats(edit pass, world, followed, stage)
     draw_markers(edit pass, world, brush, stage)
   })
 }
@@ -68,10 +75,12 @@ fn draw_tree(edit pass: RenderPass, world: World, stage: Stage) {
   )
 }
 
-fn draw_goats(edit pass: RenderPass, world: World, stage: Stage) {
-  herd = gpu.Buffer.of(goats.sprites(world))
+// A goat that the camera follows is drawn last, so that the crowd can't hide it.
+fn draw_goats(edit pass: RenderPass, world: World, followed: GoatId?, stage: Stage) {
+  var sprites = goats.sprites(world)
+  if followed is some(id) { sprites.swap(id, sprites.size - 1) }
   pass.draw_quads(
-    herd,
+    gpu.Buffer.of(sprites),
     :alpha,
     goat => goat.quad(),
     (pixel, goat) => goat.color_at(pixel.uv, stage),
