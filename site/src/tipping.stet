@@ -2,6 +2,7 @@
 // and throws the rest.
 import shading { Vec2, direction, floor, fract, mix, vec2 }
 import ./dice { Dice }
+import ./ground
 import ./herd { GoatId }
 import ./tree { Tree }
 import ./wood { Wood }
@@ -68,10 +69,16 @@ pub fn Tipping.departure(
   edit dice: Dice,
 ) -> Vec2? {
   match @phase {
-    :resting if feet.y < step_down => vec2(feet.x.sign() * dice.between(-4, 22), dice.between(2, 9))
+    :resting if feet.y < step_down => hop_of(id, feet, edit dice)
     :whipping if wood_velocity.length() > grip => wood_velocity * 0.32 + @leap_of(id, feet)
     else => none
   }
+}
+
+// A goat whose trail runs behind the crown has to hop high enough to come down on it.
+fn hop_of(id: GoatId, feet: Vec2, edit dice: Dice) -> Vec2 {
+  climb = max(ground.trail_y(id, feet.x) + 4 - feet.y, 0)
+  vec2(feet.x.sign() * dice.between(-4, 22), dice.between(2, 6) + climb.sqrt() * 7)
 }
 
 // A goat that's being thrown sees its chance to be highest of all, and leaps as well. It keeps

@@ -1,0 +1,27 @@
+import ./flight { Arc, Flight }
+
+test "while the crown rests, a low goat hops down onto its trail and a high one stays" (
+  id: GoatId,
+  x: u8,
+  y: u8,
+) {
+  resting = Tipping { phase: :resting }
+  var dice = Dice(x)
+  from = vec2(35 + F32(x) / 8, F32(y) / 32)
+  expect resting.departure(id, from + vec2(0, 10), Vec2.zero(), edit dice) is none
+
+  velocity = resting.departure(id, from, Vec2.zero(), edit dice) else panic("it stayed on")
+  landed = Flight { ..Flight.new(id, Arc { from, velocity }, 0), left: 0 }.place()
+  expect landed.y.is_near(ground.trail_y(id, landed.x), 0.2)
+}
+
+test "the whip throws a goat up and away from the side that came down, unless its wood is slow" {
+  side = each(F32(-1), F32(1))
+  whipping = Tipping { phase: :whipping, count: 1, side }
+  var dice = Dice(1)
+  feet = vec2(45 * side, 30)
+  expect whipping.departure(8, feet, vec2(0, 5), edit dice) is none
+
+  velocity = whipping.departure(8, feet, vec2(0, 50), edit dice) else panic("it stayed on")
+  expect velocity.y > 60 and velocity.x * side < -15
+}
