@@ -13,15 +13,16 @@ header, .tally { top: 1.2rem; text-shadow: 0 1px 8px #141a3c; }
 header { left: 1.6rem; }
 h1 { margin: 0; font: italic 400 1.8rem/1.2 var(--font-heading); }
 .remark { margin: 0.25rem 0 0; opacity: 0.85; }
-.notice { position: fixed; top: 4.2rem; left: 1.6rem; margin: 0; }
+header small { opacity: 0.55; color: inherit; }
+.notice { position: fixed; top: 5.4rem; left: 1.6rem; margin: 0; }
 
 .tally { right: 1.6rem; display: flex; gap: 1.2rem; text-align: right; }
 .tally div { display: flex; flex-direction: column-reverse; min-width: 3.6rem; }
 .tally dd { margin: 0; font-size: 1.05rem; font-variant-numeric: tabular-nums; }
 .tally dt { font-size: 0.75rem; font-weight: 400; color: inherit; opacity: 0.75; }
 
-footer { inset: auto 0 0; display: flex; flex-wrap: wrap; justify-content: center; align-items: center; gap: 0.5rem 1.2rem; padding: 1.6rem 1rem 0.8rem; background: linear-gradient(transparent, #2a0c14b0); }
-footer > * { pointer-events: auto; }
+footer { inset: auto 0.6rem 0.6rem; width: fit-content; margin-inline: auto; display: flex; flex-wrap: wrap; justify-content: center; align-items: center; gap: 0.5rem 1.2rem; }
+footer { padding: 0.45rem 1.2rem; border-radius: 1.1rem; background: #34101ac8; pointer-events: auto; }
 footer label { width: 10.5rem; margin: 0; gap: 0; font-size: 0.8rem; font-weight: 400; color: inherit; }
 footer .seed { display: flex; align-items: center; gap: 0.5rem; width: auto; }
 .seed input { width: 5.6rem; text-align: center; }
@@ -32,6 +33,7 @@ footer button:hover { background: #2a0c14b0; }
 @media (max-width: 56rem) {
   header { inset: 0.9rem 0.8rem auto; text-align: center; }
   h1 { font-size: 1.45rem; }
+  header small { display: none; }
   .remark { font-size: 0.8rem; }
   .tally { inset: 5.2rem 0 auto; justify-content: center; text-align: center; }
   footer { column-gap: 0.8rem; }

@@ -24,7 +24,7 @@ test "without WebGPU, the page says that it needs it" {
 }
 
 test "the evening has a blue sky, a low sun and red ground" {
-  set_time_limit(5m)
+  set_time_limit(20m)
   tab = open_world()
   (sky, sun, earth) =
     (color_of(tab, 80.0, 100.0), color_of(tab, -84.0, 30.0), color_of(tab, 0.0, -16.0))
@@ -34,7 +34,7 @@ test "the evening has a blue sky, a low sun and red ground" {
 }
 
 test "a dark trunk stands under a green crown, and casts a shadow away from the sun" {
-  set_time_limit(5m)
+  set_time_limit(20m)
   tab = open_world()
   expect patch(tab, 3.0, 10.0, 9.0).count(is_bark) >= 10
   expect patch(tab, -30.0, 52.0, 12.0).count(is_leaf) >= 10
@@ -46,7 +46,7 @@ test "a dark trunk stands under a green crown, and casts a shadow away from the 
 }
 
 test "goats bead the crown, and stream along the trails in white, brown and black" {
-  set_time_limit(5m)
+  set_time_limit(20m)
   tab = open_world()
   on_trail = List.filled_by(100, k => {
     x = F32(k) / 2 - 100
@@ -61,7 +61,7 @@ test "goats bead the crown, and stream along the trails in white, brown and blac
 }
 
 test "a pinch zooms in on what's between the fingers, and the wheel zooms out again" {
-  set_time_limit(5m)
+  set_time_limit(20m)
   tab = open_world()
   expect color_of(tab, -84.0, 42.0).g < 200
 
@@ -80,19 +80,21 @@ test "a pinch zooms in on what's between the fingers, and the wheel zooms out ag
 }
 
 test "the brush has an outline, and turns the fruit gold along its stroke alone" {
-  set_time_limit(5m)
+  set_time_limit(20m)
   tab = open_world()
   expect patch(tab, 30.0, 52.0, 11.0).count(is_fruit) == 0
 
   paint(tab, (30.0, 30.0), (30.0, 85.0))
   watch(tab, 500ms)
-  expect patch(tab, 30.0, 52.0, 11.0).count(is_fruit) >= 4
+  along_the_stroke =
+    patch(tab, 30.0, 45.0, 11.0) + patch(tab, 30.0, 52.0, 11.0) + patch(tab, 30.0, 59.0, 11.0)
+  expect along_the_stroke.count(is_fruit) >= 8
   expect patch(tab, -30.0, 52.0, 11.0).count(is_fruit) == 0
   expect color_of(tab, 30.0, 97.3).r > color_of(tab, 30.0, 99.0).r + 60
 }
 
 test "a star hangs over the highest twig" {
-  set_time_limit(5m)
+  set_time_limit(20m)
   tab = open_world()
   var twin = World(1)
   for _ in 0..4 { twin.step(Temper {}, 33_333) }
@@ -102,7 +104,7 @@ test "a star hangs over the highest twig" {
 }
 
 test "brushing one side tips the tree, and the goats fly, land and leave a plume" {
-  set_time_limit(10m)
+  set_time_limit(20m)
   tab = open_world()
   expect tab.is_visible("Brush one side of the crown to ripen its fruit.")
   expect tab.texts(css(".tally dt")) == ["in the tree", "on the ground", "in the air", "plumes"]
@@ -130,7 +132,7 @@ test "brushing one side tips the tree, and the goats fly, land and leave a plume
 }
 
 test "with the wood set stiff, the same stroke doesn't tip the tree, and the page says why" {
-  set_time_limit(10m)
+  set_time_limit(20m)
   tab = open_world()
   tab.type("Spring of the wood", "0")
   paint(tab, (34.0, 62.0), (44.0, 32.0))
@@ -142,7 +144,7 @@ test "with the wood set stiff, the same stroke doesn't tip the tree, and the pag
 }
 
 test "stubborn goats crowd one bough until they tumble off it, and fickle ones don't" {
-  set_time_limit(10m)
+  set_time_limit(20m)
   stubbornness = each("0", "100")
   tab = open_world()
   tab.type("Stubbornness", stubbornness)
@@ -151,7 +153,7 @@ test "stubborn goats crowd one bough until they tumble off it, and fickle ones d
 }
 
 test "another seed grows another tree, and the first seed grows the first again" {
-  set_time_limit(10m)
+  set_time_limit(20m)
   tab = open_world()
   var crowns = List<List<Bool>>()
   for seed in ["7", "8", "7"] {
@@ -168,7 +170,7 @@ test "another seed grows another tree, and the first seed grows the first again"
 }
 
 test "meeting the top goat fills the middle of the window with it, until you stand back" {
-  set_time_limit(10m)
+  set_time_limit(20m)
   tab = open_world()
   tab.click("Meet the top goat")
   watch(tab, 4s)

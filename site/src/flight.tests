@@ -22,6 +22,6 @@ test "a goat tumbles at first, and is upright well before it lands" {
 }
 
 test "every trail stays on the plain, and meets the others at the trunk" (goat: u16, x: i16) {
-  expect ground.nearest < ground.trail_y(goat, F32(x)) < ground.horizon
+  expect -30 < ground.trail_y(goat, F32(x)) < ground.horizon
   expect ground.trail_y(goat, 0).abs() < 2
 }

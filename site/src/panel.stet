@@ -19,6 +19,7 @@ pub view Heading() {
   <header>
     <h1>"Every Goat Wants the Top"</h1>
     if @latest is some(latest) { <p class="remark">{latest.remark.words}</p> }
+    <small>"Scroll or pinch to zoom. Shift-drag to pan."</small>
   </header>
   if @latest is some(latest) {
     <dl class="tally">

@@ -89,5 +89,5 @@ fn Tipping.leap_of(self, id: GoatId, feet: Vec2) -> Vec2 {
 
   // No two tippings have the same aim, so that their plumes don't hide each other.
   aim = mix(1.5, 2.15, fract(F32(@count) * 0.382 + 0.45)) + (volley - 0.5) * 0.85
-  direction(aim) * mirror * vec2(92, mix(83, 76, volley)) + (vec2(30, 40) * mirror - feet) * 0.55
+  direction(aim) * mirror * vec2(92, mix(79, 74, volley)) + (vec2(30, 40) * mirror - feet) * 0.55
 }

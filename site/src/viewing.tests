@@ -8,15 +8,15 @@ pub fn open_world() -> BrowserTab {
   tab.set_frame_rate(30)
   tab.set_gpu_drawing(false)
   tab.visit("/")
-  watch(tab, 100ms)
+  watch(tab, 136ms)
   tab
 }
 
-// Lets time pass, and draws only the last frames, since a test's GPU is slow.
+// Lets time pass, and draws only the last frame, since a test's GPU is slow.
 pub fn watch(tab: BrowserTab, time: Duration) {
   wait(time)
   tab.set_gpu_drawing(true)
-  wait(70ms)
+  wait(34ms)
   tab.set_gpu_drawing(false)
 }
 

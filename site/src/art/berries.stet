@@ -3,7 +3,7 @@ import shading { Quad, Rgba, Vec2, mix, smoothstep, srgb, vec2 }
 import ./stage { Stage, coverage, to_oval }
 import ./timber { Stick }
 
-const unripe = srgb(0x7d9448)
+const unripe = srgb(0x66803f)
 const gold = srgb(0xffc81e)
 const blush = srgb(0xff7a1a)
 
@@ -27,5 +27,5 @@ pub fn color_at(at: Vec2, twig: Stick, stage: Stage) -> Rgba {
 pub fn glow_quad(twig: Stick) -> Quad { Quad.square(twig.tip, ripeness(twig) * 4.5) }
 
 pub fn glow_at(uv: Vec2) -> Rgba {
-  gold.mix(blush, 0.3).with_alpha(smoothstep(0.5, 0, (uv - 0.5).length()) * 0.04)
+  gold.mix(blush, 0.3).with_alpha(smoothstep(0.5, 0, (uv - 0.5).length()) * 0.014)
 }

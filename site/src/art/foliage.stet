@@ -22,8 +22,10 @@ pub fn quad(twig: Stick, layer: F32, stage: Stage) -> Quad {
   outward = heading.rotate(direction(luck(twig, layer, 0) * tau))
   flutter = sin(stage.time * 1.8 + twig.tip.x * 0.2 + layer) * 0.12
   span = outward.rotate(direction(luck(twig, layer, 1) - 0.5 + flutter)) * half_length(layer)
-  distance = luck(twig, layer, 2) * mix(2.4, 0.7, layer / F32(layer_count))
-  stem = twig.base.mix(twig.tip, luck(twig, layer, 3)) + outward * distance
+
+  // Inner twigs scatter their leaves to fill the gaps. At the edge, one would be seen to float.
+  scatter = smoothstep(0.1, 0.25, twig.tip_radius) * mix(2.6, 0.9, layer / F32(layer_count))
+  stem = twig.base.mix(twig.tip, luck(twig, layer, 3)) + outward * (scatter * luck(twig, layer, 2))
   Quad { center: stem + span, across: span, down: span.perpendicular() * 0.5 }
 }
 

@@ -11,6 +11,7 @@ const middle_sky = srgb(0x7a5c8c)
 const low_sky = srgb(0xdd8a7c)
 const skyline = srgb(0xffc587)
 const far_earth = srgb(0xd4714a)
+const dust = srgb(0xe08a58)
 const earth = srgb(0xb2452a)
 const near_earth = srgb(0x6e2420)
 
@@ -91,7 +92,34 @@ fn plain(at: Vec2, stage: Stage) -> Rgb {
   grit = (noise(at * vec2(9, 22)) - 0.5) * smoothstep(0.1, 0.02, stage.pixel)
   soil = far_earth.mix(earth, smoothstep(0, 13, depth)).mix(near_earth, smoothstep(12, 50, depth))
   sheen = sunlight * (exp(-abs(at.x - sun.x) / 45 - depth / 9) * 0.3)
-  pebbles(soil * (0.76 + patches * 0.48 + grit * 0.14) + sheen, at, stage)
+  trodden = soil.mix(dust, wear_at(at) * patches * 0.4)
+  scrub(pebbles(trodden * (0.76 + patches * 0.48 + grit * 0.14) + sheen, at, stage), at, stage)
+}
+
+// How far the hooves have worn the ground to dust, from 0 to 1.
+fn wear_at(at: Vec2) -> F32 {
+  var wear: F32 = 0
+  for trail in 0..ground.trail_count {
+    off_trail = abs(at.y - ground.middle_of(F32(trail), at.x)) / ground.half_width_of(F32(trail))
+    wear = max(wear, smoothstep(1, 0.2, off_trail))
+  }
+
+  wear
+}
+
+// Tufts of dry grass, each a fan of blades.
+fn scrub(soil: Rgb, at: Vec2, stage: Stage) -> Rgb {
+  cell = vec2(13, 6)
+  (offset, luck) = scatter(at / cell)
+  local = offset * cell
+  size = luck * smoothstep(horizon + 6, -26, at.y - local.y) * 1.45
+  if luck < 0.45 or size < 0.15 { return soil }
+
+  shadow = smoothstep(0.1, -0.1, to_oval(local - vec2(size * 0.7, -0.15), vec2(1.4, 0.25) * size))
+  blade = 0.6 + 0.4 * sin(local.x / (local.length() + 0.001) * 19 + luck * 40)
+  outside = max(local.length() - size * blade, abs(local.x) * 0.3 - local.y)
+  straw = rgb(0.1, 0.05, 0.02).mix(rgb(0.62, 0.36, 0.1), local.length() / size)
+  (soil * (1 - shadow * 0.35)).mix(straw, coverage(outside, stage.pixel * 2))
 }
 
 fn pebbles(soil: Rgb, at: Vec2, stage: Stage) -> Rgb {

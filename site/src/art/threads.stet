@@ -1,7 +1,7 @@
 // A thread is drawn as a thin ribbon along its arc, as far as its goat has flown.
 import gpu
 import graphics { RenderPass }
-import shading { Rgb, Vec2, Vec4, abs, mix, saturate, smoothstep, srgb }
+import shading { Rgb, Vec2, Vec4, abs, exp, mix, saturate, smoothstep, srgb }
 import ../plumes { Thread }
 import ./stage { Stage }
 
@@ -44,13 +44,19 @@ fn corner_of(thread: Thread, number: Size, stage: Stage) -> (Vec4, Corner) {
   at = thread.arc.at(seconds)
   sideways = (thread.arc.at(seconds + 0.02) - at).normalize_or_zero().perpendicular()
 
-  // A thread is bright while it's new, and fades out at both ends. A few are bolder than the rest.
-  boldness =
-    mix(0.1, 0.75, shading.random(thread.rank).powi(5)) * mix(1.6, 1, smoothstep(3, 12, age))
-  strength = saturate(boldness) * smoothstep(0, 0.4, seconds)
-    * smoothstep(0.85, 0.3, seconds / thread.seconds)
+  strength = strength_of(thread, seconds, stage)
   corner = Corner { color: color_of(thread), strength, across }
   (stage.view.project(at + sideways * (across * stage.hairline)), corner)
+}
+
+// A thread is brightest while it's new, and fades out at both ends. A few are bolder than the rest.
+fn strength_of(thread: Thread, seconds: F32, stage: Stage) -> F32 {
+  boldness = mix(0.1, 0.75, shading.random(thread.rank).powi(5))
+  freshness = 0.5 + exp((thread.thrown_at - stage.time) / 30)
+  ends = smoothstep(0, 0.4, seconds) * smoothstep(0.85, 0.3, seconds / thread.seconds)
+
+  // In a small picture more threads share each pixel, so each has to be fainter.
+  saturate(boldness * freshness) * ends * min(0.2 / stage.hairline, 1)
 }
 
 fn color_of(thread: Thread) -> Rgb {
