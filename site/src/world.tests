@@ -80,3 +80,33 @@ test "the same fruit doesn't tip stiff wood" {
   run_for(edit world, 30, Temper { spring: 0 })
   expect world.tipping.count == 0
 }
+
+// What the wood would be if only these goats stood on it for one more step.
+fn wood_under(goats: [Goat], take wood: Wood, tree: Tree, spring: F32) -> Wood {
+  var loads = List.filled(tree.limbs.size, 0)
+  for goat in goats {
+    if goat.place is :climbing(limb, _) | :perched(limb, _) { loads[limb] += goat.weight }
+  }
+
+  wood.bear(tree, loads, spring, flight.to_seconds(flight.longest_step))
+  wood
+}
+
+test "in the roughest play, the wood answers only to its goats and stays out of the earth" {
+  set_time_limit(10m)
+  (seed, stubbornness) = each((u32(0), F32(0)), (u32.max_value(), F32(1)))
+  var world = World(seed)
+  for step in 0..1500 {
+    // The brush never rests, even in the middle of a tipping.
+    side: F32 = if step < 900 { 1 } else { -1 }
+    world.brush(Stroke { from: vec2(side * 45, 0), to: vec2(side * 45, 70), radius: 20 })
+    before = copy world.wood
+    world.step(Temper { stubbornness, spring: 1 }, flight.longest_step)
+    expect world.wood.poses.all(pose => -2.5 < pose.tip.y < 100 and pose.tip.x.abs() < 100)
+    if step % 10 == 0 and world.tipping.phase == :standing {
+      expect world.wood == wood_under(world.herd.goats, before, world.tree, 1)
+    }
+  }
+
+  expect world.tipping.count >= 2
+}
