@@ -6,6 +6,7 @@
 html, body { margin: 0; height: 100%; overflow: hidden; background: #141a3c; }
 main { color: var(--cream); }
 canvas { position: fixed; inset: 0; width: 100%; height: 100%; touch-action: none; cursor: crosshair; }
+canvas:focus-visible { outline-offset: -3px; }
 
 /* The words let the pointer through to the picture. */
 header, .tally, footer { position: fixed; margin: 0; pointer-events: none; user-select: none; }

@@ -66,7 +66,8 @@ view Page() {
   <main class="dark">
     <canvas
       role="img"
-      aria-label="Twenty thousand goats climb an enormous argan tree, which bends under them."
+      aria-label="Twenty thousand goats climb an enormous argan tree, which bends under them. Drag to ripen fruit, or press the left or right arrow to ripen that side."
+      tabindex="0"
       on.mount={@screen = element}
       on.pointerdown={hand.press(event)}
       on.pointermove={hand.move(event)}
@@ -74,6 +75,8 @@ view Page() {
       on.pointercancel={hand.cancel(event)}
       on.pointerleave={hand.leave()}
       on.contextmenu={event.prevent_default()}
+      on.keydown.left={hand.ripen_side(-1)}
+      on.keydown.right={hand.ripen_side(1)}
       on.wheel={hand.turn_wheel(event)}
     ></canvas>
     <Heading/>

@@ -185,3 +185,12 @@ test "meeting the top goat fills the middle of the window with it, until you sta
   watch(tab, 4s)
   expect color_of(tab, -84.0, 30.0).g > 210
 }
+
+test "the left arrow ripens the left side" {
+  set_time_limit(20m)
+  tab = open_world()
+  tab.press_in(css("canvas"), "left")
+  watch(tab, 500ms)
+  expect (patch(tab, -38.0, 45.0, 11.0) + patch(tab, -36.0, 54.0, 11.0)).count(is_fruit) >= 4
+  expect patch(tab, 38.0, 48.0, 11.0).count(is_fruit) == 0
+}

@@ -1,5 +1,5 @@
 // The fruit on each twig, which a brush ripens and goats eat.
-import shading { Vec2, saturate }
+import shading { Vec2, saturate, vec2 }
 import ./tree { Tree }
 import ./wood { Wood }
 
@@ -15,6 +15,11 @@ pub data Cluster { crop: F32 = 0, blush: F32 = 0 }
 
 // One movement of the brush.
 pub data Stroke { from: Vec2, to: Vec2, radius: F32 }
+
+// A stroke down the outer edge of the crown, where `side` is -1 for the left and 1 for the right.
+pub fn Stroke.down_edge(side: F32) -> Stroke {
+  Stroke { from: vec2(35 * side, 62), to: vec2(45 * side, 32), radius: 13 }
+}
 
 fn Stroke.covers(self, at: Vec2) -> Bool {
   along = saturate((at - @from).dot(@to - @from) / max((@to - @from).length_squared(), 1e-6))

@@ -20,6 +20,7 @@ var cursor: Vec2? = none
 var stroke_start: Vec2? = none
 var is_panning = false
 var is_hovering = false
+var keyed_stroke: Stroke? = none
 
 pub fn press(event: PointerEvent) {
   @pointers.press(event)
@@ -50,6 +51,9 @@ pub fn lift(event: PointerEvent) {
 
 pub fn cancel(event: PointerEvent) { @pointers.cancel(event) }
 
+// This is the brush for someone who has only a keyboard.
+pub fn ripen_side(side: F32) { @keyed_stroke = Stroke.down_edge(side) }
+
 pub fn leave() { @is_hovering = false }
 
 // The brush keeps its size in the window, so zooming in makes it finer.
@@ -62,6 +66,8 @@ pub fn brush() -> Circle? {
 
 // What has been painted since the last call.
 pub fn take_stroke() -> Stroke? {
+  if @keyed_stroke.take() is some(stroke) { return stroke }
+
   from = @lens.place_at(try @stroke_start.take())
   Stroke { from, to: @lens.place_at(try @cursor), radius: brush_radius() }
 }

@@ -1,6 +1,5 @@
 // If nobody picks up the brush, the sun ripens one side of the crown now and then. So a world
 // that's only watched still gathers plumes.
-import shading { Vec2, vec2 }
 import ./fruit { Stroke }
 
 // In seconds.
@@ -24,6 +23,7 @@ pub fn Sunbeam.advance(edit self, seconds: F32) {
 pub fn Sunbeam.stroke(self) -> Stroke? {
   if @until > 0 { return none }
 
-  at: Vec2 = vec2(35, 62).mix(vec2(45, 32), -@until / sweep_seconds) * vec2(@side, 1)
-  Stroke { from: at, to: at, radius: 13 }
+  sweep = Stroke.down_edge(@side)
+  at = sweep.from.mix(sweep.to, -@until / sweep_seconds)
+  Stroke { ..sweep, from: at, to: at }
 }
