@@ -48,7 +48,7 @@ test "a laden crown touches down, the nearest step off, and the rest are thrown 
   ripen_side(edit world, side)
   run_until(edit world, :resting)
   touch = world.wood.poses[world.wood.lowest_of(world.tree.twigs)].tip
-  expect -1.5 < touch.y <= 0 and touch.x * side > 20
+  expect 0 <= touch.y < 0.1 and touch.x * side > 20
 
   lowest = List
     .filled_by(herd.head_count, id => id)
@@ -102,7 +102,7 @@ test "in the roughest play, the wood answers only to its goats and stays out of 
     world.brush(Stroke { from: vec2(side * 45, 0), to: vec2(side * 45, 70), radius: 20 })
     before = copy world.wood
     world.step(Temper { stubbornness, spring: 1 }, flight.longest_step)
-    expect world.wood.poses.all(pose => -2.5 < pose.tip.y < 100 and pose.tip.x.abs() < 100)
+    expect world.wood.poses.all(pose => 0 <= pose.tip.y < 100 and pose.tip.x.abs() < 100)
     if step % 10 == 0 and world.tipping.phase == :standing {
       expect world.wood == wood_under(world.herd.goats, before, world.tree, 1)
     }
