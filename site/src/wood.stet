@@ -30,6 +30,9 @@ pub fn Wood.new(tree: Tree) -> Wood {
 
 // `loads` has the kilograms on each limb, and `spring` runs from 0 for stiff wood to 1 for supple.
 pub fn Wood.bear(edit self, tree: Tree, loads: [Int], spring: F32, seconds: F32) {
+  // No load puts any wood under the earth.
+  claim not any pose in @poses { pose.tip.y < 0 }
+
   for index, sag in @sags(tree, loads, spring) {
     // Thick wood is slow and steady, and twigs quiver.
     bulk = smoothstep(0, 4, tree.limbs[index].tip_radius)

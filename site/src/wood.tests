@@ -6,6 +6,12 @@ fn loads_on(tree: Tree, twigs: [Size], kilograms: Int) -> List<Int> {
   loads
 }
 
+// The twigs that grew more than `edge` meters out, where `side` is -1 for left and 1 for right.
+fn twigs_beyond(tree: Tree, side: F32, edge: F32) -> List<Size> {
+  wood = Wood(tree)
+  tree.twigs.filter(twig => wood.poses[twig].tip.x * side > edge)
+}
+
 fn settled(tree: Tree, loads: [Int], spring: F32 = 0.5) -> Wood {
   var wood = Wood(tree)
   for _ in 0..200 { wood.bear(tree, loads, spring, 0.03) }
@@ -47,4 +53,24 @@ test "supple wood sinks further than stiff, and comes back when the goats leave"
 
   for _ in 0..300 { supple.bear(tree, loads_on(tree, [], 0), 1, 0.03) }
   expect supple.height(twig).is_near(Wood(tree).height(twig), 0.01)
+}
+
+// A crowd stands on each twig that's beyond `edge` on one side, for some steps.
+data Crowd { is_left: Bool, edge: u8, kilograms: u16, spring: u8, steps: u8 }
+
+test "whatever crowds come and go, the wood stays out of the earth" (
+  seed: u32,
+  crowds: [Crowd; 3],
+) {
+  set_time_limit(5m)
+  tree = growth.grow(seed)
+  var wood = Wood(tree)
+  for crowd in crowds {
+    twigs = twigs_beyond(tree, if crowd.is_left { -1 } else { 1 }, F32(crowd.edge % 45))
+    loads = loads_on(tree, twigs, 3000 - Int(crowd.kilograms % 3001))
+    for _ in 0..60 - crowd.steps % 60 {
+      wood.bear(tree, loads, 1 - F32(crowd.spring) / 255, 0.034)
+      expect wood.poses.all(pose => pose.tip.y >= 0)
+    }
+  }
 }
