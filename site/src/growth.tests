@@ -21,5 +21,6 @@ test "a limb carries just those limbs whose parents lead down to it" (seed: u32,
     here = parent
   }
 
+  expect tree.way_down(twig) == way_down
   for limb in 0..tree.limbs.size { expect tree.carries(limb, twig) == way_down.has(limb) }
 }

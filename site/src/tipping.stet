@@ -34,7 +34,7 @@ pub fn Tipping.new() -> Tipping { Tipping {} }
 pub fn Tipping.advance(edit self, tree: Tree, wood: Wood, seconds: F32) {
   lowest = wood.poses[wood.lowest_of(tree.twigs)].tip
   next: Phase = match @phase {
-    :standing if lowest.y <= 0 => :resting
+    :standing if wood.touches_earth() => :resting
     :resting if @now >= resting_seconds => :whipping
     :whipping if @now >= whipping_seconds => :standing
     else => @phase

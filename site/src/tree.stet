@@ -41,3 +41,14 @@ pub fn Tree.toward(self, limb: Size, goal: Size) -> Size {
   while not @carries(child, goal) { child = @limbs[child].end }
   child
 }
+
+// This limb and all that carry it, down to the foot of the trunk.
+pub fn Tree.way_down(self, take limb: Size) -> List<Size> {
+  var way: List<Size> = [limb]
+  while @limbs[limb].parent is some(parent) {
+    way.push(parent)
+    limb = parent
+  }
+
+  way
+}

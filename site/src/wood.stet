@@ -17,7 +17,7 @@ pub data Pose {
   turn_speed: F32 = 0,
 }
 
-// What a load does to a limb, given time.
+// How far a limb is from the shape that it grew in.
 type Sag { bend: F32 = 0, squash: F32 = 0 }
 
 pub type Wood { pub readonly poses: List<Pose> }
@@ -33,6 +33,7 @@ pub fn Wood.bear(edit self, tree: Tree, loads: [Int], spring: F32, seconds: F32)
   // No load puts any wood under the earth.
   claim not any pose in @poses { pose.tip.y < 0 }
 
+  before = @poses.map(pose => pose.sag())
   for index, sag in @sags(tree, loads, spring) {
     // Thick wood is slow and steady, and twigs quiver.
     bulk = smoothstep(0, 4, tree.limbs[index].tip_radius)
@@ -40,6 +41,53 @@ pub fn Wood.bear(edit self, tree: Tree, loads: [Int], spring: F32, seconds: F32)
   }
 
   @join_limbs(tree)
+  while @deepest_in_earth() is some(sunk) {
+    @stop_at_earth(tree, sunk, before)
+    @join_limbs(tree)
+  }
+}
+
+fn Wood.deepest_in_earth(self) -> Size? {
+  var deepest = try @poses.find_where(pose => pose.tip.y < 0)
+  for limb in deepest..@poses.size {
+    if @height(limb) < @height(deepest) { deepest = limb }
+  }
+
+  deepest
+}
+
+// The earth stops wood this many meters up, so that rounding can't leave it underground.
+const clearance: F32 = 0.01
+
+// Cuts short the swings that have just taken a limb into the earth. Only the limbs that carry it
+// can have done that, and any of those that was lifting it goes on.
+fn Wood.stop_at_earth(edit self, tree: Tree, sunk: Size, before: [Sag]) {
+  tip = @poses[sunk].tip
+  movers = tree.way_down(sunk).filter(limb => @poses[limb].sag() != before[limb])
+  if movers.is_empty() { panic("the wood was in the earth before it moved") }
+
+  drops = movers.map(limb => max(@poses[limb].drop_of(tip, before[limb]), 0))
+  (total, excess) = (drops.sum(), clearance - tip.y)
+  share = if total > excess { 1 - excess / total } else { 0 }
+  for k, limb in movers {
+    // The drops are estimates. If they blame no limb, the earth stops them all.
+    if drops[k] > 0 or total == 0 { @poses[limb].cut_short(before[limb], share) }
+  }
+}
+
+fn Pose.sag(self) -> Sag { Sag { bend: @bend, squash: @squash } }
+
+// About how far this limb has lowered a point that it carries, by moving from `before`.
+fn Pose.drop_of(self, point: Vec2, before: Sag) -> F32 {
+  full_rise = (@tip.y - @base.y) / (1 - @squash)
+  (before.bend - @bend) * (point.x - @base.x) + (@squash - before.squash) * full_rise
+}
+
+// Keeps only a share of the move from `before`.
+fn Pose.cut_short(edit self, before: Sag, share: F32) {
+  @bend = before.bend + (@bend - before.bend) * share
+  @squash = before.squash + (@squash - before.squash) * share
+  @bend_speed *= share
 }
 
 // The earth has stopped the crown.
@@ -133,6 +181,8 @@ fn Wood.join_limbs(edit self, tree: Tree) {
 }
 
 pub fn Wood.height(self, limb: Size) -> F32 { @poses[limb].tip.y }
+
+pub fn Wood.touches_earth(self) -> Bool { @poses.any(pose => pose.tip.y < 5 * clearance) }
 
 pub fn Wood.highest_of(self, limbs: [Size]) -> Size {
   limbs.max_by(limb => @height(limb)) else panic("there are no limbs to choose from")

@@ -74,3 +74,29 @@ test "whatever crowds come and go, the wood stays out of the earth" (
     }
   }
 }
+
+test "the earth stops just the limbs that carry wood into it, and the rest settle under their loads" {
+  set_time_limit(2m)
+  tree = growth.grow(each(1, 2))
+  loads = loads_on(tree, twigs_beyond(tree, each(F32(-1), F32(1)), 20), 1500)
+  var wood = settled(tree, loads, spring: 1)
+  for _ in 0..400 { wood.bear(tree, loads, 1, 0.03) }
+  touching = tree.twigs.filter(twig => wood.height(twig) < 0.05)
+  expect not touching.is_empty()
+
+  for limb, sag in wood.sags(tree, loads, 1) {
+    if touching.any(twig => tree.carries(limb, twig)) { continue }
+    expect wood.poses[limb].bend.is_near(sag.bend, 0.001)
+    expect wood.poses[limb].squash.is_near(sag.squash, 0.001)
+  }
+}
+
+test "the earth doesn't bend an empty limb that's lowered onto it" {
+  tree = growth.grow(1)
+  inner = twigs_beyond(tree, 1, 20).filter(twig => tree.limbs[twig].tips > 2)
+  wood = settled(tree, loads_on(tree, inner, 5000), spring: 1)
+  expect wood.touches_earth() and tree.limbs[wood.lowest_of(tree.twigs)].tips <= 2
+  for index, limb in tree.limbs {
+    if limb.tips <= 2 { expect wood.poses[index].sag() == Sag {} }
+  }
+}
