@@ -73,6 +73,63 @@ test "a laden crown touches down, the nearest step off, and the rest are thrown 
   expect world.wood.height(world.wood.lowest_of(world.tree.twigs)) > 15
 }
 
+// The world when its crown touches down, after one edge was ripened 15 seconds in.
+fn at_touchdown(seed: u32, side: F32) -> World {
+  var world = World(seed)
+  run_for(edit world, 15)
+  world.brush(Stroke.down_edge(side))
+  run_until(edit world, :resting)
+  world
+}
+
+fn loads_of(world: World) -> List<Int> {
+  var loads = List.filled(world.tree.limbs.size, 0)
+  for goat in world.herd.goats {
+    if goat.place is :climbing(limb, _) | :perched(limb, _) { loads[limb] += goat.weight }
+  }
+
+  loads
+}
+
+// What the wood would come to if these loads stayed on it.
+fn wood_after(world: World, loads: [Int], time: Duration, spring: F32 = 0.5) -> Wood {
+  var wood = world.wood
+  for _ in 0..time.ms() / 25 { wood.bear(world.tree, loads, spring, 0.025) }
+  wood
+}
+
+fn is_held_down(world: World, spring: F32 = 0.5) -> Bool {
+  wood_after(world, loads_of(world), 10s, spring: spring).touches_earth()
+}
+
+test "while the crown is down, a limb that has lost its goats goes on moving" {
+  set_time_limit(2m)
+  var world = at_touchdown(1, 1), emptied = 0
+  laden = loads_of(world)
+  for _ in 0..15 { world.step(Temper {}, 33_333) }
+  before = copy world.wood
+  for _ in 0..3 { world.step(Temper {}, 33_333) }
+  expect world.tipping.phase == :resting
+
+  loads = loads_of(world)
+  for index, limb in world.tree.limbs {
+    is_emptied = laden[index..limb.end].sum() > 0 and loads[index..limb.end].sum() == 0
+    if is_emptied and before.poses[index..limb.end].all(pose => pose.tip.y > 0.5) {
+      expect world.wood.poses[index].bend != before.poses[index].bend
+      emptied += 1
+    }
+  }
+
+  expect emptied > 10
+}
+
+test "the tree doesn't rise under a load that would hold it down" {
+  set_time_limit(2m)
+  var world = at_touchdown(1, 1)
+  run_until(edit world, :whipping)
+  expect not is_held_down(world)
+}
+
 test "the same fruit doesn't tip stiff wood" {
   set_time_limit(2m)
   var world = World(1)
