@@ -74,6 +74,9 @@ pub fn World.brush(edit self, stroke: Stroke) {
 }
 
 pub fn World.step(edit self, temper: Temper, step: Step) {
+  // Whatever else is going on, all that the wood does is bear the goats that now stand on it.
+  claim identical(@wood, borne(old @wood, @tree, @herd, temper, step))
+
   seconds = flight.to_seconds(step)
   @seconds += seconds
   @ambition.find_top(@tree, @wood, temper.stubbornness, seconds)
@@ -91,6 +94,12 @@ pub fn World.step(edit self, temper: Temper, step: Step) {
     :resting => @wood.rest(@tree)
     :whipping => @wood.recoil(@tree, temper.spring, seconds)
   }
+}
+
+spec fn borne(before: Wood, tree: Tree, herd: Herd, temper: Temper, step: Step) -> Wood {
+  var wood = before
+  wood.bear(tree, herd.loads(tree.limbs.size), temper.spring, flight.to_seconds(step))
+  wood
 }
 
 fn World.tend_fruit(edit self, loads: [Int], seconds: F32) {

@@ -160,7 +160,7 @@ test "in the roughest play, the wood answers only to its goats and stays out of 
     before = copy world.wood
     world.step(Temper { stubbornness, spring: 1 }, flight.longest_step)
     expect world.wood.poses.all(pose => 0 <= pose.tip.y < 100 and pose.tip.x.abs() < 100)
-    if step % 10 == 0 and world.tipping.phase == :standing {
+    if step % 10 == 0 or world.tipping.phase != :standing {
       expect world.wood == wood_under(world.herd.goats, before, world.tree, 1)
     }
   }
