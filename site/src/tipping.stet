@@ -1,31 +1,30 @@
 // A tipping: the crown touches the earth, the nearest goats step off, and the tree whips upright
-// and throws the rest.
+// and throws the rest. This only watches the wood and moves goats, whose weight does the rest.
 import shading { Vec2, direction, floor, fract, mix, vec2 }
 import ./dice { Dice }
 import ./ground
 import ./herd { GoatId }
-import ./tree { Tree }
-import ./wood { Wood }
+import ./tree { Limb, Tree }
+import ./wood { Pose, Wood }
 
-const resting_seconds: F32 = 1.3
-const whipping_seconds: F32 = 2
 const volleys: F32 = 6
 
-// A goat that's nearer than this to the earth steps off, in meters.
-const step_down: F32 = 9
+// While the crown is down, the height that goats will step off from grows by this many meters a
+// second. So the nearest go first, and more follow until the tree can lift the rest.
+const daring: F32 = 12
 
 // A goat keeps its footing on wood that's slower than this, in meters a second.
 const grip: F32 = 14
 
 pub type Phase = standing | resting | whipping
 
-// `side` is 1 if the crown came down on the right, and -1 for the left. The last step lasted from
-// `before` to `now`, in seconds since the phase began.
+// `side` is 1 if the crown came down on the right, and -1 for the left. `height` is that of its
+// lowest twig, and `now` is in seconds since the phase began.
 pub type Tipping {
   pub readonly phase: Phase = :standing,
   pub readonly count: Size = 0,
   side: F32 = 1,
-  before: F32 = 0,
+  height: F32 = 0,
   now: F32 = 0,
 }
 
@@ -33,34 +32,50 @@ pub fn Tipping.new() -> Tipping { Tipping {} }
 
 pub fn Tipping.advance(edit self, tree: Tree, wood: Wood, seconds: F32) {
   lowest = wood.poses[wood.lowest_of(tree.twigs)].tip
+  righting = wood.top_of_trunk(tree).turn_speed * @side
   next: Phase = match @phase {
     :standing if wood.touches_earth() => :resting
-    :resting if @now >= resting_seconds => :whipping
-    :whipping if @now >= whipping_seconds => :standing
+    :resting if has_got_away(lowest.y, righting) => :whipping
+    :whipping if righting <= 0 => :standing
     else => @phase
   }
 
   if @phase == :standing { @side = lowest.x.sign() }
   if @phase == :resting and next == :whipping { @count += 1 }
-  @before = if next == @phase { @now } else { 0 }
-  @now = @before + seconds
+  @height = lowest.y
+  @now = if next == @phase { @now + seconds } else { seconds }
   @phase = next
+}
+
+// Whether the crown has left those who'd step off it behind. `righting` is how fast the trunk turns
+// upright, in radians a second. Goats go on leaving a crown that only drifts up, or the tipping
+// would fizzle out with nobody thrown.
+fn has_got_away(height: F32, righting: F32) -> Bool {
+  (height > 3 and righting > 0.3) or height > 15
 }
 
 // How long a goat holds on, from 0 for the first to let go to 1 for the last. The wood points
 // another way at each moment of its swing, so this is what spreads the goats into a fan.
 pub fn nerve_of(id: GoatId) -> F32 { fract(F32(id) * 0.0569840) }
 
-// Each goat has one moment in the rest, and one in the whip, when it may leave the tree.
-pub fn Tipping.is_moment_of(self, id: GoatId) -> Bool {
+pub fn Tipping.is_holding_on(self, id: GoatId) -> Bool {
+  @phase == :whipping and @now < mix(0.1, 0.55, nerve_of(id))
+}
+
+// While the crown is down, a goat that's nearer than this to the earth steps off, in meters. It's
+// measured from the lowest twig, so that a crown which starts to lift doesn't stem the flow.
+fn Tipping.step_down(self) -> F32 { @height + @now * daring }
+
+// Whether a limb is low enough or fast enough for any goat to leave it.
+pub fn Tipping.may_shed(self, limb: Limb, pose: Pose) -> Bool {
   match @phase {
     :standing => false
-    :resting => @before <= nerve_of(id) * resting_seconds < @now
-    :whipping => @before <= mix(0.14, 0.62, nerve_of(id)) < @now
+    :resting => min(pose.base.y, pose.tip.y) - limb.base_radius < @step_down()
+    :whipping => pose.velocity.length() > grip
   }
 }
 
-// The velocity with which a goat leaves when its moment comes, or none if it stays on.
+// The velocity with which a goat that isn't holding on leaves, or none if it stays.
 pub fn Tipping.departure(
   self,
   id: GoatId,
@@ -69,7 +84,7 @@ pub fn Tipping.departure(
   edit dice: Dice,
 ) -> Vec2? {
   match @phase {
-    :resting if feet.y < step_down => hop_of(id, feet, edit dice)
+    :resting if feet.y < @step_down() => hop_of(id, feet, edit dice)
     :whipping if wood_velocity.length() > grip => wood_velocity * 0.32 + @leap_of(id, feet)
     else => none
   }

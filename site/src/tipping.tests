@@ -5,7 +5,7 @@ test "while the crown rests, a low goat hops down onto its trail and a high one 
   x: u8,
   y: u8,
 ) {
-  resting = Tipping { phase: :resting }
+  resting = Tipping { phase: :resting, now: 0.75 }
   var dice = Dice(x)
   from = vec2(35 + F32(x) / 8, F32(y) / 32)
   expect resting.departure(id, from + vec2(0, 10), Vec2.zero(), edit dice) is none

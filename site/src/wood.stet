@@ -28,16 +28,20 @@ pub fn Wood.new(tree: Tree) -> Wood {
   wood
 }
 
-// `loads` has the kilograms on each limb, and `spring` runs from 0 for stiff wood to 1 for supple.
+// This is the only way that wood moves. `loads` has the kilograms on each limb, and `spring` runs
+// from 0 for stiff wood to 1 for supple.
 pub fn Wood.bear(edit self, tree: Tree, loads: [Int], spring: F32, seconds: F32) {
   // No load puts any wood under the earth.
   claim not any pose in @poses { pose.tip.y < 0 }
 
   before = @poses.map(pose => pose.sag())
+  lean = @top_of_trunk(tree).turn.abs()
   for index, sag in @sags(tree, loads, spring) {
-    // Thick wood is slow and steady, and twigs quiver.
-    bulk = smoothstep(0, 4, tree.limbs[index].tip_radius)
-    @poses[index].swing_toward(sag, mix(6, 1.5, bulk), mix(0.25, 0.8, bulk), seconds)
+    edit pose = @poses[index]
+    usual = swing_of(tree.limbs[index])
+    is_straightening = (pose.bend - sag.bend) * pose.bend > 0
+    swing = if tree.is_trunk(index) { trunk_swing(usual, lean, is_straightening) } else { usual }
+    pose.swing_toward(sag, swing, seconds)
   }
 
   @join_limbs(tree)
@@ -88,21 +92,6 @@ fn Pose.cut_short(edit self, before: Sag, share: F32) {
   @bend = before.bend + (@bend - before.bend) * share
   @squash = before.squash + (@squash - before.squash) * share
   @bend_speed *= share
-}
-
-// The earth has stopped the crown.
-pub fn Wood.rest(edit self, tree: Tree) {
-  for edit pose in @poses { pose.bend_speed = 0 }
-  @join_limbs(tree)
-}
-
-// The wood springs back toward the shape that it grew in, whoever is still aboard.
-pub fn Wood.recoil(edit self, tree: Tree, spring: F32, seconds: F32) {
-  for edit pose in @poses {
-    pose.swing_toward(Sag {}, mix(2.6, 3.4, spring), 0.3, seconds)
-  }
-
-  @join_limbs(tree)
 }
 
 // Where each limb would come to rest under these loads.
@@ -159,8 +148,29 @@ fn trunk_curve(strain: F32) -> F32 {
   mix(3.2, 11, smoothstep(0.22, 0.55, strain.abs())) * tanh(strain * 0.6)
 }
 
-// `rate` is in radians a second, and a `damping` of 1 is just enough to prevent any overshoot.
-fn Pose.swing_toward(edit self, rest: Sag, rate: F32, damping: F32, seconds: F32) {
+// How a limb gets to where its load puts it. `rate` is in radians a second, and a `damping` of 1 is
+// just enough to prevent any overshoot.
+type Swing { rate: F32, damping: F32 }
+
+// Thick wood is slow and steady, and twigs quiver.
+fn swing_of(limb: Limb) -> Swing {
+  bulk = smoothstep(0, 4, limb.tip_radius)
+  Swing { rate: mix(6, 1.5, bulk), damping: mix(0.25, 0.8, bulk) }
+}
+
+// A trunk that leans far over is quick, like a drawn bow. It snaps back when its load lightens, and
+// until then it keeps the crown pressed to the earth as the lowest boughs empty and lift.
+fn trunk_swing(usual: Swing, lean: F32, is_straightening: Bool) -> Swing {
+  if not is_straightening {
+    return Swing { ..usual, rate: mix(usual.rate, 4, smoothstep(0.38, 0.52, lean)) }
+  }
+
+  snap = smoothstep(0.12, 0.3, lean)
+  Swing { rate: mix(usual.rate, 4, snap), damping: mix(usual.damping, 0.3, snap) }
+}
+
+fn Pose.swing_toward(edit self, rest: Sag, swing: Swing, seconds: F32) {
+  Swing { rate, damping } = swing
   @bend_speed += ((rest.bend - @bend) * rate - @bend_speed * 2 * damping) * rate * seconds
   @bend += @bend_speed * seconds
   @squash += (rest.squash - @squash) * rate * 0.4 * seconds
@@ -181,6 +191,13 @@ fn Wood.join_limbs(edit self, tree: Tree) {
 }
 
 pub fn Wood.height(self, limb: Size) -> F32 { @poses[limb].tip.y }
+
+// Its `turn` is how far the whole crown leans to the left.
+pub fn Wood.top_of_trunk(self, tree: Tree) -> read Pose {
+  var limb = 0
+  while tree.is_trunk(limb + 1) { limb += 1 }
+  @poses[limb]
+}
 
 pub fn Wood.touches_earth(self) -> Bool { @poses.any(pose => pose.tip.y < 5 * clearance) }
 

@@ -89,11 +89,7 @@ pub fn World.step(edit self, temper: Temper, step: Step) {
 
   loads = @herd.loads(@tree.limbs.size)
   @tend_fruit(loads, seconds)
-  match @tipping.phase {
-    :standing => @wood.bear(@tree, loads, temper.spring, seconds)
-    :resting => @wood.rest(@tree)
-    :whipping => @wood.recoil(@tree, temper.spring, seconds)
-  }
+  @wood.bear(@tree, loads, temper.spring, seconds)
 }
 
 spec fn borne(before: Wood, tree: Tree, herd: Herd, temper: Temper, step: Step) -> Wood {
@@ -110,9 +106,14 @@ fn World.tend_fruit(edit self, loads: [Int], seconds: F32) {
 }
 
 fn World.shed_goats(edit self) {
+  // Finding a goat's feet is slow, so whole limbs are ruled out first.
+  is_shedding = List.filled_by(
+    @tree.limbs.size,
+    limb => @tipping.may_shed(@tree.limbs[limb], @wood.poses[limb]),
+  )
   for id in 0..herd.head_count {
-    if not @tipping.is_moment_of(id) { continue }
     limb = @herd.goats[id].limb() else continue
+    if not is_shedding[limb] or @tipping.is_holding_on(id) { continue }
     from = @stance_of(id).feet
     velocity = @tipping.departure(id, from, @wood.poses[limb].velocity, edit @dice) else continue
     spin = i16((velocity.x * -6).to_int_clamped(-700, 700))
