@@ -123,11 +123,136 @@ test "while the crown is down, a limb that has lost its goats goes on moving" {
   expect emptied > 10
 }
 
-test "the tree doesn't rise under a load that would hold it down" {
+fn crown_height(wood: Wood, tree: Tree) -> F32 { wood.height(wood.lowest_of(tree.twigs)) }
+
+test "the tree doesn't rise under a load that would hold it down, and it throws 8,000 goats" {
+  set_time_limit(5m)
+  var world = at_touchdown(each(1, 2, 3, 42), each(F32(-1), F32(1)))
+  expect world.seconds < 15.0 + 20.0 and is_held_down(world)
+
+  run_until(edit world, :whipping)
+  expect not is_held_down(world)
+
+  aboard = ids_aboard(world)
+  run_for(edit world, 1)
+  expect crown_height(world.wood, world.tree) > 25
+  expect aboard.count(
+    id => world.herd.goats[id].place is :flying(flight) and flight.arc.at(2).y > 60
+  ) >= 8000
+
+  run_for(edit world, 5)
+  expect world.tipping.phase == :standing and world.tipping.count == 1
+  expect world.plumes.threads.size > 200 and world.plumes.threads.all(thread => thread.plume == 1)
+}
+
+fn ids_aboard(world: World) -> List<GoatId> {
+  List
+    .filled_by(herd.head_count, id => GoatId(id))
+    .filter(id => world.herd.goats[id].limb() is not none)
+}
+
+test "each goat that steps off is nearer to the earth than all that stay" {
+  set_time_limit(2m)
+  down = at_touchdown(1, 1)
+  var world = copy down
+  for _ in 0..20 {
+    aboard = ids_aboard(world)
+    world.tipping.advance(world.tree, world.wood, 0.1)
+    world.shed_goats()
+    gone = aboard.filter(id => world.herd.goats[id].limb() is none)
+    highest = gone.map(id => down.stance_of(id).feet.y).max() else panic("none stepped off")
+    expect ids_aboard(world).all(id => down.stance_of(id).feet.y > highest)
+  }
+}
+
+test "if every goat stays where it is, the crown stays down" {
+  set_time_limit(2m)
+  world = at_touchdown(1, 1)
+  loads = loads_of(world)
+  var wood = copy world.wood
+  for _ in 0..400 {
+    wood.bear(world.tree, loads, 0.5, 0.025)
+    expect 0 <= crown_height(wood, world.tree) < 0.1
+  }
+}
+
+test "if every goat leaves, the crown rises at once and settles into the shape that it grew in" {
+  set_time_limit(2m)
+  world = at_touchdown(1, 1)
+  no_loads = List.filled(world.tree.limbs.size, 0)
+  expect crown_height(wood_after(world, no_loads, 25ms), world.tree)
+    > crown_height(world.wood, world.tree)
+  expect crown_height(wood_after(world, no_loads, 250ms), world.tree) > 5
+
+  grown = Wood(world.tree)
+  for limb, pose in wood_after(world, no_loads, 20s).poses {
+    expect (pose.tip - grown.poses[limb].tip).length() < 0.01
+  }
+}
+
+test "a bough that's emptied while the crown is down straightens without waiting for the whip" {
+  set_time_limit(2m)
+  world = at_touchdown(1, 1)
+  laden = loads_of(world)
+  clear = world.tree.boughs.filter(twigs => twigs.all(twig => world.wood.height(twig) > 5))
+  expect clear.size > 3
+
+  for bough in clear {
+    var loads = copy laden
+    for twig in bough { loads[twig] = 0 }
+    emptied = wood_after(world, loads, 200ms)
+    expect crown_height(emptied, world.tree) < 3
+    expect bough.sum(twig => emptied.poses[twig].bend.abs())
+      < bough.sum(twig => world.wood.poses[twig].bend.abs()) * 0.7
+  }
+}
+
+test "goats that are still on the low side slow the whip" {
   set_time_limit(2m)
   var world = at_touchdown(1, 1)
   run_until(edit world, :whipping)
-  expect not is_held_down(world)
+  laden = wood_after(world, loads_of(world), 250ms)
+  empty = wood_after(world, List.filled(world.tree.limbs.size, 0), 250ms)
+  expect crown_height(world.wood, world.tree) < crown_height(laden, world.tree)
+  expect crown_height(laden, world.tree) < crown_height(empty, world.tree) - 2
+}
+
+// Keeps the outer edge of one side ripe, wherever it has got to.
+fn ripen_low_edge(edit world: World, side: F32) {
+  outer = world.tree.twigs.filter(twig => world.wood.poses[twig].tip.x * side > 25)
+  lowest = world.wood.poses[world.wood.lowest_of(outer)].tip
+  world.brush(Stroke { from: lowest, to: lowest + vec2(0, 15), radius: 13 })
+}
+
+test "with the brush always on the low side, each touchdown ends in a whip and adds one plume" {
+  set_time_limit(10m)
+
+  // The second tree's lowest bough lifts well before its trunk does, and the third barely tips.
+  (seed, side, temper) = each(
+    (u32(1), F32(1), Temper { stubbornness: 1, spring: 1 }),
+    (u32(998_500), F32(-1), Temper { stubbornness: 1, spring: 1 }),
+    (u32(684_790), F32(-1), Temper { stubbornness: 0.45, spring: 0.37 }),
+  )
+  var world = World(seed)
+  for plume in 1..=3 {
+    for (phase, most_seconds) in [
+      (tipping.Phase.resting, 40.0),
+      (:whipping, 10.0),
+      (:standing, 2.0),
+    ] {
+      deadline = world.seconds + most_seconds
+      while world.tipping.phase != phase {
+        ripen_low_edge(edit world, side)
+        world.step(temper, 33_333)
+        expect world.seconds < deadline
+      }
+
+      expect is_held_down(world, spring: temper.spring) == (phase == :resting)
+    }
+
+    expect world.tipping.count == plume
+    expect world.plumes.threads.count(thread => thread.plume == plume) > 100
+  }
 }
 
 test "the same fruit doesn't tip stiff wood" {
@@ -138,17 +263,6 @@ test "the same fruit doesn't tip stiff wood" {
   expect world.tipping.count == 0
 }
 
-// What the wood would be if only these goats stood on it for one more step.
-fn wood_under(goats: [Goat], take wood: Wood, tree: Tree, spring: F32) -> Wood {
-  var loads = List.filled(tree.limbs.size, 0)
-  for goat in goats {
-    if goat.place is :climbing(limb, _) | :perched(limb, _) { loads[limb] += goat.weight }
-  }
-
-  wood.bear(tree, loads, spring, flight.to_seconds(flight.longest_step))
-  wood
-}
-
 test "in the roughest play, the wood answers only to its goats and stays out of the earth" {
   set_time_limit(10m)
   (seed, stubbornness) = each((u32(0), F32(0)), (u32.max_value(), F32(1)))
@@ -157,11 +271,12 @@ test "in the roughest play, the wood answers only to its goats and stays out of 
     // The brush never rests, even in the middle of a tipping.
     side: F32 = if step < 900 { 1 } else { -1 }
     world.brush(Stroke { from: vec2(side * 45, 0), to: vec2(side * 45, 70), radius: 20 })
-    before = copy world.wood
+    var expected = copy world.wood
     world.step(Temper { stubbornness, spring: 1 }, flight.longest_step)
     expect world.wood.poses.all(pose => 0 <= pose.tip.y < 100 and pose.tip.x.abs() < 100)
     if step % 10 == 0 or world.tipping.phase != :standing {
-      expect world.wood == wood_under(world.herd.goats, before, world.tree, 1)
+      expected.bear(world.tree, loads_of(world), 1, flight.to_seconds(flight.longest_step))
+      expect world.wood == expected
     }
   }
 
