@@ -143,6 +143,19 @@ test "with the wood set stiff, the same stroke doesn't tip the tree, and the pag
   expect tally(tab)[3] == 0
 }
 
+test "when holding on comes to nothing, the page suggests more spring or fruit farther out" {
+  set_time_limit(20m)
+  tab = open_world()
+  tab.type("Spring of the wood", "36")
+  wait(15s)
+  tab.press_in(css("canvas"), "right")
+  wait(14.5s)
+  expect tab.texts(css(".remark")) == ["They've smelled the fruit. Hold on."]
+
+  wait(1.5s)
+  expect tab.texts(css(".remark")) == ["It isn't tipping. Try more spring, or fruit farther out."]
+}
+
 test "stubborn goats crowd one bough until they tumble off it, and fickle ones don't" {
   set_time_limit(20m)
   stubbornness = each("0", "100")
