@@ -16,3 +16,15 @@ test remark_after_dab {
   38, 20, 0.1  => :too_stiff
   -38, 20, 0.5 => :tempted
 }
+
+test "however the wood and the herd are set, nobody is told to hold on for over 15 seconds" {
+  set_time_limit(5m)
+  temper = Temper { stubbornness: each(0.5, 1), spring: each(0.35, 0.38, 0.5) }
+  var world = World(1), steps_held = 0
+  for _ in 0..750 {
+    world.brush(Stroke { from: vec2(26, 62), to: vec2(26, 40), radius: 13 })
+    world.step(temper, 33_333)
+    steps_held = if of(world, temper.spring).remark == :tempted { steps_held + 1 } else { 0 }
+    expect steps_held <= 15 * 30 + 1
+  }
+}
