@@ -5,6 +5,7 @@ import graphics
 import ./art/picture
 import ./flight
 import ./hand
+import ./news { Reporter }
 import ./panel { Controls, Heading }
 import ./world { World }
 
@@ -31,7 +32,7 @@ task play {
   run while @screen is some(canvas)
   restart on panel.seed
 
-  var world = World(panel.seed), next_report = 0.0
+  var world = World(panel.seed), reporter = Reporter(), next_report = 0.0
   var last_frame = await Window.next_frame()
   hand.reset(fit(canvas))
   loop {
@@ -50,7 +51,7 @@ task play {
     hand.track(world, fit(canvas), seconds)
     picture.draw(canvas, world, hand.lens.view(), hand.brush(), hand.followed_goat())
     if now >= next_report {
-      panel.report(world)
+      panel.report(reporter.news_of(world, panel.temper.spring))
       next_report = now + report_gap
     }
   }

@@ -8,6 +8,7 @@ pub table Remark | words: Str {
   too_central    | "They're coming. Fruit far out on one side pulls hardest."
   too_stiff      | "They're coming, but this wood needs more spring to tip."
   tempted        | "They've smelled the fruit. Hold on."
+  stalled        | "It isn't tipping. Try more spring, or fruit farther out."
   touchdown      | "The crown touches the earth, and the nearest step off."
   airborne       | "For a moment, every goat is the highest."
   returning      | "All on their feet, and none the wiser."
@@ -15,9 +16,21 @@ pub table Remark | words: Str {
 
 pub data News { census: Census, plumes: Size, remark: Remark }
 
-pub fn of(world: World, spring: F32) -> News {
+// How long "Hold on." may stand, in seconds of the world's time.
+const patience = 15.0
+
+// Follows one world. `tempted_since` is when it began to say "Hold on.", if nothing has come of
+// that.
+pub type Reporter { tempted_since: F64? = none }
+
+pub fn Reporter.new() -> Reporter { Reporter {} }
+
+pub fn Reporter.news_of(edit self, world: World, spring: F32) -> News {
   census = world.herd.census()
-  News { census, plumes: world.tipping.count, remark: remark_on(world, census, spring) }
+  var remark = remark_on(world, census, spring)
+  @tempted_since = if remark == :tempted { @tempted_since else world.seconds } else { none }
+  if @tempted_since is some(since) and world.seconds - since >= patience { remark = :stalled }
+  News { census, plumes: world.tipping.count, remark }
 }
 
 fn remark_on(world: World, census: Census, spring: F32) -> Remark {

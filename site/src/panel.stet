@@ -2,7 +2,7 @@
 import icons { Icon }
 import ./hand
 import ./news { News }
-import ./world { Temper, World }
+import ./world { Temper }
 
 const most_seeds = 1_000_000
 
@@ -13,7 +13,7 @@ var latest: News? = none
 
 pub live temper = Temper { stubbornness: F32(@stubbornness) / 100, spring: F32(@spring) / 100 }
 
-pub fn report(world: World) { @latest = news.of(world, @temper.spring) }
+pub fn report(fresh: News) { @latest = fresh }
 
 pub view Heading() {
   <header>
