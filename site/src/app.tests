@@ -45,6 +45,16 @@ test "a dark trunk stands under a green crown, and casts a shadow away from the 
   expect shaded.sum(color => color.r) < sunny.sum(color => color.r) * 9 / 10
 }
 
+test "roots spread from the trunk toward the viewer, and end in the earth" {
+  set_time_limit(20m)
+  tab = open_world()
+  rows =
+    [-4.0, -8.0].map(y => List.filled_by(60, k => is_bark(color_of(tab, F64(k) / 3.0 - 15.0, y))))
+  crossings = List.filled_by(59, k => rows[0][k + 1] and not rows[0][k]).count(is_edge => is_edge)
+  expect crossings >= 2 and rows[0].count(is_wood => is_wood) >= 12
+  expect not rows[1].has(true)
+}
+
 test "goats bead the crown, and stream along the trails in white, brown and black" {
   set_time_limit(20m)
   tab = open_world()
