@@ -10,6 +10,7 @@ import ./foliage
 import ./goats
 import ./landscape
 import ./markers { Circle }
+import ./roots
 import ./stage { Stage }
 import ./threads
 import ./timber
@@ -37,7 +38,7 @@ pub fn draw(
 
 fn draw_tree(edit pass: RenderPass, world: World, stage: Stage) {
   limbs = timber.sticks(world)
-  wood = gpu.Buffer.of(timber.roots + limbs)
+  wood = gpu.Buffer.of(limbs)
   twigs = gpu.Buffer.of(limbs.filter(limb => limb.is_twig))
   pass.draw_quads(
     wood,
@@ -67,6 +68,7 @@ fn draw_tree(edit pass: RenderPass, world: World, stage: Stage) {
     limb => limb.quad(stage),
     (pixel, limb) => limb.color_at(pixel.position_2d(), stage),
   )
+  roots.draw(edit pass, limbs, stage)
   pass.draw_quads(
     twigs,
     :alpha,

@@ -1,10 +1,11 @@
 // The tree's wood, and the long shadow that it casts.
-import shading { Quad, Rgba, Vec2, noise, rgb, saturate, smoothstep, srgb, vec2 }
+import shading { Quad, Rgb, Rgba, Vec2, noise, rgb, saturate, smoothstep, srgb, vec2 }
 import ../world { World }
 import ./stage { Stage, coverage, sunlight, to_stroke, toward_sun }
 
 const dark_bark = srgb(0x2e1c22)
 const pale_bark = srgb(0x70493c)
+const dust = srgb(0x4e1e1c)
 
 // A limb as it's drawn. `run` is how far its base is from the ground along the wood, which keeps
 // the bark's grain unbroken, and `luck` is a random number of its own.
@@ -44,43 +45,40 @@ pub fn sticks(world: World) -> List<Stick> {
   all
 }
 
-pub const roots: List<Stick> = root(-17, 0.6) + root(16, 0.9) + root(-10, -1.8) + root(11, -1.6)
-
-// A root curves down from inside the trunk, and runs out along the ground to (x, y).
-fn root(x: F32, y: F32) -> List<Stick> {
-  List.filled_by(8, k => {
-    (near, far) = (1 - F32(k) / 8, 1 - F32(k + 1) / 8)
-    Stick {
-      base: vec2(x * (1 - near), y + near.powi(3) * 5),
-      tip: vec2(x * (1 - far), y + far.powi(3) * 5),
-      base_radius: 0.15 + near * near * 3.2,
-      tip_radius: 0.15 + far * far * 3.2,
-      run: x.abs() * (1 - near),
-    }
-  })
-}
-
 pub fn Stick.quad(self, stage: Stage) -> Quad {
   Quad.stroke(@base, @tip, @base_radius + stage.pixel)
 }
 
 pub fn Stick.color_at(self, at: Vec2, stage: Stage) -> Rgba? {
-  soil_line = noise(vec2(at.x * 0.7, 3)) * 1.3 - 3
-  outside = max(to_stroke(at, @base, @tip, @base_radius, @tip_radius), soil_line - at.y)
+  // The trunk is round, so it meets the earth in a curve.
+  above_soil = at.y + 1.5 + 1.6 * smoothstep(7, 0, at.x.abs()) - clods_at(at)
+  outside = max(to_stroke(at, @base, @tip, @base_radius, @tip_radius), -above_soil)
   if outside > stage.pixel { return none }
 
   heading = (@tip - @base).normalize_or_zero()
   along = (at - @base).dot(heading)
   radius = shading.mix(@base_radius, @tip_radius, saturate(along / (@tip - @base).length()))
   across = heading.cross(at - @base) / radius
-  sunward = across * heading.cross(toward_sun)
-  ridges = grain(across, (@run + along) * 0.16, smoothstep(2, 9, radius / stage.pixel))
-  bark = dark_bark.mix(pale_bark, ridges * (0.55 + sunward * 0.35))
-  rim = sunlight * (smoothstep(0.45, 1, sunward) * (0.1 + ridges * 0.3))
+  color = bark(across, @run + along, across * heading.cross(toward_sun), radius / stage.pixel)
 
   // The round base fades into the limb below, which hides the joint.
   joint = if @run == 0 { 1 } else { smoothstep(-0.5 * radius, 0, along) }
-  (bark + rim).with_alpha(coverage(outside, stage.pixel) * joint)
+  soiled(color, above_soil).with_alpha(coverage(outside, stage.pixel) * joint)
+}
+
+// `sunward` runs from -1 on the shaded edge to 1 on the lit one. The wood's radius is `pixels`.
+pub fn bark(across: F32, run: F32, sunward: F32, pixels: F32) -> Rgb {
+  ridges = grain(across, run * 0.16, smoothstep(2, 9, pixels))
+  rim = sunlight * (smoothstep(0.45, 1, sunward) * (0.1 + ridges * 0.3))
+  dark_bark.mix(pale_bark, ridges * (0.55 + sunward * 0.35)) + rim
+}
+
+// How high the soil is heaped against wood that enters it, in meters.
+pub fn clods_at(at: Vec2) -> F32 { noise(at * 1.3) * 0.25 + noise(at * 6) * 0.08 - 0.15 }
+
+// Bark is dusty where it meets the earth.
+pub fn soiled(color: Rgb, above_soil: F32) -> Rgb {
+  color.mix(dust, smoothstep(0.45, 0, above_soil) * 0.7)
 }
 
 // Furrows that wind slowly round the limb. They fade with `detail` when they're too fine to see.
