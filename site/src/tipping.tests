@@ -25,3 +25,13 @@ test "the whip throws a goat up and away from the side that came down, unless it
   velocity = whipping.departure(8, feet, vec2(0, 50), edit dice) else panic("it stayed on")
   expect velocity.y > 60 and velocity.x * side < -15
 }
+
+test "goats that step off the very foot of the trunk scatter to both sides" {
+  resting = Tipping { phase: :resting, now: 0.75 }
+  var dice = Dice(1)
+  hops = List.filled_by(
+    100,
+    id => resting.departure(id, Vec2.zero(), Vec2.zero(), edit dice) else panic("it stayed on"),
+  )
+  expect hops.count(hop => hop.x < -1) > 30 and hops.count(hop => hop.x > 1) > 30
+}
