@@ -1,5 +1,5 @@
 // A tipping: the crown touches the earth, the nearest goats step off, and the tree whips upright
-// and throws the rest. This only watches the wood and moves goats, whose weight does the rest.
+// and throws the rest. Nothing here moves the wood. It only watches it, and says which goats leave.
 import shading { Vec2, direction, floor, fract, mix, vec2 }
 import ./dice { Dice }
 import ./ground
@@ -93,7 +93,8 @@ pub fn Tipping.departure(
 // A goat whose trail runs behind the crown has to hop high enough to come down on it.
 fn hop_of(id: GoatId, feet: Vec2, edit dice: Dice) -> Vec2 {
   climb = max(ground.trail_y(id, feet.x) + 4 - feet.y, 0)
-  vec2(feet.x.sign() * dice.between(-4, 22), dice.between(2, 6) + climb.sqrt() * 7)
+  outward = (feet.x + ground.side_of(id)).sign()
+  vec2(outward * dice.between(-4, 22), dice.between(2, 6) + climb.sqrt() * 7)
 }
 
 // A goat that's being thrown sees its chance to be highest of all, and leaps as well. It keeps
