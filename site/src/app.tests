@@ -122,13 +122,13 @@ test "brushing one side tips the tree, and the goats fly, land and leave a plume
 
   paint(tab, (34.0, 62.0), (44.0, 32.0))
   expect becomes_true(30s, () => tab.has_text(css(".remark"), "The crown touches the earth"))
-  watch(tab, 900ms)
+  watch(tab, 300ms)
   on_the_earth = List.filled_by(600, k => color_of(tab, 30.0 + F64(k) / 24.0, F64(k % 4)))
   expect on_the_earth.count(is_fruit) >= 3
   expect patch(tab, -35.0, 40.0, 8.0).count(is_leaf) == 0
   expect marks_in_the_sky(tab) <= 2
 
-  wait(2s)
+  wait(2.6s)
   expect tally(tab)[2] > 12_000 and tally(tab)[..3].sum() == 20_000
 
   // By now every goat is down, so what's left in the sky is thread.
