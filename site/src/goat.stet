@@ -41,6 +41,11 @@ pub fn Goat.has_arrived(self) -> Bool {
 
 // Where the goat is after one more step.
 pub fn Goat.next_place(self, tree: Tree, step: Step) -> Place {
+  claim terminates
+
+  // A goat in the tree stays in it, unless it's thrown.
+  claim if @limb() is not none { result is :climbing(_, _) | :perched(_, _) }
+
   // A flight runs down with the clock, and ends on the ground with the goat's feet under it.
   claim if @place is :flying(flight) {
     if flight.left > step {
@@ -77,6 +82,9 @@ fn trot(x: Int, stride: Int) -> Place {
 // Goes down the tree until the goal is somewhere above, and then up to it.
 fn climb(tree: Tree, take limb: Size, take along: F32, goal: Perch, take meters: F32) -> Place {
   loop {
+    // Limbs are numbered upward, and a goat that has turned upward never turns back.
+    decreases if tree.carries(limb, goal.limb) { goal.limb - limb } else { goal.limb + limb + 1 }
+
     length = tree.limbs[limb].length
     exit = exit_from(tree, limb, goal)
     to_exit = (exit - along).abs() * length

@@ -2,7 +2,7 @@
 // buds, shares them between two smaller branches, and so on until each twig has one.
 import shading { Vec2, direction, mix, noise, vec2 }
 import ./dice { Dice }
-import ./tree { Limb, Tree }
+import ./tree { Limb, Sapling, Tree }
 
 const crown_center = vec2(0, 46)
 const crown_half_width: F32 = 54
@@ -16,12 +16,12 @@ const most_tips_on_a_bough = 105
 type Fork { limb: Size?, bough: Size?, at: Vec2, heading: Vec2, radius: F32, crook: F32 = 0 }
 
 pub fn grow(seed: u32) -> Tree {
-  var dice = Dice(seed), tree = Tree {}
+  var dice = Dice(seed), tree = Sapling {}
   buds = scatter_buds(edit dice)
   heading = direction(dice.between(1.3, 1.85))
   foot = Fork { limb: none, bough: none, at: Vec2.zero(), heading, radius: girth(buds.size) * 1.5 }
   add_branch(edit tree, foot, buds, edit dice)
-  tree
+  Tree(tree)
 }
 
 fn scatter_buds(edit dice: Dice) -> List<Vec2> {
@@ -42,7 +42,7 @@ fn scatter_buds(edit dice: Dice) -> List<Vec2> {
   buds.map(bud => bud - off_center)
 }
 
-fn add_branch(edit tree: Tree, take fork: Fork, buds: [Vec2], edit dice: Dice) {
+fn add_branch(edit tree: Sapling, take fork: Fork, buds: [Vec2], edit dice: Dice) {
   // All the wood of one bough bows the same way, which is outward.
   if fork.bough is none and fork.limb is not none { fork.crook = middle_of(buds).x.sign() }
 
@@ -67,7 +67,7 @@ fn add_branch(edit tree: Tree, take fork: Fork, buds: [Vec2], edit dice: Dice) {
 }
 
 // Adds a crooked run of limbs that ends near `goal`, and returns the fork at its end.
-fn add_limbs(edit tree: Tree, take fork: Fork, goal: Vec2, tips: Size, edit dice: Dice) -> Fork {
+fn add_limbs(edit tree: Sapling, take fork: Fork, goal: Vec2, tips: Size, edit dice: Dice) -> Fork {
   distance = max((goal - fork.at).length(), 1)
   count = (distance / limb_length).round().to_int_clamped(1, 99)
   (length, phase) = (distance / F32(count), dice.between(0, 7))
@@ -101,7 +101,7 @@ fn add_limbs(edit tree: Tree, take fork: Fork, goal: Vec2, tips: Size, edit dice
   fork
 }
 
-fn add_limb(edit tree: Tree, limb: Limb) -> Size {
+fn add_limb(edit tree: Sapling, limb: Limb) -> Size {
   index = tree.limbs.size
   tree.limbs.push(limb)
   if limb.is_twig() and limb.bough is some(bough) {

@@ -19,7 +19,44 @@ pub data Limb {
 
 // `twigs` lists the thin limbs, where fruit grows and goats perch. `boughs` shares the same twigs
 // out among the great branches that take turns at being the top.
-pub data Tree { limbs: List<Limb> = [], twigs: List<Size> = [], boughs: List<List<Size>> = [] }
+pub type Tree {
+  pub readonly limbs: List<Limb>,
+  pub readonly twigs: List<Size>,
+  pub readonly boughs: List<List<Size>>,
+}
+  // The first limb carries all of them. Each other grows from an earlier one, which carries all
+  // that it does.
+  claim @limbs.size > 0 and @limbs[0].end == @limbs.size
+  claim every index, limb in @limbs { index < limb.end <= @limbs.size }
+  claim every index, limb in @limbs {
+    match limb.parent {
+      none => index == 0
+      some(parent) => parent < index and limb.end <= @limbs[parent].end
+    }
+  }
+
+// A tree that's still growing, and so isn't held to a Tree's claims yet.
+pub data Sapling { limbs: List<Limb> = [], twigs: List<Size> = [], boughs: List<List<Size>> = [] }
+
+// Growth isn't proved, so its work is checked here, once. The proofs about a step rest on that.
+pub fn Tree.new(take sapling: Sapling) -> Tree {
+  Sapling { limbs, twigs, boughs } = take sapling
+  if not are_nested(limbs) { panic("the limbs don't make a tree") }
+  Tree { limbs, twigs, boughs }
+}
+
+fn are_nested(limbs: [Limb]) -> Bool {
+  for index, limb in limbs {
+    is_carried = match limb.parent {
+      none => index == 0 and limb.end == limbs.size
+      some(parent) => parent < index and limb.end <= limbs[parent].end
+    }
+
+    if not is_carried or not (index < limb.end <= limbs.size) { return false }
+  }
+
+  not limbs.is_empty()
+}
 
 pub fn Limb.is_twig(self) -> Bool { @tips <= 12 }
 
@@ -36,6 +73,7 @@ pub fn Tree.carries(self, limb: Size, other: Size) -> Bool { limb <= other < @li
 // The next limb on the way up from `limb` to `goal`.
 pub fn Tree.toward(self, limb: Size, goal: Size) -> Size {
   require limb < goal and @carries(limb, goal)
+  claim limb < result and @carries(result, goal)
 
   var child = limb + 1
   while not @carries(child, goal) { child = @limbs[child].end }
