@@ -23,18 +23,60 @@ type Sag { bend: F32 = 0, squash: F32 = 0 }
 pub type Wood { pub readonly poses: List<Pose> }
 
 pub fn Wood.new(tree: Tree) -> Wood {
+  claim result.is_sound(tree)
+
   var wood = Wood { poses: List.filled(tree.limbs.size, Pose {}) }
   wood.join_limbs(tree)
+  if wood.first_astray() is not none { panic("the tree grew into the earth") }
   wood
+}
+
+// The wood is all in one piece, and the height of every tip is a number that's 0 or more.
+pub spec fn Wood.is_sound(self, tree: Tree) -> Bool {
+  are_joined(@poses, tree) and every pose in @poses { 0 <= pose.tip.y <= F32.max_value() }
+}
+
+// Each limb starts at its parent's tip, and only bends and squashes say where its own is.
+spec fn are_joined(poses: [Pose], tree: Tree) -> Bool {
+  poses.size == tree.limbs.size and every index, limb in tree.limbs {
+    is_set_on(poses[index], if limb.parent is some(parent) { poses[parent] } else { Pose {} }, limb)
+  }
+}
+
+spec fn is_set_on(pose: Pose, below: Pose, limb: Limb) -> Bool {
+  span = direction(limb.angle + pose.turn) * (limb.length * (1 - pose.squash))
+  identical(pose.turn, below.turn + pose.bend)
+    and identical(pose.base, below.tip)
+    and identical(pose.tip, below.tip + span)
 }
 
 // This is the only way that wood moves. `loads` has the kilograms on each limb, and `spring` runs
 // from 0 for stiff wood to 1 for supple.
 pub fn Wood.bear(edit self, tree: Tree, loads: [Int], spring: F32, seconds: F32) {
-  // No load puts any wood under the earth.
-  claim not any pose in @poses { pose.tip.y < 0 }
+  proved require @is_sound(tree)
+  claim terminates
 
+  // No load puts any wood under the earth.
+  claim @is_sound(tree)
+
+  spec start = @poses
   before = @poses.map(pose => pose.sag())
+  @swing_freely(tree, loads, spring, seconds)
+  for _ in 0..most_estimates {
+    invariant are_joined(@poses, tree)
+
+    sunk = @deepest_in_earth() else break
+    @stop_at_earth(tree, sunk, before)
+  }
+
+  @hold_out_of_earth(tree, before, proof_only(start))
+}
+
+// Moves each limb as if there were no earth.
+fn Wood.swing_freely(edit self, tree: Tree, loads: [Int], spring: F32, seconds: F32) {
+  proved require @poses.size == tree.limbs.size
+  claim are_joined(@poses, tree)
+
   lean = @top_of_trunk(tree).turn.abs()
   for index, sag in @sags(tree, loads, spring) {
     edit pose = @poses[index]
@@ -45,10 +87,6 @@ pub fn Wood.bear(edit self, tree: Tree, loads: [Int], spring: F32, seconds: F32)
   }
 
   @join_limbs(tree)
-  while @deepest_in_earth() is some(sunk) {
-    @stop_at_earth(tree, sunk, before)
-    @join_limbs(tree)
-  }
 }
 
 fn Wood.deepest_in_earth(self) -> Size? {
@@ -63,13 +101,18 @@ fn Wood.deepest_in_earth(self) -> Size? {
 // The earth stops wood this many meters up, so that rounding can't leave it underground.
 const clearance: F32 = 0.01
 
+// The earth gets this many tries in a step at stopping the wood just above it. In play it seldom
+// needs more than two.
+const most_estimates = 20
+
 // Cuts short the swings that have just taken a limb into the earth. Only the limbs that carry it
 // can have done that, and any of those that was lifting it goes on.
 fn Wood.stop_at_earth(edit self, tree: Tree, sunk: Size, before: [Sag]) {
+  proved require @poses.size == tree.limbs.size
+  claim are_joined(@poses, tree)
+
   tip = @poses[sunk].tip
   movers = tree.way_down(sunk).filter(limb => @poses[limb].sag() != before[limb])
-  if movers.is_empty() { panic("the wood was in the earth before it moved") }
-
   drops = movers.map(limb => max(@poses[limb].drop_of(tip, before[limb]), 0))
   (total, excess) = (drops.sum(), clearance - tip.y)
   share = if total > excess { 1 - excess / total } else { 0 }
@@ -77,6 +120,71 @@ fn Wood.stop_at_earth(edit self, tree: Tree, sunk: Size, before: [Sag]) {
     // The drops are estimates. If they blame no limb, the earth stops them all.
     if drops[k] > 0 or total == 0 { @poses[limb].cut_short(before[limb], share) }
   }
+
+  @join_limbs(tree)
+}
+
+// The first limb whose tip is in the earth, or has a height that isn't a number.
+fn Wood.first_astray(self) -> Size? {
+  @poses.find_where(pose => not (0 <= pose.tip.y <= F32.max_value()))
+}
+
+// If the estimates leave a tip astray, the limbs that carry it don't move at all in this step. That
+// can't fail, since it puts the tip back where it was at the `start`.
+fn Wood.hold_out_of_earth(edit self, tree: Tree, before: [Sag], start: ProofOnly<List<Pose>>) {
+  proved require are_joined(@poses, tree) and Wood { poses: start }.is_sound(tree)
+  proved require before.size == start.size
+  proved require every limb, pose in start { identical(before[limb], pose.sag()) }
+  claim terminates
+  claim @is_sound(tree)
+
+  spec var is_free = List.filled(@poses.size, true)
+  while @first_astray() is some(sunk) {
+    invariant are_joined(@poses, tree) and is_free.size == @poses.size
+    invariant every limb, pose in @poses { is_free[limb] or identical(pose.sag(), before[limb]) }
+    decreases is_free.count(it => it)
+
+    spec was_free = is_free
+    prove any limb in 0..=sunk { tree.carries(limb, sunk) and is_free[limb] } by {
+      tip_stays(@poses, start, tree, sunk, sunk)
+    }
+
+    for limb in 0..sunk + 1 {
+      invariant @poses.size == tree.limbs.size and is_free.size == @poses.size
+      invariant every other, pose in @poses {
+        is_free[other] or identical(pose.sag(), before[other])
+      }
+
+      invariant is_free.count(it => it) <= was_free.count(it => it)
+      invariant every other in limb..=sunk { is_free[other] == was_free[other] }
+      invariant every other in 0..limb {
+        if tree.carries(other, sunk) and was_free[other] {
+          is_free.count(it => it) < was_free.count(it => it)
+        }
+      }
+
+      if tree.carries(limb, sunk) {
+        @poses[limb].go_back(before[limb])
+        spec is_free[limb] = false
+      }
+    }
+
+    @join_limbs(tree)
+  }
+}
+
+// If none of the limbs that carry `top` has moved at its own hinge, none has moved at all.
+proof fn tip_stays(now: [Pose], start: [Pose], tree: Tree, top: Size, limb: Size) {
+  require are_joined(now, tree) and are_joined(start, tree)
+  require limb < now.size and tree.carries(limb, top)
+  decreases limb
+  claim if every other in 0..=limb {
+    if tree.carries(other, top) { identical(now[other].sag(), start[other].sag()) }
+  } {
+    identical(now[limb].tip, start[limb].tip) and identical(now[limb].turn, start[limb].turn)
+  }
+
+  if tree.limbs[limb].parent is some(parent) { tip_stays(now, start, tree, top, parent) }
 }
 
 fn Pose.sag(self) -> Sag { Sag { bend: @bend, squash: @squash } }
@@ -92,6 +200,10 @@ fn Pose.cut_short(edit self, before: Sag, share: F32) {
   @bend = before.bend + (@bend - before.bend) * share
   @squash = before.squash + (@squash - before.squash) * share
   @bend_speed *= share
+}
+
+fn Pose.go_back(edit self, before: Sag) {
+  (@bend, @squash, @bend_speed) = (before.bend, before.squash, 0)
 }
 
 // Where each limb would come to rest under these loads.
@@ -178,6 +290,10 @@ fn Pose.swing_toward(edit self, rest: Sag, swing: Swing, seconds: F32) {
 
 // Sets each limb on the tip of its parent.
 fn Wood.join_limbs(edit self, tree: Tree) {
+  proved require @poses.size == tree.limbs.size
+  claim are_joined(@poses, tree)
+  claim every index, pose in old @poses { identical(@poses[index].sag(), pose.sag()) }
+
   for index, limb in tree.limbs {
     below = if limb.parent is some(parent) { @poses[parent] } else { Pose {} }
     edit pose = @poses[index]

@@ -100,3 +100,27 @@ test "the earth doesn't bend an empty limb that's lowered onto it" {
     if limb.tips <= 2 { expect wood.poses[index].sag() == Sag {} }
   }
 }
+
+test "with no estimates at all, the earth still holds up the limbs that carry wood into it" {
+  set_time_limit(2m)
+  tree = growth.grow(1)
+  loads = loads_on(tree, twigs_beyond(tree, 1, 20), 1500)
+  start = settled(tree, loads, spring: 1)
+  var free = copy start
+  for _ in 0..3 { free.swing_freely(tree, loads, 1, 0.03) }
+  expect free.poses.any(pose => pose.tip.y < 0)
+
+  var held = copy free
+  held.hold_out_of_earth(tree, start.poses.map(pose => pose.sag()), proof_only(start.poses))
+  expect held.poses.all(pose => pose.tip.y >= 0)
+  for index, limb in tree.limbs {
+    has_sunk = free.poses[index..limb.end].any(pose => pose.tip.y < 0)
+    if not has_sunk { expect held.poses[index].sag() == free.poses[index].sag() }
+  }
+}
+
+test "a spring that isn't a number can't make a tip's height one" {
+  tree = growth.grow(1)
+  wood = settled(tree, loads_on(tree, [tree.twigs[40]], 400), spring: F32.nan())
+  expect wood.poses.all(pose => 0 <= pose.tip.y < 100)
+}

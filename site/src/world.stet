@@ -31,6 +31,8 @@ pub type World {
   sunbeam: Sunbeam = Sunbeam(),
   dice: Dice,
 }
+  // The crown never sinks through the earth.
+  claim @wood.is_sound(@tree)
 
 pub fn World.new(seed: u32) -> World {
   tree = growth.grow(seed)
@@ -93,6 +95,8 @@ pub fn World.step(edit self, temper: Temper, step: Step) {
 }
 
 spec fn borne(before: Wood, tree: Tree, herd: Herd, temper: Temper, step: Step) -> Wood {
+  require before.is_sound(tree)
+
   var wood = before
   wood.bear(tree, herd.loads(tree.limbs.size), temper.spring, flight.to_seconds(step))
   wood
