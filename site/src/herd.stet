@@ -84,13 +84,16 @@ pub fn Herd.census(self) -> Census {
 
 // The kilograms that stand on each limb. This is all that the wood is told about the goats.
 pub fn Herd.loads(self, limb_count: Size) -> List<Int> {
-  claim result.size == limb_count
+  claim result.size == limb_count and result.sum() <= 50 * head_count
+  claim every load in result { load >= 0 }
   claim every limb in 0..limb_count {
     result[limb] == @goats.sum(goat => if goat.limb() == limb { goat.weight } else { 0 })
   }
 
   var loads = List.filled(limb_count, 0)
-  for goat in @goats {
+  for counted, goat in @goats {
+    invariant loads.sum() <= 50 * counted
+
     if goat.limb() is some(limb) { loads[limb] += goat.weight }
   }
 

@@ -82,6 +82,9 @@ pub fn Tree.toward(self, limb: Size, goal: Size) -> Size {
 
 // This limb and all that carry it, down to the foot of the trunk.
 pub fn Tree.way_down(self, take limb: Size) -> List<Size> {
+  proved require limb < @limbs.size
+  claim every below in result { below < @limbs.size }
+
   var way: List<Size> = [limb]
   while @limbs[limb].parent is some(parent) {
     way.push(parent)

@@ -53,29 +53,160 @@ spec fn is_set_on(pose: Pose, below: Pose, limb: Limb) -> Bool {
 // This is the only way that wood moves. `loads` has the kilograms on each limb, and `spring` runs
 // from 0 for stiff wood to 1 for supple.
 pub fn Wood.bear(edit self, tree: Tree, loads: [Int], spring: F32, seconds: F32) {
-  proved require @is_sound(tree)
+  proved require @is_sound(tree) and are_loads_of(tree, loads) and is_step(seconds)
   claim terminates
+  claim never panics
 
   // No load puts any wood under the earth.
   claim @is_sound(tree)
+
+  // Each limb is drawn toward the sag that its load gives it, and nowhere else.
+  claim every limb, sag in (old self).sags(tree, loads, spring) {
+    @poses[limb].is_drawn_toward(sag, (old @poses)[limb])
+  }
+
+  // A straight, still limb stays so unless it carries some weight.
+  claim every index, limb in tree.limbs {
+    if loads[index..limb.end].sum() == 0 and (old @poses)[index].is_at_rest() {
+      @poses[index].is_at_rest()
+    }
+  }
+
+  // The earth can only shorten a swing, and does nothing unless some wood would end up in it.
+  spec free = swung(old self, tree, loads, spring, seconds)
+  claim are_held_back(@poses, free.poses, (old @poses).map(pose => pose.sag()))
+  claim if free.is_sound(tree) { identical(self, free) }
 
   spec start = @poses
   before = @poses.map(pose => pose.sag())
   @swing_freely(tree, loads, spring, seconds)
   for _ in 0..most_estimates {
-    invariant are_joined(@poses, tree)
+    invariant are_joined(@poses, tree) and are_held_back(@poses, free.poses, before)
+    invariant if free.is_sound(tree) { identical(self, free) }
 
     sunk = @deepest_in_earth() else break
     @stop_at_earth(tree, sunk, before)
   }
 
   @hold_out_of_earth(tree, before, proof_only(start))
+  prove every limb, sag in (old self).sags(tree, loads, spring) {
+    @poses[limb].is_drawn_toward(sag, start[limb])
+  } by {
+    held_back_is_still_drawn(@poses[limb], free.poses[limb], sag, start[limb])
+  }
+}
+
+spec fn are_loads_of(tree: Tree, loads: [Int]) -> Bool {
+  loads.size == tree.limbs.size
+    and loads.sum() <= Int.max_value()
+    and every load in loads { load >= 0 }
+}
+
+spec fn is_step(seconds: F32) -> Bool { 9e-7 <= seconds <= 0.035 }
+
+fn swung(before: Wood, tree: Tree, loads: [Int], spring: F32, seconds: F32) -> Wood {
+  proved require before.poses.size == tree.limbs.size
+    and are_loads_of(tree, loads)
+    and is_step(seconds)
+
+  var wood = before
+  wood.swing_freely(tree, loads, spring, seconds)
+  wood
+}
+
+pub spec fn Pose.is_at_rest(self) -> Bool { @bend == 0 and @squash == 0 and @bend_speed == 0 }
+
+// Whether a limb has moved as a spring does. One that's still at `rest` stays there. Otherwise it
+// never gains speed away from `rest`, and only goes farther from it by the speed that it had.
+spec fn Pose.is_drawn_toward(self, rest: Sag, was: Pose) -> Bool {
+  (if was.is_at_rest() and rest.bend == 0 and rest.squash == 0 { @is_at_rest() })
+    and if is_in_range(was, rest) {
+      (if was.bend >= rest.bend {
+        if was.bend_speed > 0 {
+          @bend_speed <= was.bend_speed
+        } else {
+          @bend_speed <= rounding and @bend <= was.bend + rounding
+        }
+      })
+        and (if was.bend <= rest.bend {
+          if was.bend_speed < 0 {
+            @bend_speed >= was.bend_speed
+          } else {
+            @bend_speed >= -rounding and @bend >= was.bend + -rounding
+          }
+        })
+        and (if was.squash >= rest.squash { @squash <= was.squash })
+        and (if was.squash <= rest.squash { @squash >= was.squash })
+    }
+}
+
+// Whether a limb that was still, and a thousandth of a radian or more from `rest`, is now on its
+// way.
+spec fn Pose.sets_off_toward(self, rest: Sag, was: Pose) -> Bool {
+  if is_in_range(was, rest) and was.bend_speed == 0 {
+    (if was.bend - rest.bend >= 0.001 { @bend_speed < 0 })
+      and (if rest.bend - was.bend >= 0.001 { @bend_speed > 0 })
+  }
+}
+
+const rounding: F32 = 1e-30
+
+// Proofs about rounding need limits. These are far beyond what play reaches.
+spec fn is_in_range(pose: Pose, rest: Sag) -> Bool {
+  -10 <= pose.bend <= 10
+    and -10 <= rest.bend <= 10
+    and -100 <= pose.bend_speed <= 100
+    and -1 <= pose.squash <= 1
+    and -1 <= rest.squash <= 1
+}
+
+// Whether each limb has made all, some or none of its `free` move from `before`.
+spec fn are_held_back(poses: [Pose], free: [Pose], before: [Sag]) -> Bool {
+  poses.size == free.size == before.size
+    and every limb, pose in poses { pose.is_held_back(free[limb], before[limb]) }
+}
+
+spec fn Pose.is_held_back(self, free: Pose, before: Sag) -> Bool {
+  opaque
+
+  lies_between(@bend, before.bend, free.bend)
+    and lies_between(@squash, before.squash, free.squash)
+    and lies_between(@bend_speed, 0, free.bend_speed)
+}
+
+spec fn lies_between(x: F32, a: F32, b: F32) -> Bool {
+  identical(x, a) or identical(x, b) or x == a or a <= x <= b or b <= x <= a
+}
+
+proof fn held_back_twice(last: Pose, first: Pose, free: Pose, before: Sag) {
+  about last.is_held_back(first, before), first.is_held_back(free, before)
+
+  require last.is_held_back(first, before) and first.is_held_back(free, before)
+
+  claim last.is_held_back(free, before)
+}
+
+proof fn held_back_is_still_drawn(held: Pose, free: Pose, rest: Sag, was: Pose) {
+  require held.is_held_back(free, was.sag()) and free.is_drawn_toward(rest, was)
+  claim held.is_drawn_toward(rest, was)
 }
 
 // Moves each limb as if there were no earth.
 fn Wood.swing_freely(edit self, tree: Tree, loads: [Int], spring: F32, seconds: F32) {
-  proved require @poses.size == tree.limbs.size
+  proved require @poses.size == tree.limbs.size and are_loads_of(tree, loads) and is_step(seconds)
+  claim terminates
+  claim never panics
   claim are_joined(@poses, tree)
+  claim every limb, sag in (old self).sags(tree, loads, spring) {
+    @poses[limb].is_drawn_toward(sag, (old @poses)[limb])
+      and @poses[limb].sets_off_toward(sag, (old @poses)[limb])
+  }
+
+  claim every index, limb in tree.limbs {
+    if loads[index..limb.end].sum() == 0 and (old @poses)[index].is_at_rest() {
+      @poses[index].is_at_rest()
+    }
+  }
 
   lean = @top_of_trunk(tree).turn.abs()
   for index, sag in @sags(tree, loads, spring) {
@@ -90,6 +221,10 @@ fn Wood.swing_freely(edit self, tree: Tree, loads: [Int], spring: F32, seconds: 
 }
 
 fn Wood.deepest_in_earth(self) -> Size? {
+  claim if result is some(limb) {
+    limb < @poses.size and any pose in @poses { pose.tip.y < 0 }
+  }
+
   var deepest = try @poses.find_where(pose => pose.tip.y < 0)
   for limb in deepest..@poses.size {
     if @height(limb) < @height(deepest) { deepest = limb }
@@ -108,8 +243,9 @@ const most_estimates = 20
 // Cuts short the swings that have just taken a limb into the earth. Only the limbs that carry it
 // can have done that, and any of those that was lifting it goes on.
 fn Wood.stop_at_earth(edit self, tree: Tree, sunk: Size, before: [Sag]) {
-  proved require @poses.size == tree.limbs.size
-  claim are_joined(@poses, tree)
+  proved require @poses.size == before.size == tree.limbs.size and sunk < @poses.size
+  claim never panics
+  claim are_joined(@poses, tree) and are_held_back(@poses, old @poses, before)
 
   tip = @poses[sunk].tip
   movers = tree.way_down(sunk).filter(limb => @poses[limb].sag() != before[limb])
@@ -117,6 +253,8 @@ fn Wood.stop_at_earth(edit self, tree: Tree, sunk: Size, before: [Sag]) {
   (total, excess) = (drops.sum(), clearance - tip.y)
   share = if total > excess { 1 - excess / total } else { 0 }
   for k, limb in movers {
+    invariant are_held_back(@poses, old @poses, before)
+
     // The drops are estimates. If they blame no limb, the earth stops them all.
     if drops[k] > 0 or total == 0 { @poses[limb].cut_short(before[limb], share) }
   }
@@ -136,7 +274,8 @@ fn Wood.hold_out_of_earth(edit self, tree: Tree, before: [Sag], start: ProofOnly
   proved require before.size == start.size
   proved require every limb, pose in start { identical(before[limb], pose.sag()) }
   claim terminates
-  claim @is_sound(tree)
+  claim @is_sound(tree) and are_held_back(@poses, old @poses, before)
+  claim if (old self).is_sound(tree) { identical(self, old self) }
 
   spec var is_free = List.filled(@poses.size, true)
   while @first_astray() is some(sunk) {
@@ -197,9 +336,19 @@ fn Pose.drop_of(self, point: Vec2, before: Sag) -> F32 {
 
 // Keeps only a share of the move from `before`.
 fn Pose.cut_short(edit self, before: Sag, share: F32) {
-  @bend = before.bend + (@bend - before.bend) * share
-  @squash = before.squash + (@squash - before.squash) * share
-  @bend_speed *= share
+  claim @is_held_back(old self, before)
+
+  @bend = part_way(before.bend, @bend, share)
+  @squash = part_way(before.squash, @squash, share)
+  @bend_speed = part_way(0, @bend_speed, share)
+}
+
+// Unlike `mix`, this can't be rounded past either end.
+fn part_way(from: F32, to: F32, share: F32) -> F32 {
+  claim lies_between(result, from, to)
+
+  point = from + (to - from) * share
+  if from <= point <= to or to <= point <= from { point } else { from }
 }
 
 fn Pose.go_back(edit self, before: Sag) {
@@ -208,6 +357,9 @@ fn Pose.go_back(edit self, before: Sag) {
 
 // Where each limb would come to rest under these loads.
 fn Wood.sags(self, tree: Tree, loads: [Int], spring: F32) -> List<Sag> {
+  proved require @poses.size == tree.limbs.size and are_loads_of(tree, loads)
+  claim never panics
+
   // A limb that carries no weight has nothing to bend it.
   claim result.size == tree.limbs.size
   claim every index, limb in tree.limbs {
@@ -264,8 +416,12 @@ fn trunk_curve(strain: F32) -> F32 {
 // just enough to prevent any overshoot.
 type Swing { rate: F32, damping: F32 }
 
+spec fn Swing.is_steady(self) -> Bool { 1 <= @rate <= 7 and 0.2 <= @damping <= 0.9 }
+
 // Thick wood is slow and steady, and twigs quiver.
 fn swing_of(limb: Limb) -> Swing {
+  claim 1.4 <= result.rate <= 6.1 and 0.24 <= result.damping <= 0.81
+
   bulk = smoothstep(0, 4, limb.tip_radius)
   Swing { rate: mix(6, 1.5, bulk), damping: mix(0.25, 0.8, bulk) }
 }
@@ -273,6 +429,8 @@ fn swing_of(limb: Limb) -> Swing {
 // A trunk that leans far over is quick, like a drawn bow. It snaps back when its load lightens, and
 // until then it keeps the crown pressed to the earth as the lowest boughs empty and lift.
 fn trunk_swing(usual: Swing, lean: F32, is_straightening: Bool) -> Swing {
+  claim if 1.4 <= usual.rate <= 6.1 and 0.24 <= usual.damping <= 0.81 { result.is_steady() }
+
   if not is_straightening {
     return Swing { ..usual, rate: mix(usual.rate, 4, smoothstep(0.38, 0.52, lean)) }
   }
@@ -282,6 +440,9 @@ fn trunk_swing(usual: Swing, lean: F32, is_straightening: Bool) -> Swing {
 }
 
 fn Pose.swing_toward(edit self, rest: Sag, swing: Swing, seconds: F32) {
+  proved require swing.is_steady() and is_step(seconds)
+  claim @is_drawn_toward(rest, old self) and @sets_off_toward(rest, old self)
+
   Swing { rate, damping } = swing
   @bend_speed += ((rest.bend - @bend) * rate - @bend_speed * 2 * damping) * rate * seconds
   @bend += @bend_speed * seconds
@@ -292,7 +453,10 @@ fn Pose.swing_toward(edit self, rest: Sag, swing: Swing, seconds: F32) {
 fn Wood.join_limbs(edit self, tree: Tree) {
   proved require @poses.size == tree.limbs.size
   claim are_joined(@poses, tree)
-  claim every index, pose in old @poses { identical(@poses[index].sag(), pose.sag()) }
+  claim every index, pose in old @poses {
+    identical(@poses[index].sag(), pose.sag())
+      and identical(@poses[index].bend_speed, pose.bend_speed)
+  }
 
   for index, limb in tree.limbs {
     below = if limb.parent is some(parent) { @poses[parent] } else { Pose {} }
@@ -311,7 +475,7 @@ pub fn Wood.height(self, limb: Size) -> F32 { @poses[limb].tip.y }
 // Its `turn` is how far the whole crown leans to the left.
 pub fn Wood.top_of_trunk(self, tree: Tree) -> read Pose {
   var limb = 0
-  while tree.is_trunk(limb + 1) { limb += 1 }
+  while limb + 1 < tree.limbs.size and tree.is_trunk(limb + 1) { limb += 1 }
   @poses[limb]
 }
 

@@ -72,6 +72,12 @@ test "whatever crowds come and go, the wood stays out of the earth" (
       wood.bear(tree, loads, 1 - F32(crowd.spring) / 255, 0.034)
       expect wood.poses.all(pose => pose.tip.y >= 0)
     }
+
+    // This is well within the range that the claims about a swing cover.
+    expect wood.poses.all(
+      pose => pose.bend.abs() < 1 and pose.bend_speed.abs() < 10 and pose.squash.abs() < 0.5
+    )
+    expect wood.sags(tree, loads, 1).all(sag => sag.bend.abs() < 1 and sag.squash.abs() < 0.5)
   }
 }
 

@@ -79,6 +79,15 @@ pub fn World.step(edit self, temper: Temper, step: Step) {
   // Whatever else is going on, all that the wood does is bear the goats that now stand on it.
   claim identical(@wood, borne(old @wood, @tree, @herd, temper, step))
 
+  // A straight, still limb isn't bent unless some goat stands on it, or on wood that it carries.
+  claim every limb, pose in old @wood.poses {
+    is_unladen = every goat in @herd.goats {
+      if goat.limb() is some(under) { not @tree.carries(limb, under) }
+    }
+
+    if is_unladen and pose.is_at_rest() { @wood.poses[limb].is_at_rest() }
+  }
+
   seconds = flight.to_seconds(step)
   @seconds += seconds
   @ambition.find_top(@tree, @wood, temper.stubbornness, seconds)
@@ -94,8 +103,8 @@ pub fn World.step(edit self, temper: Temper, step: Step) {
   @wood.bear(@tree, loads, temper.spring, seconds)
 }
 
-spec fn borne(before: Wood, tree: Tree, herd: Herd, temper: Temper, step: Step) -> Wood {
-  require before.is_sound(tree)
+fn borne(before: Wood, tree: Tree, herd: Herd, temper: Temper, step: Step) -> Wood {
+  proved require before.is_sound(tree)
 
   var wood = before
   wood.bear(tree, herd.loads(tree.limbs.size), temper.spring, flight.to_seconds(step))
