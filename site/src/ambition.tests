@@ -2,12 +2,12 @@ import ./goat { Goat }
 import ./growth
 
 fn herd_bound_for(twig: Size) -> Herd {
-  Herd.new(_ => Goat {
+  Herd(List.filled_by(head_count, _ => Goat {
     place: :trotting(0),
     goal: Perch { limb: twig, spot: 0 },
     weight: 40,
     pace: 10,
-  })
+  }))
 }
 
 // How many goats turn toward the top bough in a second, when all were bound for the lowest.

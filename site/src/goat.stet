@@ -46,12 +46,12 @@ pub fn Goat.next_place(self, tree: Tree, step: Step) -> Place {
   // A goat in the tree stays in it, unless it's thrown.
   claim if @limb() is not none { result is :climbing(_, _) | :perched(_, _) }
 
-  // A flight runs down with the clock, and ends on the ground with the goat's feet under it.
+  // A flight runs down with the clock, and ends where its arc does with the goat's feet under it.
   claim if @place is :flying(flight) {
     if flight.left > step {
-      result is :flying(next) and next.left == flight.left - step
+      result is :flying(next) and identical(next, Flight { ..flight, left: flight.left - step })
     } else {
-      result is :trotting(_) and flight.tilt() == 0
+      result is :trotting(x) and x == flight.landing() and flight.tilt() == 0
     }
   }
 

@@ -11,9 +11,16 @@ pub type GoatId = Int where 0 <= it < head_count
 // The herd never gains or loses a goat.
 pub type Herd { pub readonly goats: List<Goat> }
   claim @goats.size == 20_000
+  // Every goat that's in the air is bound for its own trail.
+  claim every id, goat in @goats {
+    if goat.place is :flying(flight) { flight.ends_on_trail_of(id) }
+  }
 
-pub fn Herd.new(make_goat: fn(Size) -> Goat) -> Herd {
-  Herd { goats: List.filled_by(head_count, id => make_goat(id)) }
+pub fn Herd.new(take goats: List<Goat>) -> Herd {
+  proved require goats.size == head_count
+  proved require every goat in goats { goat.place is not :flying(_) }
+
+  Herd { goats }
 }
 
 // Moves every goat on by one step.
@@ -45,6 +52,7 @@ pub fn Herd.perch(edit self, id: GoatId, level: Level) {
 
 // Puts a goat that's in the tree into the air.
 pub fn Herd.launch(edit self, id: GoatId, flight: Flight) {
+  proved require flight.ends_on_trail_of(id)
   claim only_disturbs_climber(old @goats, @goats, id)
   claim @goats[id].limb() is none
 

@@ -11,12 +11,12 @@ const hop = Flight {
 
 // The first goats are in these places, and the rest are 50 meters away.
 fn herd_with(places: [Place]) -> Herd {
-  Herd.new(id => Goat {
+  Herd(List.filled_by(head_count, id => Goat {
     place: places.get(id) else :trotting(50_000_000),
     goal: Perch { limb: 2, spot: 0 },
     weight: 30 + id % 21,
     pace: 10,
-  })
+  }))
 }
 
 test "only goats in the tree weigh on it, each on its own limb" {

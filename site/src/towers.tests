@@ -3,12 +3,12 @@ import ./goat { Goat, Place }
 const perch = Perch { limb: 1, spot: 2 }
 
 fn five_arrivals() -> Herd {
-  Herd.new(id => Goat {
+  Herd(List.filled_by(herd.head_count, id => Goat {
     place: if id < 5 { :climbing(1, perch.along()) } else { :trotting(9) },
     goal: perch,
     weight: 40,
     pace: 10,
-  })
+  }))
 }
 
 fn first_places(herd: Herd) -> List<Place> { herd.goats[..4].map(goat => goat.place) }

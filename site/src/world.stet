@@ -38,17 +38,20 @@ pub fn World.new(seed: u32) -> World {
   tree = growth.grow(seed)
   (wood, fruit) = (Wood(tree), Fruit(tree))
   var dice = Dice(seed +% 1), ambition = Ambition(tree, wood, Dice(seed +% 2))
-  var herd = Herd.new(id => {
+  var goats = List<Goat>()
+  for id in 0..herd.head_count {
     goal = ambition.choose(id, Outlook { tree, wood, fruit })
     place = first_place(id, goal, tree, edit dice)
-    Goat { place, goal, weight: 30 + dice.below(21), pace: 9 + dice.below(7) }
-  })
+    goats.push(Goat { place, goal, weight: 30 + dice.below(21), pace: 9 + dice.below(7) })
+  }
 
-  World { tree, wood, fruit, herd, ambition, dice }
+  World { tree, wood, fruit, herd: Herd(goats), ambition, dice }
 }
 
 // The world opens with half of the herd still on its way in, and the rest strung out up the tree.
 fn first_place(id: GoatId, goal: Perch, tree: Tree, edit dice: Dice) -> Place {
+  claim result is not :flying(_)
+
   if ambition.is_short_sighted(id) { return :climbing(goal.limb, goal.along()) }
   if dice.roll() < 0.7 {
     return :trotting(ground.to_micrometers(dice.between(-170, 170)))

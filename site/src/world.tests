@@ -282,3 +282,26 @@ test "in the roughest play, the wood answers only to its goats and stays out of 
 
   expect world.tipping.count >= 2
 }
+
+test "through four tippings, every goat that leaves the tree comes down on its own trail" {
+  set_time_limit(10m)
+  var world = World(1), flights = 0
+  while world.tipping.count < 4 or world.tipping.phase != :standing {
+    world.brush(Stroke.down_edge(if world.tipping.count % 2 == 0 { 1 } else { -1 }))
+    world.step(Temper {}, 33_333)
+    expect world.seconds < 120.0
+    for id, goat in world.herd.goats {
+      if goat.place is :flying(thrown) and thrown.left == thrown.duration {
+        // This is well within the range that the claim about a landing covers.
+        expect thrown.arc.from.length() < 150 and thrown.arc.velocity.length() < 250
+
+        trotter = Goat { ..goat, place: :trotting(thrown.landing()) }
+        feet = stance.of(id, trotter, world.tree, world.wood).feet
+        expect (Flight { ..thrown, left: 0 }.place() - feet).length() < 0.01
+        flights += 1
+      }
+    }
+  }
+
+  expect flights > 50_000
+}
