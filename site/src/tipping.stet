@@ -18,40 +18,66 @@ const grip: F32 = 14
 
 pub type Phase = standing | resting | whipping
 
-// `side` is 1 if the crown came down on the right, and -1 for the left. `height` is that of its
-// lowest twig, and `now` is in seconds since the phase began.
+// `count` is the number of tippings that have whipped. `side` is 1 if the crown came down on the
+// right, and -1 for the left. `height` is that of its lowest twig, and `now` is in seconds since
+// the phase began.
 pub type Tipping {
   pub readonly phase: Phase = :standing,
+  pub readonly touchdowns: Size = 0,
   pub readonly count: Size = 0,
   side: F32 = 1,
   height: F32 = 0,
   now: F32 = 0,
 }
+  // Each touchdown is counted once, and the tree can't stand again until it has been.
+  claim @count == @touchdowns or (@phase == :resting and @count == @touchdowns - 1)
 
 pub fn Tipping.new() -> Tipping { Tipping {} }
 
 pub fn Tipping.advance(edit self, tree: Tree, wood: Wood, seconds: F32) {
+  claim @follows(old self, wood)
+
   lowest = wood.poses[wood.lowest_of(tree.twigs)].tip
   righting = wood.top_of_trunk(tree).turn_speed * @side
+
+  // More spring can stop a whip before the crown has risen. Then goats go on stepping off.
+  is_still_down = lowest.x * @side > 0 and lowest.y <= clear_height
   next: Phase = match @phase {
     :standing if wood.touches_earth() => :resting
     :resting if has_got_away(lowest.y, righting) => :whipping
-    :whipping if righting <= 0 => :standing
+    :whipping if righting <= 0 => if is_still_down { :resting } else { :standing }
     else => @phase
   }
 
   if @phase == :standing { @side = lowest.x.sign() }
-  if @phase == :resting and next == :whipping { @count += 1 }
+  if @phase == :standing and next == :resting { @touchdowns += 1 }
+  if next == :whipping { @count = @touchdowns }
   @height = lowest.y
   @now = if next == @phase { @now + seconds } else { seconds }
   @phase = next
 }
 
+// Whether a step could lead here from `before`. A tipping begins just when a standing tree's wood is
+// on the earth, and only a whip can end it.
+pub spec fn Tipping.follows(self, before: Tipping, wood: Wood) -> Bool {
+  is_touchdown = before.phase == :standing and wood.touches_earth()
+  @touchdowns == before.touchdowns + (if is_touchdown { 1 } else { 0 })
+    and @count == (if @phase == :whipping { @touchdowns } else { before.count })
+    and match before.phase {
+      :standing => @phase == if is_touchdown { :resting } else { :standing }
+      :resting => @phase != :standing
+      :whipping => true
+    }
+}
+
+// A crown whose lowest twig is over this many meters up is no longer down.
+const clear_height: F32 = 15
+
 // Whether the crown has left those who'd step off it behind. `righting` is how fast the trunk turns
 // upright, in radians a second. Goats go on leaving a crown that only drifts up, or the tipping
 // would fizzle out with nobody thrown.
 fn has_got_away(height: F32, righting: F32) -> Bool {
-  (height > 3 and righting > 0.3) or height > 15
+  (height > 3 and righting > 0.3) or height > clear_height
 }
 
 // How long a goat holds on, from 0 for the first to let go to 1 for the last. The wood points

@@ -91,6 +91,8 @@ pub fn World.step(edit self, temper: Temper, step: Step) {
     if is_unladen and pose.is_at_rest() { @wood.poses[limb].is_at_rest() }
   }
 
+  claim @tipping.follows(old @tipping, old @wood)
+
   seconds = flight.to_seconds(step)
   @seconds += seconds
   @ambition.find_top(@tree, @wood, temper.stubbornness, seconds)

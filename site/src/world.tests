@@ -305,3 +305,86 @@ test "through four tippings, every goat that leaves the tree comes down on its o
 
   expect flights > 50_000
 }
+
+// The world just before its crown touches down.
+fn about_to_tip(seed: u32, side: F32, temper: Temper = Temper {}) -> World {
+  var world = World(seed)
+  while crown_height(world.wood, world.tree) > 1 {
+    world.brush(Stroke.down_edge(side))
+    world.step(temper, 33_333)
+    expect world.seconds < 40.0
+  }
+
+  world
+}
+
+// Plays through the world's first tipping, and returns how many threads its plume has. `pace` is
+// told the seconds since the whip began, which are negative until it does.
+fn play_tipping(edit world: World, pace: fn(F64) -> (Temper, Step)) -> Int {
+  deadline = world.seconds + 20.0
+  var whipped_at: F64? = none
+  while whipped_at is none or world.tipping.phase != :standing {
+    if world.tipping.phase == :whipping and whipped_at is none { whipped_at = world.seconds }
+    (temper, step) = pace(world.seconds - (whipped_at else deadline))
+    world.step(temper, step)
+    expect world.seconds < deadline
+  }
+
+  expect world.tipping.touchdowns == 1 and world.tipping.count == 1
+  expect crown_height(world.wood, world.tree) > 15
+  expect world.plumes.threads.all(thread => thread.plume == 1)
+  world.plumes.threads.size
+}
+
+test "a touchdown adds one full plume at the page's own steps, from afar and close up" {
+  set_time_limit(10m)
+
+  // These are for 60 and 144 frames a second, and then for 60 and 240 when it's zoomed right in.
+  step = each(16_667, 6_944, 3_333, 833)
+  var world = about_to_tip(1, 1)
+  expect play_tipping(edit world, _ => (Temper {}, step)) > 250
+
+  run_for(edit world, 3)
+  expect world.tipping.touchdowns == 1
+}
+
+test "a whip that's cut short by more spring is finished later, and adds one plume" {
+  set_time_limit(10m)
+  (step, at_first) = (each(33_333, 16_667, 3_333), each(F32(0.1), F32(0.5)))
+  var world = at_touchdown(1, 1)
+  expect play_tipping(edit world, since_whip => {
+    (Temper { spring: if since_whip < 0.0 { at_first } else { 1 } }, step)
+  }) > 100
+
+  run_for(edit world, 3, Temper { spring: 1 })
+  expect world.tipping.touchdowns == 1
+}
+
+// The sliders and the frame rate stay so for some steps.
+data Setting { stubbornness: u8, spring: u8, step: Step, steps: u8 }
+
+test "however the sliders and the steps change, a touchdown ends in a whip and adds one plume" (
+  seed: u32,
+  is_left: Bool,
+  settings: [Setting; 6],
+) {
+  set_time_limit(10m)
+  var world = about_to_tip(seed, if is_left { -1 } else { 1 }, Temper { spring: 0.7 })
+  while world.tipping.phase == :standing { world.step(Temper { spring: 1 }, 16_667) }
+
+  // The settings go round and round, with an ordinary step after each so that time is sure to pass.
+  var paces = List<(Temper, Step)>(), steps_taken = 0
+  for setting in settings {
+    temper = Temper {
+      stubbornness: F32(setting.stubbornness % 11) / 10,
+      spring: 1 - F32(setting.spring % 11) / 10,
+    }
+
+    for _ in 0..=setting.steps % 12 { paces.extend([(temper, setting.step), (temper, 16_667)]) }
+  }
+
+  expect play_tipping(edit world, _ => {
+    steps_taken += 1
+    paces[steps_taken % paces.size]
+  }) > 20
+}
