@@ -18,6 +18,15 @@ pub fn Plumes.new() -> Plumes { Plumes {} }
 
 // Records a goat's flight in the tipping whose number is `plume`.
 pub fn Plumes.trace(edit self, plume: u32, id: GoatId, thrown: Flight, now: F32) {
+  claim @keeps_all_of(old self)
+  claim every other: u32 {
+    other == plume or size_of(other, @threads) <= size_of(other, old @threads)
+  }
+
+  claim if id % 41 == 0 {
+    @threads.last() is some(last) and last.plume == plume and identical(last.arc, thrown.arc)
+  }
+
   if id % goats_to_a_thread != 0 { return }
   if plume > @newest { @make_room_for(plume) }
 
@@ -31,11 +40,43 @@ pub fn Plumes.trace(edit self, plume: u32, id: GoatId, thrown: Flight, now: F32)
   })
 }
 
-// Old plumes grow sparser as new ones come, so that the sky doesn't clog. None is ever removed.
-fn Plumes.make_room_for(edit self, plume: u32) {
-  @newest = plume
-  @threads.retain(thread => {
-    age = Int(plume) - thread.plume
-    thread.rank < max(threads_in_a_plume * 4 / (age * age / 2 + 4), fewest_threads)
-  })
+// Whether each plume still has a dozen threads, or all that it had.
+pub spec fn Plumes.keeps_all_of(self, before: Plumes) -> Bool {
+  every plume: u32 {
+    size_of(plume, @threads) >= min(size_of(plume, before.threads), 12)
+  }
 }
+
+pub spec fn size_of(plume: u32, threads: [Thread]) -> Int {
+  threads.count(thread => thread.plume == plume)
+}
+
+// Old plumes grow sparser as new ones come, so that the sky doesn't clog. None is ever removed.
+fn Plumes.make_room_for(edit self, newest: u32) {
+  claim @keeps_all_of(old self)
+  claim every plume: u32 { size_of(plume, @threads) <= size_of(plume, old @threads) }
+
+  @newest = newest
+  sorted = @threads.sorted_by(thread => (thread.plume, thread.rank))
+  @threads.clear()
+
+  // `kept` counts the threads that stay in the `current` plume.
+  var current: u32 = 0, kept = 0
+  for done, thread in sorted {
+    invariant 0 <= kept <= size_of(current, @threads)
+    invariant every plume: u32 {
+      min(size_of(plume, sorted[..done]), 12)
+        <= size_of(plume, @threads)
+        <= size_of(plume, sorted[..done])
+    }
+
+    if thread.plume != current { (current, kept) = (thread.plume, 0) }
+    if kept < fewest_threads or thread.rank < ranks_kept(Int(newest) - thread.plume) {
+      @threads.push(thread)
+      kept += 1
+    }
+  }
+}
+
+// `age` is the number of tippings since a plume's own.
+fn ranks_kept(age: Int) -> Int { threads_in_a_plume * 4 / (age * age / 2 + 4) }

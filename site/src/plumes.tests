@@ -20,3 +20,17 @@ test "after a hundred tippings every plume is still there, and the sky isn't clo
   for plume in 1..=100 { expect threads.count(thread => thread.plume == plume) >= 12 }
   expect threads.size < 4000
 }
+
+test "a thin plume stays in the sky, even if all its threads are among the first to be thinned" {
+  thrown = Flight.new(0, Arc { from: vec2(40, 30), velocity: vec2(-50, 60) }, 0)
+  var plumes = Plumes()
+  for plume in 1..=u32(40) {
+    for id in 17_000..head_count { plumes.trace(plume, id, thrown, 0) }
+  }
+
+  for plume in 1..40 {
+    expect plumes.threads.count(thread => thread.plume == plume) >= 12
+  }
+
+  expect plumes.threads.count(thread => thread.plume == 1) == 12
+}

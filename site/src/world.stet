@@ -91,7 +91,12 @@ pub fn World.step(edit self, temper: Temper, step: Step) {
     if is_unladen and pose.is_at_rest() { @wood.poses[limb].is_at_rest() }
   }
 
+  // Each touchdown begins one tipping. Threads are only added in its whip, and only to its own plume. No plume ever goes.
   claim @tipping.follows(old @tipping, old @wood)
+  claim @plumes.keeps_all_of(old @plumes)
+  claim every plume: u32 {
+    if plumes.size_of(plume, @plumes.threads) > plumes.size_of(plume, old @plumes.threads) { @tipping.phase == :whipping and plume == @tipping.count }
+  }
 
   seconds = flight.to_seconds(step)
   @seconds += seconds
@@ -124,6 +129,11 @@ fn World.tend_fruit(edit self, loads: [Int], seconds: F32) {
 }
 
 fn World.shed_goats(edit self) {
+  claim @plumes.keeps_all_of(old @plumes)
+  claim every plume: u32 {
+    if plumes.size_of(plume, @plumes.threads) > plumes.size_of(plume, old @plumes.threads) { @tipping.phase == :whipping and plume == @tipping.count }
+  }
+
   // Finding a goat's feet is slow, so whole limbs are ruled out first.
   is_shedding = List.filled_by(
     @tree.limbs.size,
