@@ -46,11 +46,12 @@ pub fn Ambition.stir(
   seconds: F32,
 ) {
   @looks_due += F32(head_count) * seconds / mix(1, 7, stubbornness * stubbornness)
-  while @looks_due >= 1 {
+  looks = @looks_due.to_int_clamped(0, head_count)
+  @looks_due -= F32(looks)
+  for _ in 0..looks {
     id = @next_to_look
     if @is_restless(id, herd.goats[id].goal, outlook) { herd.send(id, @choose(id, outlook)) }
     @next_to_look = (id + 1) % head_count
-    @looks_due -= 1
   }
 }
 

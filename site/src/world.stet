@@ -79,6 +79,8 @@ pub fn World.brush(edit self, stroke: Stroke) {
 }
 
 pub fn World.step(edit self, temper: Temper, step: Step) {
+  claim terminates
+
   // Whatever else is going on, all that the wood does is bear the goats that now stand on it.
   claim identical(@wood, borne(old @wood, @tree, @herd, temper, step))
 
