@@ -22,7 +22,17 @@ pub type Ambition {
   dice: Dice,
 }
 
+// Whether the summit, the wood and the fruit all belong to this tree.
+spec fn Ambition.fits(self, outlook: Outlook) -> Bool {
+  outlook.tree.has_twig(@summit)
+    and outlook.wood.poses.size == outlook.tree.limbs.size
+    and outlook.fruit.fits(outlook.tree)
+}
+
 pub fn Ambition.new(tree: Tree, wood: Wood, dice: Dice) -> Ambition {
+  proved require wood.poses.size == tree.limbs.size
+  claim tree.has_twig(result.summit)
+
   summit = wood.highest_of(tree.twigs)
   Ambition { summit, beacon: wood.poses[summit].tip, dice }
 }
@@ -30,6 +40,10 @@ pub fn Ambition.new(tree: Tree, wood: Wood, dice: Dice) -> Ambition {
 // When another bough has become the highest, a stubborn herd denies it for a while. That gives the
 // goats time to arrive, and to weigh their bough right down.
 pub fn Ambition.find_top(edit self, tree: Tree, wood: Wood, stubbornness: F32, seconds: F32) {
+  proved require wood.poses.size == tree.limbs.size and tree.has_twig(@summit)
+  claim never panics
+  claim tree.has_twig(@summit)
+
   holder = wood.highest_of(tree.bough_of(@summit))
   rival = wood.highest_of(tree.twigs)
   @denial = if rival == holder { 0 } else { @denial + seconds }
@@ -45,6 +59,10 @@ pub fn Ambition.stir(
   stubbornness: F32,
   seconds: F32,
 ) {
+  proved require @fits(outlook) and herd.fits(outlook.tree)
+  claim never panics
+  claim @summit == old @summit and herd.fits(outlook.tree)
+
   @looks_due += F32(head_count) * seconds / mix(1, 7, stubbornness * stubbornness)
   looks = @looks_due.to_int_clamped(0, head_count)
   @looks_due -= F32(looks)
@@ -70,6 +88,10 @@ fn Ambition.is_restless(edit self, id: GoatId, goal: Perch, outlook: Outlook) ->
 
 // Where this goat will go next.
 pub fn Ambition.choose(edit self, id: GoatId, outlook: Outlook) -> Perch {
+  proved require @fits(outlook)
+  claim never panics
+  claim @summit == old @summit and result.limb < outlook.tree.limbs.size
+
   limb = if not outlook.fruit.ripe.is_empty() and @dice.roll() < outlook.fruit.temptation() {
     @dice.pick(outlook.fruit.ripe)
   } else if is_short_sighted(id) {

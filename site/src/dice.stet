@@ -20,4 +20,8 @@ pub fn Dice.below(edit self, count: Size) -> Size {
   (@roll() * F32(count)).to_int_clamped(0, count - 1)
 }
 
-pub fn Dice.pick(edit self, choices: [Size]) -> Size { choices[@below(choices.size)] }
+pub fn Dice.pick(edit self, choices: [Size]) -> Size {
+  claim choices.has(result)
+
+  choices[@below(choices.size)]
+}

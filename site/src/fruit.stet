@@ -33,6 +33,10 @@ pub fn Fruit.new(tree: Tree) -> Fruit {
   Fruit { clusters: List.filled(tree.limbs.size, Cluster {}) }
 }
 
+pub spec fn Fruit.fits(self, tree: Tree) -> Bool {
+  @clusters.size == tree.limbs.size and every limb in @ripe { limb < tree.limbs.size }
+}
+
 pub fn Fruit.ripen(edit self, stroke: Stroke, tree: Tree, wood: Wood) {
   for twig in tree.twigs {
     if stroke.covers(wood.poses[twig].tip) { @clusters[twig].crop = 1 }

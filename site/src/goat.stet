@@ -14,9 +14,10 @@ pub const tallest_tower = 4
 pub type Level = Int where 0 <= it < tallest_tower
 
 pub const spots_on_a_limb = 3
+pub type Spot = Int where 0 <= it < spots_on_a_limb
 
 // A spot on a limb, with room for one tower of goats.
-pub data Perch { limb: Size, spot: Size }
+pub data Perch { limb: Size, spot: Spot }
 
 pub fn Perch.along(self) -> F32 { (F32(@spot) + 0.7) / F32(spots_on_a_limb) }
 
@@ -35,13 +36,21 @@ pub fn Goat.limb(self) -> Size? {
   }
 }
 
+// Whether this tree has the limb that it's on and the one that it's bound for.
+pub spec fn Goat.fits(self, tree: Tree) -> Bool {
+  @goal.limb < tree.limbs.size and if @limb() is some(limb) { limb < tree.limbs.size }
+}
+
 pub fn Goat.has_arrived(self) -> Bool {
   @place is :climbing(limb, along) and limb == @goal.limb and along == @goal.along()
 }
 
 // Where the goat is after one more step.
 pub fn Goat.next_place(self, tree: Tree, step: Step) -> Place {
+  proved require @fits(tree)
   claim terminates
+  claim never panics
+  claim Goat { ..self, place: result }.fits(tree)
 
   // A goat in the tree stays in it, unless it's thrown.
   claim if @limb() is not none { result is :climbing(_, _) | :perched(_, _) }

@@ -20,11 +20,19 @@ pub fn Herd.new(take goats: List<Goat>) -> Herd {
   proved require goats.size == head_count
   proved require every goat in goats { goat.place is not :flying(_) }
 
+  claim identical(result.goats, goats)
+
   Herd { goats }
+}
+
+pub spec fn Herd.fits(self, tree: Tree) -> Bool {
+  every goat in @goats { goat.fits(tree) }
 }
 
 // Moves every goat on by one step.
 pub fn Herd.walk(edit self, tree: Tree, step: Step) {
+  proved require @fits(tree)
+  claim @fits(tree)
   claim every id, before in old @goats {
     identical(@goats[id], Goat { ..before, place: before.next_place(tree, step) })
   }
@@ -92,6 +100,11 @@ pub fn Herd.census(self) -> Census {
 
 // The kilograms that stand on each limb. This is all that the wood is told about the goats.
 pub fn Herd.loads(self, limb_count: Size) -> List<Int> {
+  proved require every goat in @goats {
+    if goat.limb() is some(limb) { limb < limb_count }
+  }
+
+  claim never panics
   claim result.size == limb_count and result.sum() <= 50 * head_count
   claim every load in result { load >= 0 }
   claim every limb in 0..limb_count {

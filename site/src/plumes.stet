@@ -79,4 +79,6 @@ fn Plumes.make_room_for(edit self, newest: u32) {
 }
 
 // `age` is the number of tippings since a plume's own.
-fn ranks_kept(age: Int) -> Int { threads_in_a_plume * 4 / (age * age / 2 + 4) }
+fn ranks_kept(age: Int) -> Int {
+  if age.abs() < 100 { threads_in_a_plume * 4 / (age * age / 2 + 4) } else { 0 }
+}

@@ -23,8 +23,8 @@ pub type Phase = standing | resting | whipping
 // the phase began.
 pub type Tipping {
   pub readonly phase: Phase = :standing,
-  pub readonly touchdowns: Size = 0,
-  pub readonly count: Size = 0,
+  pub readonly touchdowns: u32 = 0,
+  pub readonly count: u32 = 0,
   side: F32 = 1,
   height: F32 = 0,
   now: F32 = 0,
@@ -35,6 +35,8 @@ pub type Tipping {
 pub fn Tipping.new() -> Tipping { Tipping {} }
 
 pub fn Tipping.advance(edit self, tree: Tree, wood: Wood, seconds: F32) {
+  proved require wood.poses.size == tree.limbs.size
+  claim never panics except [run_out_of_numbers]
   claim @follows(old self, wood)
 
   lowest = wood.poses[wood.lowest_of(tree.twigs)].tip
@@ -50,15 +52,20 @@ pub fn Tipping.advance(edit self, tree: Tree, wood: Wood, seconds: F32) {
   }
 
   if @phase == :standing { @side = lowest.x.sign() }
-  if @phase == :standing and next == :resting { @touchdowns += 1 }
+  if @phase == :standing and next == :resting {
+    @touchdowns = @touchdowns.checked_add(1) else run_out_of_numbers()
+  }
+
   if next == :whipping { @count = @touchdowns }
   @height = lowest.y
   @now = if next == @phase { @now + seconds } else { seconds }
   @phase = next
 }
 
-// Whether a step could lead here from `before`. A tipping begins just when a standing tree's wood is
-// on the earth, and only a whip can end it.
+pub fn run_out_of_numbers() -> never { panic("the tree has tipped four billion times") }
+
+// Whether a step could lead here from `before`. A tipping begins just when a standing tree's wood
+// is on the earth, and only a whip can end it.
 pub spec fn Tipping.follows(self, before: Tipping, wood: Wood) -> Bool {
   is_touchdown = before.phase == :standing and wood.touches_earth()
   @touchdowns == before.touchdowns + (if is_touchdown { 1 } else { 0 })

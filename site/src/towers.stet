@@ -1,12 +1,17 @@
 // A goat that finds its perch taken stands on the goat that took it.
 import ./goat { Level, Perch, spots_on_a_limb }
 import ./herd { GoatId, Herd }
+import ./tree { Tree }
 
 // Seats the goats that have just reached their goals, and lets down those whose footing has walked
 // off. Returns the goats that found no room.
-pub fn stack(edit herd: Herd, limb_count: Size) -> List<GoatId> {
+pub fn stack(edit herd: Herd, tree: Tree) -> List<GoatId> {
+  proved require herd.fits(tree)
+  claim never panics
+  claim herd.fits(tree)
+
   // Each perch has a bit for each level that's taken.
-  var taken = List.filled(limb_count * spots_on_a_limb, u8(0))
+  var taken = List.filled(tree.limbs.size * spots_on_a_limb, u8(0))
   for goat in herd.goats {
     if goat.place is :perched(_, level) { taken[number_of(goat.goal)] |= 1 << level }
   }
@@ -32,6 +37,6 @@ pub fn stack(edit herd: Herd, limb_count: Size) -> List<GoatId> {
   turned_away
 }
 
-fn number_of(perch: Perch) -> Size { perch.limb * spots_on_a_limb + perch.spot }
+fn number_of(perch: Perch) -> Int { perch.limb * spots_on_a_limb + perch.spot }
 
 fn lowest_gap(tower: u8) -> Level? { Level.of((~tower).trailing_zeros()) }

@@ -34,6 +34,9 @@ pub type Tree {
       some(parent) => parent < index and limb.end <= @limbs[parent].end
     }
   }
+  // There's always a twig to choose, in the whole crown and on each bough.
+  claim are_twigs(@twigs, @limbs, @boughs.size)
+  claim every twigs in @boughs { are_twigs(twigs, @limbs, @boughs.size) }
 
 // A tree that's still growing, and so isn't held to a Tree's claims yet.
 pub data Sapling { limbs: List<Limb> = [], twigs: List<Size> = [], boughs: List<List<Size>> = [] }
@@ -42,6 +45,11 @@ pub data Sapling { limbs: List<Limb> = [], twigs: List<Size> = [], boughs: List<
 pub fn Tree.new(take sapling: Sapling) -> Tree {
   Sapling { limbs, twigs, boughs } = take sapling
   if not are_nested(limbs) { panic("the limbs don't make a tree") }
+  if not are_twigs(twigs, limbs, boughs.size)
+      or not boughs.all(bough => are_twigs(bough, limbs, boughs.size)) {
+    panic("a bough has no twigs, or a twig no bough")
+  }
+
   Tree { limbs, twigs, boughs }
 }
 
@@ -58,12 +66,26 @@ fn are_nested(limbs: [Limb]) -> Bool {
   not limbs.is_empty()
 }
 
+fn are_twigs(twigs: [Size], limbs: [Limb], bough_count: Size) -> Bool {
+  not twigs.is_empty() and twigs.all(twig => is_on_a_bough(twig, limbs, bough_count))
+}
+
+fn is_on_a_bough(limb: Size, limbs: [Limb], bough_count: Size) -> Bool {
+  limb < limbs.size and limbs[limb].bough is some(bough) and bough < bough_count
+}
+
+pub spec fn Tree.has_twig(self, twig: Size) -> Bool { is_on_a_bough(twig, @limbs, @boughs.size) }
+
 pub fn Limb.is_twig(self) -> Bool { @tips <= 12 }
 
 pub fn Tree.is_trunk(self, limb: Size) -> Bool { @limbs[limb].tips == @limbs[0].tips }
 
 // All the twigs of the bough that this one is on.
 pub fn Tree.bough_of(self, twig: Size) -> [Size] {
+  proved require @has_twig(twig)
+  claim never panics
+  claim result.size > 0 and every other in result { @has_twig(other) }
+
   @boughs[@limbs[twig].bough else panic("every twig is on a bough")]
 }
 

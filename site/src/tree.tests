@@ -24,3 +24,12 @@ test "a fork is a tree, but a loop, a second trunk or a limb that outgrows its p
   expect not is_accepted([(none, 3), (0, 2), (1, 3)])
   expect not is_accepted([(none, 2), (0, 1)])
 }
+
+test "a list of twigs can't be empty, or name a limb that's missing or on no bough" {
+  limbs = [limb_from(none, 2), Limb { ..limb_from(0, 2), bough: 0 }]
+  expect are_twigs([1], limbs, 1)
+  expect not are_twigs([], limbs, 1)
+  expect not are_twigs([1, 2], limbs, 1)
+  expect not are_twigs([0, 1], limbs, 1)
+  expect not are_twigs([1], limbs, 0)
+}

@@ -233,10 +233,22 @@ pub fn Wood.top_of_trunk(self, tree: Tree) -> read Pose {
   @poses[limb]
 }
 
+spec fn Wood.has_choice_of(self, limbs: [Size]) -> Bool {
+  limbs.size > 0 and every limb in limbs { limb < @poses.size }
+}
+
 pub fn Wood.highest_of(self, limbs: [Size]) -> Size {
+  proved require @has_choice_of(limbs)
+  claim never panics
+  claim limbs.has(result)
+
   limbs.max_by(limb => @height(limb)) else panic("there are no limbs to choose from")
 }
 
 pub fn Wood.lowest_of(self, limbs: [Size]) -> Size {
+  proved require @has_choice_of(limbs)
+  claim never panics
+  claim limbs.has(result)
+
   limbs.min_by(limb => @height(limb)) else panic("there are no limbs to choose from")
 }

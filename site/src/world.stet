@@ -33,6 +33,8 @@ pub type World {
 }
   // The crown never sinks through the earth.
   claim @wood.is_sound(@tree)
+  // Nothing refers to a limb that isn't there.
+  claim @herd.fits(@tree) and @fruit.fits(@tree) and @tree.has_twig(@ambition.summit)
 
 pub fn World.new(seed: u32) -> World {
   tree = growth.grow(seed)
@@ -50,7 +52,8 @@ pub fn World.new(seed: u32) -> World {
 
 // The world opens with half of the herd still on its way in, and the rest strung out up the tree.
 fn first_place(id: GoatId, goal: Perch, tree: Tree, edit dice: Dice) -> Place {
-  claim result is not :flying(_)
+  proved require goal.limb < tree.limbs.size
+  claim result is :trotting(_) or (result is :climbing(limb, _) and limb < tree.limbs.size)
 
   if ambition.is_short_sighted(id) { return :climbing(goal.limb, goal.along()) }
   if dice.roll() < 0.7 {
@@ -62,7 +65,11 @@ fn first_place(id: GoatId, goal: Perch, tree: Tree, edit dice: Dice) -> Place {
   :climbing(limb, dice.roll())
 }
 
-pub fn World.stance_of(self, id: GoatId) -> Stance { stance.of(id, @herd.goats[id], @tree, @wood) }
+pub fn World.stance_of(self, id: GoatId) -> Stance {
+  claim never panics
+
+  stance.of(id, @herd.goats[id], @tree, @wood)
+}
 
 pub fn World.top_goat(self) -> GoatId {
   var top: GoatId = 0
@@ -74,12 +81,15 @@ pub fn World.top_goat(self) -> GoatId {
 }
 
 pub fn World.brush(edit self, stroke: Stroke) {
+  claim never panics
+
   @fruit.ripen(stroke, @tree, @wood)
   @sunbeam.put_off()
 }
 
 pub fn World.step(edit self, temper: Temper, step: Step) {
   claim terminates
+  claim never panics except [tipping.run_out_of_numbers]
 
   // Whatever else is going on, all that the wood does is bear the goats that now stand on it.
   claim identical(@wood, borne(old @wood, @tree, @herd, temper, step))
@@ -93,11 +103,14 @@ pub fn World.step(edit self, temper: Temper, step: Step) {
     if is_unladen and pose.is_at_rest() { @wood.poses[limb].is_at_rest() }
   }
 
-  // Each touchdown begins one tipping. Threads are only added in its whip, and only to its own plume. No plume ever goes.
+  // Each touchdown begins one tipping. Threads are only added in its whip, and only to its own
+  // plume. No plume ever goes.
   claim @tipping.follows(old @tipping, old @wood)
   claim @plumes.keeps_all_of(old @plumes)
   claim every plume: u32 {
-    if plumes.size_of(plume, @plumes.threads) > plumes.size_of(plume, old @plumes.threads) { @tipping.phase == :whipping and plume == @tipping.count }
+    if plumes.size_of(plume, @plumes.threads) > plumes.size_of(plume, old @plumes.threads) {
+      @tipping.phase == :whipping and plume == @tipping.count
+    }
   }
 
   seconds = flight.to_seconds(step)
@@ -108,7 +121,7 @@ pub fn World.step(edit self, temper: Temper, step: Step) {
   @herd.walk(@tree, step)
   @tipping.advance(@tree, @wood, seconds)
   if @tipping.phase != :standing { @shed_goats() }
-  for id in towers.stack(edit @herd, @tree.limbs.size) { @turn_away(id) }
+  for id in towers.stack(edit @herd, @tree) { @turn_away(id) }
 
   loads = @herd.loads(@tree.limbs.size)
   @tend_fruit(loads, seconds)
@@ -116,7 +129,7 @@ pub fn World.step(edit self, temper: Temper, step: Step) {
 }
 
 fn borne(before: Wood, tree: Tree, herd: Herd, temper: Temper, step: Step) -> Wood {
-  proved require before.is_sound(tree)
+  proved require before.is_sound(tree) and herd.fits(tree)
 
   var wood = before
   wood.bear(tree, herd.loads(tree.limbs.size), temper.spring, flight.to_seconds(step))
@@ -124,6 +137,9 @@ fn borne(before: Wood, tree: Tree, herd: Herd, temper: Temper, step: Step) -> Wo
 }
 
 fn World.tend_fruit(edit self, loads: [Int], seconds: F32) {
+  proved require loads.size == @tree.limbs.size
+  claim never panics
+
   @sunbeam.advance(seconds)
   if @sunbeam.stroke() is some(stroke) { @fruit.ripen(stroke, @tree, @wood) }
   if @tipping.phase == :whipping { @fruit.shake_off() }
@@ -131,9 +147,12 @@ fn World.tend_fruit(edit self, loads: [Int], seconds: F32) {
 }
 
 fn World.shed_goats(edit self) {
+  claim never panics
   claim @plumes.keeps_all_of(old @plumes)
   claim every plume: u32 {
-    if plumes.size_of(plume, @plumes.threads) > plumes.size_of(plume, old @plumes.threads) { @tipping.phase == :whipping and plume == @tipping.count }
+    if plumes.size_of(plume, @plumes.threads) > plumes.size_of(plume, old @plumes.threads) {
+      @tipping.phase == :whipping and plume == @tipping.count
+    }
   }
 
   // Finding a goat's feet is slow, so whole limbs are ruled out first.
@@ -149,14 +168,14 @@ fn World.shed_goats(edit self) {
     spin = i16((velocity.x * -6).to_int_clamped(-700, 700))
     thrown = Flight.new(id, Arc { from, velocity }, spin)
     @herd.launch(id, thrown)
-    if @tipping.phase == :whipping {
-      @plumes.trace(u32(@tipping.count), id, thrown, F32(@seconds))
-    }
+    if @tipping.phase == :whipping { @plumes.trace(@tipping.count, id, thrown, F32(@seconds)) }
   }
 }
 
 // A goat that finds its perch full tries another, unless it loses its footing in the scuffle.
 fn World.turn_away(edit self, id: GoatId) {
+  claim never panics
+
   if @dice.roll() < 0.15 {
     from = @stance_of(id).feet
     velocity = vec2(from.x * 0.3 + @dice.between(-8, 8), @dice.between(4, 14))
