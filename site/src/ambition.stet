@@ -62,6 +62,8 @@ pub fn Ambition.stir(
   proved require @fits(outlook) and herd.fits(outlook.tree)
   claim never panics
   claim @summit == old @summit and herd.fits(outlook.tree)
+  claim herd.only_climbers_differ_from(old herd)
+  claim every id, goat in old herd.goats { herd.goats[id].pace == goat.pace }
 
   @looks_due += F32(head_count) * seconds / mix(1, 7, stubbornness * stubbornness)
   looks = @looks_due.to_int_clamped(0, head_count)

@@ -77,6 +77,13 @@ spec fn only_disturbs_climber(before: [Goat], after: [Goat], climber: Int) -> Bo
   }
 }
 
+// Whether all who were in the air or on the ground are just where they were.
+pub spec fn Herd.only_climbers_differ_from(self, before: Herd) -> Bool {
+  every id, goat in before.goats {
+    goat.limb() is not none or identical(@goats[id].place, goat.place)
+  }
+}
+
 pub data Census { in_tree: Size = 0, on_ground: Size = 0, in_air: Size = 0 }
 
 pub fn Herd.census(self) -> Census {

@@ -8,7 +8,7 @@ import ./tree { Tree }
 pub fn stack(edit herd: Herd, tree: Tree) -> List<GoatId> {
   proved require herd.fits(tree)
   claim never panics
-  claim herd.fits(tree)
+  claim herd.fits(tree) and herd.only_climbers_differ_from(old herd)
 
   // Each perch has a bit for each level that's taken.
   var taken = List.filled(tree.limbs.size * spots_on_a_limb, u8(0))

@@ -103,6 +103,15 @@ pub fn World.step(edit self, temper: Temper, step: Step) {
     if is_unladen and pose.is_at_rest() { @wood.poses[limb].is_at_rest() }
   }
 
+  // A goat in the air or on the ground takes exactly one step, and is left alone until it's in the
+  // tree.
+  claim every id, before in old @herd.goats {
+    next = before.next_place(@tree, step)
+    if before.limb() is none and next is not :climbing(_, _) {
+      identical(@herd.goats[id].place, next)
+    }
+  }
+
   // Each touchdown begins one tipping. Threads are only added in its whip, and only to its own
   // plume. No plume ever goes.
   claim @tipping.follows(old @tipping, old @wood)
@@ -148,6 +157,7 @@ fn World.tend_fruit(edit self, loads: [Int], seconds: F32) {
 
 fn World.shed_goats(edit self) {
   claim never panics
+  claim @herd.only_climbers_differ_from(old @herd)
   claim @plumes.keeps_all_of(old @plumes)
   claim every plume: u32 {
     if plumes.size_of(plume, @plumes.threads) > plumes.size_of(plume, old @plumes.threads) {
@@ -175,6 +185,7 @@ fn World.shed_goats(edit self) {
 // A goat that finds its perch full tries another, unless it loses its footing in the scuffle.
 fn World.turn_away(edit self, id: GoatId) {
   claim never panics
+  claim @herd.only_climbers_differ_from(old @herd)
 
   if @dice.roll() < 0.15 {
     from = @stance_of(id).feet
