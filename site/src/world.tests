@@ -388,3 +388,28 @@ test "however the sliders and the steps change, a touchdown ends in a whip and a
     paces[steps_taken % paces.size]
   }) > 20
 }
+
+test "in play, a perched goat is at its goal, on the wood or on just one other goat" {
+  set_time_limit(5m)
+  var world = World(3), tallest = 0
+  for step in 0..600 {
+    if step >= 300 { world.brush(Stroke.down_edge(1)) }
+    world.step(Temper { stubbornness: 1, spring: 0.8 }, 33_333)
+    if step % 10 != 0 and world.tipping.phase == :standing { continue }
+
+    var towers = Map<Perch, List<Int>>()
+    for goat in world.herd.goats {
+      if goat.place is :perched(limb, level) {
+        expect limb == goat.goal.limb
+        towers.get_or_insert(goat.goal, []).push(level)
+      }
+    }
+
+    for _, levels in towers {
+      expect levels.sorted() == List.filled_by(levels.size, level => Int(level))
+      tallest = max(tallest, levels.size)
+    }
+  }
+
+  expect tallest == 4 and world.tipping.count >= 1
+}
