@@ -32,17 +32,15 @@ fn Arc.seconds_to_land(self, goat: Size) -> F32? {
   var early: F32 = 0, late = longest_seconds
   for _ in 0..15 {
     middle = (early + late) / 2
-    is_rising = @at(middle + 0.01).y > @at(middle).y
-    if is_rising or @is_over_trail(goat, middle) { early = middle } else { late = middle }
+    place = @at(middle)
+    is_rising = @at(middle + 0.01).y > place.y
+    if is_rising or is_over_trail(goat, place) { early = middle } else { late = middle }
   }
 
-  if @is_over_trail(goat, early) { late } else { none }
+  if is_over_trail(goat, @at(early)) { late } else { none }
 }
 
-fn Arc.is_over_trail(self, goat: Size, seconds: F32) -> Bool {
-  place = @at(seconds)
-  place.y > ground.trail_y(goat, place.x)
-}
+fn is_over_trail(goat: Size, place: Vec2) -> Bool { place.y > ground.trail_y(goat, place.x) }
 
 // `duration` and `left` are in microseconds, and `spin` is in degrees a second.
 pub data Flight { arc: Arc, duration: Size, left: Size, spin: i16 }
