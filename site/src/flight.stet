@@ -63,17 +63,6 @@ pub fn Flight.new(goat: Size, arc: Arc, spin: i16) -> Flight {
   trail = ground.trail_y(goat, ground.to_meters(flight.landing()))
   flight.arc.velocity.y = lift_to(trail, arc.from.y, end, coasting(end))
   prove 0 <= end <= 31
-  prove identical(flight.arc.at(end).x, arc.at(end).x)
-  prove identical(
-    arc.at(end).x,
-    arc.from.x + sinking.x * end + (arc.velocity.x - sinking.x) * coasting(end),
-  )
-  prove identical(
-    flight.arc.at(end).y,
-    arc.from.y + sinking.y * end + (flight.arc.velocity.y - sinking.y) * coasting(end),
-  )
-  prove flight.landing() == ground.to_micrometers(arc.at(end).x)
-  prove identical(trail, ground.trail_y(goat, ground.to_meters(flight.landing())))
   proof rounds_near(arc.at(end).x)
   proof stays_near(arc.from.x, arc.velocity.x, end, coasting(end))
   flight

@@ -36,8 +36,6 @@ fn Wood.stop_at_earth(edit self, tree: Tree, sunk: Size, before: [Sag]) {
   (total, excess) = (drops.sum(), clearance - tip.y)
   share = if total > excess { 1 - excess / total } else { 0 }
   for k, limb in movers {
-    invariant are_held_back(@poses, old @poses, before)
-
     // The drops are estimates. If they blame no limb, the earth stops them all.
     if drops[k] > 0 or total == 0 { @poses[limb].cut_short(before[limb], share) }
   }
@@ -83,6 +81,7 @@ fn Wood.hold_out_of_earth(edit self, tree: Tree, before: [Sag], start: ProofOnly
   claim @is_sound(tree) and are_held_back(@poses, old @poses, before)
   claim if (old self).is_sound(tree) { identical(self, old self) }
 
+  // The loop ends because each round holds at least one limb that was still free.
   spec var is_free = List.filled(@poses.size, true)
   while @first_astray() is some(sunk) {
     invariant are_joined(@poses, tree) and is_free.size == @poses.size
@@ -95,13 +94,11 @@ fn Wood.hold_out_of_earth(edit self, tree: Tree, before: [Sag], start: ProofOnly
     }
 
     for limb in 0..sunk + 1 {
-      invariant @poses.size == tree.limbs.size and is_free.size == @poses.size
       invariant every other, pose in @poses {
         is_free[other] or identical(pose.sag(), before[other])
       }
 
       invariant is_free.count(it => it) <= was_free.count(it => it)
-      invariant every other in limb..=sunk { is_free[other] == was_free[other] }
       invariant every other in 0..limb {
         if tree.carries(other, sunk) and was_free[other] {
           is_free.count(it => it) < was_free.count(it => it)
