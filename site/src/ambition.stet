@@ -63,7 +63,9 @@ pub fn Ambition.stir(
   claim never panics
   claim @summit == old @summit and herd.fits(outlook.tree)
   claim herd.only_climbers_differ_from(old herd)
-  claim every id, goat in old herd.goats { herd.goats[id].pace == goat.pace }
+  claim every id, goat in old herd.goats {
+    herd.goats[id].pace == goat.pace and herd.goats[id].limb() == goat.limb()
+  }
 
   @looks_due += F32(head_count) * seconds / mix(1, 7, stubbornness * stubbornness)
   looks = @looks_due.to_int_clamped(0, head_count)

@@ -30,6 +30,13 @@ pub data Goat { place: Place, goal: Perch, weight: Kilograms, pace: Pace }
 
 // The limb that bears this goat, whether it stands on the wood or on other goats.
 pub fn Goat.limb(self) -> Size? {
+  // The claims about loads go by this, so it has to count every goat in the tree and no other.
+  claim if @place is :climbing(limb, _) | :perched(limb, _) {
+    result == limb
+  } else {
+    result is none
+  }
+
   match @place {
     :climbing(limb, _) | :perched(limb, _) => limb
     :trotting(_) | :flying(_) => none

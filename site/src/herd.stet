@@ -77,10 +77,12 @@ spec fn only_disturbs_climber(before: [Goat], after: [Goat], climber: Int) -> Bo
   }
 }
 
-// Whether all who were in the air or on the ground are just where they were.
+// Whether all who were in the air or on the ground are just where they were, and no other is on the
+// ground.
 pub spec fn Herd.only_climbers_differ_from(self, before: Herd) -> Bool {
   every id, goat in before.goats {
-    goat.limb() is not none or identical(@goats[id].place, goat.place)
+    now = @goats[id].place
+    if goat.limb() is none { identical(now, goat.place) } else { now is not :trotting(_) }
   }
 }
 

@@ -82,6 +82,7 @@ pub fn World.top_goat(self) -> GoatId {
 
 pub fn World.brush(edit self, stroke: Stroke) {
   claim never panics
+  claim identical(self, World { ..old self, fruit: @fruit, sunbeam: @sunbeam })
 
   @fruit.ripen(stroke, @tree, @wood)
   @sunbeam.put_off()
@@ -90,6 +91,7 @@ pub fn World.brush(edit self, stroke: Stroke) {
 pub fn World.step(edit self, temper: Temper, step: Step) {
   claim terminates
   claim never panics except [tipping.run_out_of_numbers]
+  claim identical(@tree, old @tree)
 
   // Whatever else is going on, all that the wood does is bear the goats that now stand on it.
   claim identical(@wood, borne(old @wood, @tree, @herd, temper, step))
@@ -104,12 +106,10 @@ pub fn World.step(edit self, temper: Temper, step: Step) {
   }
 
   // A goat in the air or on the ground takes exactly one step, and is left alone until it's in the
-  // tree.
+  // tree. None gets from there to the ground without a flight.
   claim every id, before in old @herd.goats {
-    next = before.next_place(@tree, step)
-    if before.limb() is none and next is not :climbing(_, _) {
-      identical(@herd.goats[id].place, next)
-    }
+    (next, now) = (before.next_place(@tree, step), @herd.goats[id].place)
+    if next is :flying(_) | :trotting(_) { identical(now, next) } else { now is not :trotting(_) }
   }
 
   // Each touchdown begins one tipping. Threads are only added in its whip, and only to its own
@@ -128,9 +128,14 @@ pub fn World.step(edit self, temper: Temper, step: Step) {
   outlook = Outlook { tree: @tree, wood: @wood, fruit: @fruit }
   @ambition.stir(edit @herd, outlook, temper.stubbornness, seconds)
   @herd.walk(@tree, step)
+  spec walked = @herd
   @tipping.advance(@tree, @wood, seconds)
   if @tipping.phase != :standing { @shed_goats() }
-  for id in towers.stack(edit @herd, @tree) { @turn_away(id) }
+  for id in towers.stack(edit @herd, @tree) {
+    invariant @herd.only_climbers_differ_from(walked)
+
+    @turn_away(id)
+  }
 
   loads = @herd.loads(@tree.limbs.size)
   @tend_fruit(loads, seconds)

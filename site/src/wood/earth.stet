@@ -4,7 +4,13 @@ part of wood
 // The earth stops wood this many meters up, so that rounding can't leave it underground.
 const clearance: F32 = 0.01
 
-pub fn Wood.touches_earth(self) -> Bool { @poses.any(pose => pose.tip.y < 5 * clearance) }
+pub fn Wood.touches_earth(self) -> Bool {
+  // Wood that the earth has stopped counts, and wood that's a hand's breadth up doesn't.
+  claim if any pose in @poses { pose.tip.y <= 0.02 } { result }
+  claim if every pose in @poses { pose.tip.y >= 0.1 } { not result }
+
+  @poses.any(pose => pose.tip.y < 5 * clearance)
+}
 
 // The earth gets this many tries in a step at stopping the wood just above it. In play it seldom
 // needs more than two.
