@@ -43,3 +43,28 @@ test "when the top sinks, a stubborn herd denies it and a fickle one picks anoth
   expect not first.has(ambition.summit)
   expect ambition.summit == wood.highest_of(tree.twigs)
 }
+
+// Three shapes of one tree, each with another bough on top.
+fn three_tops(tree: Tree) -> List<Wood> {
+  var wood = Wood(tree), loads = List.filled(tree.limbs.size, 0), shapes = List<Wood>()
+  for _ in 0..3 {
+    shapes.push(wood)
+    for twig in tree.bough_of(wood.highest_of(tree.twigs)) { loads[twig] = 700 }
+    for _ in 0..100 { wood.bear(tree, loads, 0.5, 0.03) }
+  }
+
+  expect Set.of(shapes.map(shape => tree.limbs[shape.highest_of(tree.twigs)].bough)).size == 3
+  shapes
+}
+
+test "a stubborn herd stands by a bough that sinks the moment that it's chosen" {
+  tree = growth.grow(1)
+  shapes = three_tops(tree)
+  var ambition = Ambition(tree, shapes[0], Dice(1))
+  ambition.find_top(tree, shapes[1], 1, 13)
+  chosen = tree.bough_of(shapes[1].highest_of(tree.twigs))
+  expect chosen.has(ambition.summit)
+
+  ambition.find_top(tree, shapes[2], 1, 0.02)
+  expect chosen.has(ambition.summit)
+}
