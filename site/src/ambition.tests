@@ -68,3 +68,23 @@ test "a stubborn herd stands by a bough that sinks the moment that it's chosen" 
   ambition.find_top(tree, shapes[2], 1, 0.02)
   expect chosen.has(ambition.summit)
 }
+
+test "however the top moves, the herd leaves a bough just when it has denied it for long enough" (
+  tops: List<u8>,
+) {
+  set_time_limit(2m)
+  tree = growth.grow(1)
+  shapes = three_tops(tree)
+
+  // The herd looks every five seconds, and `patience` is how many looks it takes to give up.
+  for (stubbornness, patience) in [(F32(0), 1), (0.75, 2), (1, 3)] {
+    var ambition = Ambition(tree, shapes[0], Dice(1)), chosen = 0, looks_denied = 0
+    for choice in tops {
+      top = Int(choice) % 3
+      ambition.find_top(tree, shapes[top], stubbornness, 5)
+      looks_denied = if top == chosen { 0 } else { looks_denied + 1 }
+      if looks_denied == patience { (chosen, looks_denied) = (top, 0) }
+      expect tree.bough_of(shapes[chosen].highest_of(tree.twigs)).has(ambition.summit)
+    }
+  }
+}
