@@ -47,7 +47,8 @@ pub fn Ambition.find_top(edit self, tree: Tree, wood: Wood, stubbornness: F32, s
   holder = wood.highest_of(tree.bough_of(@summit))
   rival = wood.highest_of(tree.twigs)
   @denial = if rival == holder { 0 } else { @denial + seconds }
-  @summit = if @denial > mix(0.5, 12, stubbornness * stubbornness) { rival } else { holder }
+  patience = mix(0.5, 12, stubbornness * stubbornness)
+  (@summit, @denial) = if @denial > patience { (rival, 0) } else { (holder, @denial) }
   @beacon = @beacon.mix(wood.poses[@summit].tip, 5 * seconds)
 }
 
