@@ -217,3 +217,28 @@ test "the left arrow ripens the left side" {
   expect (patch(tab, -38.0, 45.0, 11.0) + patch(tab, -36.0, 54.0, 11.0)).count(is_fruit) >= 4
   expect patch(tab, 38.0, 48.0, 11.0).count(is_fruit) == 0
 }
+
+test "the brush ripens nothing where it wasn't pressed, however late the next frame is" {
+  set_time_limit(20m)
+  is_pinch = each(false, true)
+  tab = open_world()
+
+  // The world waits for the GPU, so all that follows comes between two of its steps. The crown
+  // lies between these two places in the sky.
+  tab.lose_gpu(1s)
+  wait(100ms)
+  (left, right) = (pixel_of(-90.0, 52.0), pixel_of(90.0, 52.0))
+  if is_pinch {
+    tab.finger_down(css("canvas"), left.0, left.1, finger: 1)
+    tab.finger_move(css("canvas"), left.0 - 30.0, left.1, finger: 1)
+    tab.finger_down(css("canvas"), right.0, right.1, finger: 2)
+  } else {
+    paint(tab, (-90.0, 52.0), (-90.0, 52.0))
+    tab.point_at(css("canvas"), right.0, right.1)
+  }
+
+  before = tally(tab)
+  wait(4s)
+  expect tally(tab) != before
+  expect tab.texts(css(".remark")) == ["Brush one side of the crown to ripen its fruit."]
+}
