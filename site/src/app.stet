@@ -45,7 +45,7 @@ task play {
     // The world waits while there's no GPU. None of it is kept there, so nothing is lost.
     if @has_gpu != true { continue }
 
-    if hand.take_stroke() is some(stroke) { world.brush(stroke) }
+    for stroke in hand.take_strokes() { world.brush(stroke) }
     step = (seconds * hand.lens.time_scale() * 1e6).to_int_clamped(1, flight.longest_step)
     world.step(panel.temper, step)
     hand.track(world, fit(canvas), seconds)

@@ -5,6 +5,7 @@ import ./art/markers { Circle }
 import ./camera { Camera }
 import ./fruit { Stroke }
 import ./herd { GoatId }
+import ./painter { Painter, uv_of }
 import ./world { World }
 
 // What the camera keeps to. It's `free` once a person has moved it. A `top_goat` becomes a `goat`
@@ -13,63 +14,45 @@ pub type Subject = scene | free | top_goat | goat(id: GoatId, feet: Vec2)
 
 pub var lens = Camera(1.6)
 pub var subject = Subject.scene
-var pointers = gestures.Pointers.new()
+var brushwork = Painter()
 
-// Where the brush is in the window, and where its stroke had got to at the last frame.
+// Where the brush is in the window, if it's over the picture.
 var cursor: Vec2? = none
-var stroke_start: Vec2? = none
-var is_panning = false
-var is_hovering = false
 var keyed_stroke: Stroke? = none
 
-pub fn press(event: PointerEvent) {
-  @pointers.press(event)
-  @is_panning = @pointers.count() > 1 or event.button != 0 or event.shift
-  @cursor = uv_of(event.x, event.y, event)
+pub fn press(event: PointerEvent) { @brushwork.press(event) }
 
-  // A finger may be the first of a pinch, so it doesn't paint until it moves or lifts.
-  if not @is_panning and not event.touch { @stroke_start = @cursor }
-}
-
-// A plain drag paints. Two fingers move the camera, as does a drag with Shift or another button.
 pub fn move(event: PointerEvent) {
-  if @pointers.move(event) is some(motion) {
-    if @is_panning {
-      steer(motion, event)
-    } else if @stroke_start is none {
-      @stroke_start = @cursor
-    }
-  }
-
+  if @brushwork.move(event) is some(motion) { steer(motion, event) }
   @cursor = uv_of(event.x, event.y, event)
-  @is_hovering = true
 }
 
-pub fn lift(event: PointerEvent) {
-  if @pointers.lift(event) and not @is_panning { @stroke_start = @cursor }
-}
+pub fn lift(event: PointerEvent) { @brushwork.lift(event) }
 
-pub fn cancel(event: PointerEvent) { @pointers.cancel(event) }
+pub fn cancel(event: PointerEvent) { @brushwork.cancel(event) }
 
 // This is the brush for someone who has only a keyboard.
 pub fn ripen_side(side: F32) { @keyed_stroke = Stroke.down_edge(side) }
 
-pub fn leave() { @is_hovering = false }
+pub fn leave() { @cursor = none }
 
 // The brush keeps its size in the window, so zooming in makes it finer.
 fn brush_radius() -> F32 { min(@lens.shot.height * 0.095, 13) }
 
 pub fn brush() -> Circle? {
-  if not @is_hovering { return none }
   Circle { center: @lens.place_at(try @cursor), radius: brush_radius() }
 }
 
 // What has been painted since the last call.
-pub fn take_stroke() -> Stroke? {
-  if @keyed_stroke.take() is some(stroke) { return stroke }
+pub fn take_strokes() -> List<Stroke> {
+  if @keyed_stroke.take() is some(stroke) { return [stroke] }
 
-  from = @lens.place_at(try @stroke_start.take())
-  Stroke { from, to: @lens.place_at(try @cursor), radius: brush_radius() }
+  marks = @brushwork.take_marks()
+  marks.map(mark => Stroke {
+    from: @lens.place_at(mark.from),
+    to: @lens.place_at(mark.to),
+    radius: brush_radius(),
+  })
 }
 
 pub fn turn_wheel(event: PointerEvent) {
@@ -81,10 +64,6 @@ fn steer(motion: gestures.Motion, event: PointerEvent) {
   from = uv_of(motion.x - motion.dx, motion.y - motion.dy, event)
   @lens.drag(from, uv_of(motion.x, motion.y, event), F32(motion.scale))
   @subject = :free
-}
-
-fn uv_of(x: F64, y: F64, event: PointerEvent) -> Vec2 {
-  vec2(F32(x / max(event.width, 1.0)), F32(y / max(event.height, 1.0)))
 }
 
 pub fn look_at(chosen: Subject) { @subject = chosen }
