@@ -41,11 +41,11 @@ task play {
     // A hidden tab gets no frames, so the gap is limited.
     seconds = F32(min(now - last_frame, 100.0) / 1000.0)
     last_frame = now
+    for stroke in hand.take_strokes() { world.brush(stroke) }
 
     // The world waits while there's no GPU. None of it is kept there, so nothing is lost.
     if @has_gpu != true { continue }
 
-    for stroke in hand.take_strokes() { world.brush(stroke) }
     step = (seconds * hand.lens.time_scale() * 1e6).to_int_clamped(1, flight.longest_step)
     world.step(panel.temper, step)
     hand.track(world, fit(canvas), seconds)
