@@ -413,3 +413,22 @@ test "in play, a perched goat is at its goal, on the wood or on just one other g
 
   expect tallest == 4 and world.tipping.count >= 1
 }
+
+// Lets the sun make its next sweep, while nothing else moves.
+fn wait_for_sun(edit world: World) {
+  no_loads = List.filled(world.tree.limbs.size, 0)
+  while world.sunbeam.stroke() is none { world.sunbeam.advance(0.1) }
+  while world.sunbeam.stroke() is not none { world.tend_fruit(no_loads, 0.03) }
+}
+
+fn ripe_twigs(world: World) -> List<Size> {
+  world.tree.twigs.filter(twig => world.fruit.clusters[twig].crop > 0)
+}
+
+test "the left arrow and the sun ripen the left of a crown that leans to the right" {
+  set_time_limit(2m)
+  var world = about_to_tip(1, 1)
+  world.fruit.shake_off()
+  if each(true, false) { world.brush(Stroke.down_edge(-1)) } else { wait_for_sun(edit world) }
+  expect ripe_twigs(world).size > 250
+}
