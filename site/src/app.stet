@@ -42,6 +42,7 @@ task play {
     seconds = F32(min(now - last_frame, 100.0) / 1000.0)
     last_frame = now
     for stroke in hand.take_strokes() { world.brush(stroke) }
+    for side in hand.take_sides() { world.brush_edge(side) }
 
     // The world waits while there's no GPU. None of it is kept there, so nothing is lost.
     if @has_gpu != true { continue }

@@ -18,7 +18,9 @@ var brushwork = Painter()
 
 // Where the brush is in the window, if it's over the picture.
 var cursor: Vec2? = none
-var keyed_stroke: Stroke? = none
+
+// The edges of the crown that keys have asked for since the last frame.
+var keyed_sides: List<F32> = []
 
 pub fn press(event: PointerEvent) { @brushwork.press(event) }
 
@@ -32,7 +34,9 @@ pub fn lift(event: PointerEvent) { @brushwork.lift(event) }
 pub fn cancel(event: PointerEvent) { @brushwork.cancel(event) }
 
 // This is the brush for someone who has only a keyboard.
-pub fn ripen_side(side: F32) { @keyed_stroke = Stroke.down_edge(side) }
+pub fn ripen_side(side: F32) { @keyed_sides.push(side) }
+
+pub fn take_sides() -> List<F32> { replace(edit @keyed_sides, []) }
 
 pub fn leave() { @cursor = none }
 
@@ -45,8 +49,6 @@ pub fn brush() -> Circle? {
 
 // What has been painted since the last call.
 pub fn take_strokes() -> List<Stroke> {
-  if @keyed_stroke.take() is some(stroke) { return [stroke] }
-
   marks = @brushwork.take_marks()
   marks.map(mark => Stroke {
     from: @lens.place_at(mark.from),

@@ -88,6 +88,9 @@ pub fn World.brush(edit self, stroke: Stroke) {
   @sunbeam.put_off()
 }
 
+// Makes one stroke down the outer edge of the crown. `side` is -1 for the left and 1 for the right.
+pub fn World.brush_edge(edit self, side: F32) { @brush(Stroke.down_edge(side)) }
+
 pub fn World.step(edit self, temper: Temper, step: Step) {
   claim terminates
   claim never panics except [tipping.run_out_of_numbers]

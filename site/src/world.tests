@@ -429,6 +429,34 @@ test "the left arrow and the sun ripen the left of a crown that leans to the rig
   set_time_limit(2m)
   var world = about_to_tip(1, 1)
   world.fruit.shake_off()
-  if each(true, false) { world.brush(Stroke.down_edge(-1)) } else { wait_for_sun(edit world) }
+  if each(true, false) { world.brush_edge(-1) } else { wait_for_sun(edit world) }
   expect ripe_twigs(world).size > 250
+}
+
+test "however a tree is bent, an arrow or the sun ripens the twigs that grew at that edge" (
+  seed: u32,
+  bough: u8,
+  kilograms: u8,
+) {
+  set_time_limit(5m)
+  upright = World(seed)
+  var bent = copy upright, loads = List.filled(upright.tree.limbs.size, 0)
+  for twig in upright.tree.boughs[Int(bough) % upright.tree.boughs.size] {
+    loads[twig] = 4000 - Int(kilograms) * 15
+  }
+
+  bent.wood = wood_after(upright, loads, 1s, spring: 1)
+
+  // The sun takes the left first, and then the right.
+  for turn, side in [F32(-1), 1, -1, 1] {
+    bent.fruit.shake_off()
+    if turn < 2 { wait_for_sun(edit bent) } else { bent.brush_edge(side) }
+    ripe = Set.of(ripe_twigs(bent))
+    expect ripe.size > 250
+    for twig in upright.tree.twigs {
+      at = upright.wood.poses[twig].tip
+      if at.x * side < 20 { expect not ripe.has(twig) }
+      if 35 < at.x * side < 45 and 35 < at.y < 60 { expect ripe.has(twig) }
+    }
+  }
 }
