@@ -16,7 +16,8 @@ pub data Cluster { crop: F32 = 0, blush: F32 = 0 }
 // One movement of the brush.
 pub data Stroke { from: Vec2, to: Vec2, radius: F32 }
 
-// A stroke down the outer edge of the crown, where `side` is -1 for the left and 1 for the right.
+// A stroke down the outer edge of an unbent crown, where `side` is -1 for the left and 1 for the
+// right.
 pub fn Stroke.down_edge(side: F32) -> Stroke {
   Stroke { from: vec2(35 * side, 62), to: vec2(45 * side, 32), radius: 13 }
 }

@@ -19,7 +19,7 @@ pub fn Sunbeam.advance(edit self, seconds: F32) {
   if @until < -sweep_seconds { (@until, @side) = (usual_wait, -@side) }
 }
 
-// What it's ripening now. It sweeps down the outer edge of the crown.
+// What it's ripening now. It sweeps down the outer edge of the crown, as that is when unbent.
 pub fn Sunbeam.stroke(self) -> Stroke? {
   if @until > 0 { return none }
 

@@ -19,6 +19,7 @@ import ./wood { Wood }
 // What a person can adjust. Each runs from 0 to 1.
 pub data Temper { stubbornness: F32 = 0.5, spring: F32 = 0.5 }
 
+// `unbent` is the wood in the shape that it grew in.
 pub type World {
   pub readonly tree: Tree,
   pub readonly wood: Wood,
@@ -28,6 +29,7 @@ pub type World {
   pub readonly tipping: Tipping = Tipping(),
   pub readonly plumes: Plumes = Plumes(),
   pub readonly seconds: F64 = 0.0,
+  unbent: Wood,
   sunbeam: Sunbeam = Sunbeam(),
   dice: Dice,
 }
@@ -35,6 +37,7 @@ pub type World {
   claim @wood.is_sound(@tree)
   // Nothing refers to a limb that isn't there.
   claim @herd.fits(@tree) and @fruit.fits(@tree) and @tree.has_twig(@ambition.summit)
+  claim @unbent.poses.size == @tree.limbs.size
 
 pub fn World.new(seed: u32) -> World {
   tree = growth.grow(seed)
@@ -47,7 +50,7 @@ pub fn World.new(seed: u32) -> World {
     goats.push(Goat { place, goal, weight: 30 + dice.below(21), pace: 9 + dice.below(7) })
   }
 
-  World { tree, wood, fruit, herd: Herd(goats), ambition, dice }
+  World { tree, wood, fruit, herd: Herd(goats), ambition, unbent: wood, dice }
 }
 
 // The world opens with half of the herd still on its way in, and the rest strung out up the tree.
@@ -88,8 +91,15 @@ pub fn World.brush(edit self, stroke: Stroke) {
   @sunbeam.put_off()
 }
 
-// Makes one stroke down the outer edge of the crown. `side` is -1 for the left and 1 for the right.
-pub fn World.brush_edge(edit self, side: F32) { @brush(Stroke.down_edge(side)) }
+// Ripens the twigs that grew at the outer edge of the crown, wherever they've been bent to. `side`
+// is -1 for the left and 1 for the right.
+pub fn World.brush_edge(edit self, side: F32) {
+  claim never panics
+  claim identical(self, World { ..old self, fruit: @fruit, sunbeam: @sunbeam })
+
+  @fruit.ripen(Stroke.down_edge(side), @tree, @unbent)
+  @sunbeam.put_off()
+}
 
 pub fn World.step(edit self, temper: Temper, step: Step) {
   claim terminates
@@ -158,7 +168,7 @@ fn World.tend_fruit(edit self, loads: [Int], seconds: F32) {
   claim never panics
 
   @sunbeam.advance(seconds)
-  if @sunbeam.stroke() is some(stroke) { @fruit.ripen(stroke, @tree, @wood) }
+  if @sunbeam.stroke() is some(stroke) { @fruit.ripen(stroke, @tree, @unbent) }
   if @tipping.phase == :whipping { @fruit.shake_off() }
   @fruit.graze(loads, seconds)
 }
