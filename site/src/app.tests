@@ -242,3 +242,26 @@ test "the brush ripens nothing where it wasn't pressed, however late the next fr
   expect tally(tab) != before
   expect tab.texts(css(".remark")) == ["Brush one side of the crown to ripen its fruit."]
 }
+
+test "keys alone zoom, pan and ripen a chosen place" {
+  set_time_limit(20m)
+  tab = open_world()
+  tab.focus(css("canvas"))
+
+  // The window is now 104 meters by 65, and an arrow moves it by a tenth. These lead to the sun.
+  tab.press("+")
+  for _ in 0..8 { tab.press("shift+left") }
+  for _ in 0..2 { tab.press("down") }
+  tab.press("enter")
+  watch(tab, 300ms)
+  expect tab.color_at(css("canvas"), 504.0, 280.0).g > 210
+  expect tab.is_visible("Brush one side of the crown to ripen its fruit.")
+
+  // And these lead to the left of the crown.
+  for _ in 0..5 { tab.press("shift+right") }
+  for _ in 0..4 { tab.press("up") }
+  tab.press("enter")
+  watch(tab, 500ms)
+  expect patch(tab, 0.0, 39.0, 16.0).count(is_fruit) >= 3
+  expect tab.is_visible("A few are tempted. Ripen more, to tempt them all.")
+}
