@@ -15,6 +15,7 @@ header { left: 1.6rem; }
 h1 { margin: 0; font: italic 400 1.8rem/1.2 var(--font-heading); }
 .remark { margin: 0.25rem 0 0; opacity: 0.85; }
 header small { opacity: 0.55; color: inherit; }
+main:has(canvas:focus-visible) .for-pointer, main:not(:has(canvas:focus-visible)) .for-keys { display: none; }
 .notice { position: fixed; top: 5.4rem; left: 1.6rem; margin: 0; }
 
 .tally { right: 1.6rem; display: flex; gap: 1.2rem; text-align: right; }

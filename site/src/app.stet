@@ -68,7 +68,7 @@ view Page() {
   <main class="dark">
     <canvas
       role="img"
-      aria-label="Twenty thousand goats climb an enormous argan tree, which bends under them. Drag to ripen fruit, or press the left or right arrow to ripen that side."
+      aria-label="Twenty thousand goats climb an enormous argan tree, which bends under them. Drag to ripen fruit, or press the left or right arrow to ripen that side. Plus and minus zoom, Shift and an arrow pan, and Enter ripens the middle."
       tabindex="0"
       on.mount={@screen = element}
       on.pointerdown={hand.press(event)}
@@ -77,8 +77,8 @@ view Page() {
       on.pointercancel={hand.cancel(event)}
       on.pointerleave={hand.leave()}
       on.contextmenu={event.prevent_default()}
-      on.keydown.left={hand.ripen_side(-1)}
-      on.keydown.right={hand.ripen_side(1)}
+      on.keydown={hand.press_key(event)}
+      on.blur={hand.leave()}
       on.wheel={hand.turn_wheel(event)}
     ></canvas>
     <Heading/>

@@ -1,11 +1,11 @@
-// What a mouse or fingers do to the picture.
+// What a mouse, fingers or keys do to the picture.
 import shading { Vec2, vec2 }
 import extra/gestures
 import ./art/markers { Circle }
 import ./camera { Camera }
 import ./fruit { Stroke }
 import ./herd { GoatId }
-import ./painter { Painter, uv_of }
+import ./painter { Mark, Painter }
 import ./world { World }
 
 // What the camera keeps to. It's `free` once a person has moved it. A `top_goat` becomes a `goat`
@@ -25,16 +25,32 @@ var keyed_sides: List<F32> = []
 pub fn press(event: PointerEvent) { @brushwork.press(event) }
 
 pub fn move(event: PointerEvent) {
-  if @brushwork.move(event) is some(motion) { steer(motion, event) }
-  @cursor = uv_of(event.x, event.y, event)
+  if @brushwork.move(event) is some(motion) { steer(motion, event.width, event.height) }
+  @cursor = painter.place_of(event)
 }
 
 pub fn lift(event: PointerEvent) { @brushwork.lift(event) }
 
 pub fn cancel(event: PointerEvent) { @brushwork.cancel(event) }
 
-// This is the brush for someone who has only a keyboard.
-pub fn ripen_side(side: F32) { @keyed_sides.push(side) }
+// Left and right ripen that edge of the crown. The other keys move the camera, and hold the brush
+// in the middle of the window.
+pub fn press_key(event: KeyEvent) {
+  middle = vec2(0.5, 0.5)
+  match event.key {
+    "ArrowLeft" if not event.shift => @keyed_sides.push(-1)
+    "ArrowRight" if not event.shift => @keyed_sides.push(1)
+    "Enter" | " " => {
+      @brushwork.dab(middle)
+      @cursor = middle
+    }
+    else => {
+      motion = gestures.key(event, 1.0, 1.0) else return
+      steer(motion, 1.0, 1.0)
+      @cursor = middle
+    }
+  }
+}
 
 pub fn take_sides() -> List<F32> { replace(edit @keyed_sides, []) }
 
@@ -59,12 +75,12 @@ pub fn take_strokes() -> List<Stroke> {
 
 pub fn turn_wheel(event: PointerEvent) {
   event.prevent_default()
-  steer(gestures.wheel(event, always_zooms: true), event)
+  steer(gestures.wheel(event, always_zooms: true), event.width, event.height)
 }
 
-fn steer(motion: gestures.Motion, event: PointerEvent) {
-  from = uv_of(motion.x - motion.dx, motion.y - motion.dy, event)
-  @lens.drag(from, uv_of(motion.x, motion.y, event), F32(motion.scale))
+fn steer(motion: gestures.Motion, width: F64, height: F64) {
+  Mark { from, to } = Mark.of(motion, width, height)
+  @lens.drag(from, to, F32(motion.scale))
   @subject = :free
 }
 

@@ -2,8 +2,14 @@
 import shading { Vec2, vec2 }
 import extra/gestures { Motion, Pointers }
 
-// One straight movement of the brush.
+// One straight movement across the window.
 pub data Mark { from: Vec2, to: Vec2 }
+
+// `width` and `height` are the window's, in the motion's own units.
+pub fn Mark.of(motion: Motion, width: F64, height: F64) -> Mark {
+  from = uv_of(motion.x - motion.dx, motion.y - motion.dy, width, height)
+  Mark { from, to: uv_of(motion.x, motion.y, width, height) }
+}
 
 // Each mark is noted as it's made, since any number of events can come between two frames.
 pub type Painter {
@@ -19,7 +25,7 @@ pub fn Painter.press(edit self, event: PointerEvent) {
   @is_panning = @pointers.count() > 1 or event.button != 0 or event.shift
 
   // A finger may be the first of a pinch, so it doesn't paint until it moves or lifts.
-  if not @is_panning and not event.touch { @dab(event) }
+  if not @is_panning and not event.touch { @dab(place_of(event)) }
 }
 
 // A plain drag paints. Two fingers move the camera, as does a drag with Shift or another button,
@@ -28,25 +34,23 @@ pub fn Painter.move(edit self, event: PointerEvent) -> Motion? {
   motion = try @pointers.move(event)
   if @is_panning { return motion }
 
-  from = uv_of(motion.x - motion.dx, motion.y - motion.dy, event)
-  @marks.push(Mark { from, to: uv_of(motion.x, motion.y, event) })
+  @marks.push(Mark.of(motion, event.width, event.height))
   none
 }
 
 pub fn Painter.lift(edit self, event: PointerEvent) {
-  if @pointers.lift(event) and not @is_panning { @dab(event) }
+  if @pointers.lift(event) and not @is_panning { @dab(place_of(event)) }
 }
 
 pub fn Painter.cancel(edit self, event: PointerEvent) { @pointers.cancel(event) }
 
-fn Painter.dab(edit self, event: PointerEvent) {
-  at = uv_of(event.x, event.y, event)
-  @marks.push(Mark { from: at, to: at })
-}
+pub fn Painter.dab(edit self, at: Vec2) { @marks.push(Mark { from: at, to: at }) }
 
 // What has been painted since the last call.
 pub fn Painter.take_marks(edit self) -> List<Mark> { replace(edit @marks, []) }
 
-pub fn uv_of(x: F64, y: F64, event: PointerEvent) -> Vec2 {
-  vec2(F32(x / max(event.width, 1.0)), F32(y / max(event.height, 1.0)))
+pub fn place_of(event: PointerEvent) -> Vec2 { uv_of(event.x, event.y, event.width, event.height) }
+
+fn uv_of(x: F64, y: F64, width: F64, height: F64) -> Vec2 {
+  vec2(F32(x / max(width, 1.0)), F32(y / max(height, 1.0)))
 }

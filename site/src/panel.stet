@@ -19,7 +19,10 @@ pub view Heading() {
   <header>
     <h1>"Every Goat Wants the Top"</h1>
     if @latest is some(latest) { <p class="remark">{latest.remark.words}</p> }
-    <small>"Scroll or pinch to zoom. Shift-drag to pan."</small>
+    <small class="for-pointer">"Scroll or pinch to zoom. Shift-drag to pan."</small>
+    <small class="for-keys">
+      "← → ripen a side, and Enter the middle. + − zoom. Shift-arrows pan."
+    </small>
   </header>
   if @latest is some(latest) {
     <dl class="tally">
