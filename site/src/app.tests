@@ -1,4 +1,5 @@
 import test_tabs { BrowserTab, becomes_true, css, open_tab, wait }
+import ./camera
 import ./ground
 import ./world { Temper }
 import ./viewing {
@@ -264,4 +265,19 @@ test "keys alone zoom, pan and ripen a chosen place" {
   watch(tab, 500ms)
   expect patch(tab, 0.0, 39.0, 16.0).count(is_fruit) >= 3
   expect tab.is_visible("A few are tempted. Ripen more, to tempt them all.")
+}
+
+// The controls have to leave the foot of the tree in sight, which is as low as the crown comes.
+fn expect_clear_picture(tab: BrowserTab, width: Int, height: Int) {
+  tab.resize(width, height)
+  aspect = F32(width) / F32(height)
+  controls = tab.bounding_box(css("footer"))
+  for shot in [camera.tree_shot(aspect), camera.sky_shot(aspect)] {
+    expect controls.y > (0.5 + shot.center.y / shot.height) * F64(height)
+  }
+}
+
+test "on a phone that's held sideways, the controls don't hide where the crown touches down" {
+  set_time_limit(20m)
+  expect_clear_picture(open_world(), 800, 360)
 }
