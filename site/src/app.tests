@@ -1,4 +1,4 @@
-import test_tabs { BrowserTab, becomes_true, css, open_tab, wait }
+import test_tabs { BoundingBox, BrowserTab, becomes_true, css, open_tab, wait }
 import ./camera
 import ./ground
 import ./world { Temper }
@@ -280,4 +280,27 @@ fn expect_clear_picture(tab: BrowserTab, width: Int, height: Int) {
 test "on a phone that's held sideways, the controls don't hide where the crown touches down" {
   set_time_limit(20m)
   expect_clear_picture(open_world(), 800, 360)
+}
+
+test "on phones, tablets and laptops, either way up, the words and controls keep out of the way" {
+  set_time_limit(20m)
+  tab = open_world()
+
+  // Some of these have lost a strip to the browser's own bars.
+  screens = [(568, 320), (667, 375), (750, 310), (844, 390), (932, 430), (1024, 768), (1366, 600)]
+  for (long, short) in screens {
+    for (width, height) in [(long, short), (max(short, 360), long)] {
+      expect_clear_picture(tab, width, height)
+      for control in tab.bounding_boxes(css("footer input, footer button")) {
+        expect 0 <= control.x and control.x + control.width <= F64(width)
+      }
+
+      // The middle of a plume is 100 meters up.
+      shot = camera.sky_shot(F32(width) / F32(height))
+      row = (0.5 - (100 - shot.center.y) / shot.height) * F64(height)
+      plume = BoundingBox { x: F64(width) / 2.0, y: row, width: 1.0, height: 1.0 }
+      figures = tab.bounding_box(css(".tally"))
+      expect not figures.overlaps(plume) and not figures.overlaps(tab.bounding_box(css("header")))
+    }
+  }
 }
