@@ -38,6 +38,26 @@ footer button:hover { background: #2a0c14b0; }
   header small { display: none; }
   .remark { font-size: 0.8rem; }
   .tally { inset: 5.2rem 0 auto; justify-content: center; text-align: center; }
-  footer { column-gap: 0.8rem; }
+  footer { bottom: 0.3rem; gap: 0.25rem 0.8rem; }
   footer label { width: 44%; max-width: 10.5rem; }
+}
+
+/* On a phone that's held sideways, the words keep to the corners and the controls to one row. */
+@media (34rem <= width <= 60rem) and (height <= 36rem) {
+  header { inset: 0.5rem 17rem auto 0.8rem; text-align: left; }
+  h1 { font-size: 1.1rem; }
+  header small { display: none; }
+  .remark { margin: 0; font-size: 0.75rem; }
+  .tally { inset: 0.5rem 0.8rem auto auto; gap: 0.6rem; text-align: right; }
+  .tally div { min-width: 0; }
+  .tally dd { font-size: 0.85rem; }
+  .tally dt { font-size: 0.65rem; }
+  footer { bottom: 0.3rem; max-width: calc(100% - 1.2rem); flex-wrap: nowrap; gap: 0.5rem; padding: 0.2rem 0.7rem; white-space: nowrap; }
+  footer label { width: 10.5rem; min-width: 0; font-size: 0.7rem; }
+  footer .seed { flex: none; }
+  .seed input { width: 4.6rem; }
+  .seed input, footer button { padding-inline: 0.5rem; font-size: 0.75rem; }
+  footer button { flex: none; }
+  footer svg { display: none; }
+  .camera { min-width: 7.6rem; }
 }
