@@ -19,6 +19,7 @@ pub fn Plumes.new() -> Plumes { Plumes {} }
 // Records a goat's flight in the tipping whose number is `plume`.
 pub fn Plumes.trace(edit self, plume: u32, id: GoatId, thrown: Flight, now: F32) {
   claim @keeps_all_of(old self)
+  claim every thread in @threads { thread.plume == plume or thread.is_among(old @threads) }
   claim every other: u32 {
     other == plume or size_of(other, @threads) <= size_of(other, old @threads)
   }
@@ -47,6 +48,10 @@ pub spec fn Plumes.keeps_all_of(self, before: Plumes) -> Bool {
   }
 }
 
+pub spec fn Thread.is_among(self, threads: [Thread]) -> Bool {
+  any other in threads { identical(self, other) }
+}
+
 pub spec fn size_of(plume: u32, threads: [Thread]) -> Int {
   threads.count(thread => thread.plume == plume)
 }
@@ -54,6 +59,7 @@ pub spec fn size_of(plume: u32, threads: [Thread]) -> Int {
 // Old plumes grow sparser as new ones come, so that the sky doesn't clog. None is ever removed.
 fn Plumes.make_room_for(edit self, newest: u32) {
   claim @keeps_all_of(old self)
+  claim every thread in @threads { thread.is_among(old @threads) }
   claim every plume: u32 { size_of(plume, @threads) <= size_of(plume, old @threads) }
 
   @newest = newest

@@ -135,6 +135,12 @@ pub fn World.step(edit self, temper: Temper, step: Step) {
     }
   }
 
+  // Once its whip is over, a thread never moves or changes.
+  claim every thread in @plumes.threads {
+    thread.is_among(old @plumes.threads)
+      or (@tipping.phase == :whipping and thread.plume == @tipping.count)
+  }
+
   seconds = flight.to_seconds(step)
   @seconds += seconds
   @ambition.find_top(@tree, @wood, temper.stubbornness, seconds)
@@ -181,6 +187,11 @@ fn World.shed_goats(edit self) {
     if plumes.size_of(plume, @plumes.threads) > plumes.size_of(plume, old @plumes.threads) {
       @tipping.phase == :whipping and plume == @tipping.count
     }
+  }
+
+  claim every thread in @plumes.threads {
+    thread.is_among(old @plumes.threads)
+      or (@tipping.phase == :whipping and thread.plume == @tipping.count)
   }
 
   // Finding a goat's feet is slow, so whole limbs are ruled out first.
