@@ -130,3 +130,11 @@ test "a spring that isn't a number can't make a tip's height one" {
   wood = settled(tree, loads_on(tree, [tree.twigs[40]], 400), spring: F32.nan())
   expect wood.poses.all(pose => 0 <= pose.tip.y < 100)
 }
+
+test "wherever a crowd stands, it lowers the wood under it" (seed: u32, choice: u16, spring: u8) {
+  set_time_limit(2m)
+  tree = growth.grow(seed)
+  twig = tree.twigs[Int(choice) % tree.twigs.size]
+  wood = settled(tree, loads_on(tree, [twig], 400), spring: F32(spring) / 255)
+  expect wood.height(twig) < Wood(tree).height(twig)
+}
