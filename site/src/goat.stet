@@ -10,6 +10,15 @@ pub type Place =
   | perched(limb: Size, level: Level)
   | flying(Flight)
 
+// A goat that's leaving has the whole of a flight ahead of it.
+pub spec fn Place.is_in_tree_or_leaving(self) -> Bool {
+  match self {
+    :climbing(_, _) | :perched(_, _) => true
+    :flying(flight) => flight.left == flight.duration >= 100_000
+    :trotting(_) => false
+  }
+}
+
 pub const tallest_tower = 4
 pub type Level = Int where 0 <= it < tallest_tower
 

@@ -77,12 +77,12 @@ spec fn only_disturbs_climber(before: [Goat], after: [Goat], climber: Int) -> Bo
   }
 }
 
-// Whether all who were in the air or on the ground are just where they were, and no other is on the
-// ground.
+// Whether all who were in the air or on the ground are just where they were, and each other is in
+// the tree or has only just left it.
 pub spec fn Herd.only_climbers_differ_from(self, before: Herd) -> Bool {
   every id, goat in before.goats {
     now = @goats[id].place
-    if goat.limb() is none { identical(now, goat.place) } else { now is not :trotting(_) }
+    if goat.limb() is none { identical(now, goat.place) } else { now.is_in_tree_or_leaving() }
   }
 }
 

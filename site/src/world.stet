@@ -119,10 +119,14 @@ pub fn World.step(edit self, temper: Temper, step: Step) {
   }
 
   // A goat in the air or on the ground takes exactly one step, and is left alone until it's in the
-  // tree. None gets from there to the ground without a flight.
+  // tree. None gets from there to the ground without a whole flight.
   claim every id, before in old @herd.goats {
     (next, now) = (before.next_place(@tree, step), @herd.goats[id].place)
-    if next is :flying(_) | :trotting(_) { identical(now, next) } else { now is not :trotting(_) }
+    if next is :flying(_) | :trotting(_) {
+      identical(now, next)
+    } else {
+      now.is_in_tree_or_leaving()
+    }
   }
 
   // Each touchdown begins one tipping. Threads are only added in its whip, and only to its own
