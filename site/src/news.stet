@@ -37,7 +37,9 @@ fn remark_on(world: World, census: Census, spring: F32) -> Remark {
   if world.tipping.phase == :resting { return :touchdown }
   if world.tipping.phase == :whipping or census.in_air > 6000 { return :airborne }
   if not world.fruit.ripe.is_empty() { return remark_on_fruit(world, spring) }
-  if world.tipping.count > 0 and census.on_ground > 4000 { :returning } else { :how_to_play }
+
+  has_tipped = world.tipping.count > world.inherited
+  if has_tipped and census.on_ground > 4000 { :returning } else { :how_to_play }
 }
 
 fn remark_on_fruit(world: World, spring: F32) -> Remark {

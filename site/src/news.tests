@@ -1,5 +1,6 @@
 import shading { vec2 }
 import ./fruit { Stroke }
+import ./plumes { Plume }
 import ./world { Temper }
 
 fn remark_after_dab(x: F32, radius: F32, spring: F32) -> Remark {
@@ -43,4 +44,10 @@ test "the advice comes after 15 unbroken seconds of holding on" {
   expect remarks[4] == :too_stiff
   expect remarks[5..20].all(remark => remark == :tempted)
   expect remarks[20..].all(remark => remark == :stalled)
+}
+
+test "a fresh herd under kept plumes isn't said to have landed" {
+  var reporter = Reporter()
+  news = reporter.news_of(World.under(1, [Plume { strands: [] }, Plume { strands: [] }]), 0.5)
+  expect news.plumes == 2 and news.census.on_ground > 4000 and news.remark == :how_to_play
 }

@@ -8,13 +8,42 @@ const goats_to_a_thread = 41
 const threads_in_a_plume = head_count.ceil_div(goats_to_a_thread)
 const fewest_threads = 12
 
-// `thrown_at` is on the world's clock, and `nerve` is the thread's place across its fan, from 0
-// to 1. Those with a high `rank` are the first to be thinned out.
-pub data Thread { arc: Arc, thrown_at: F32, seconds: F32, nerve: F32, plume: u32, rank: u32 }
+// A kept thread is shown as if it were thrown at this time, so its goat has long since landed.
+const long_ago: F32 = -60
+
+// All that a thread takes from one visit to the next. `nerve` is its place across its fan, from 0
+// to 1, and those with a high `rank` are the first to be thinned out. `palette` is the number that
+// its plume was first drawn with, which another tab's plume may share.
+pub data Strand { arc: Arc, seconds: F32, nerve: F32, palette: u32, rank: u32 }
+
+// `thrown_at` is on the world's clock, and `plume` counts from the oldest in this sky.
+pub data Thread { strand: Strand, thrown_at: F32, plume: u32 }
+
+// One plume by itself, as it was when its tipping ended.
+pub data Plume { strands: List<Strand> }
 
 pub type Plumes { pub readonly threads: List<Thread> = [], newest: u32 = 0 }
 
 pub fn Plumes.new() -> Plumes { Plumes {} }
+
+// The sky that these plumes have left, one after another.
+pub fn Plumes.of(kept: [Plume]) -> Plumes {
+  var plumes = Plumes(), newest: u32 = 0
+  for index, plume in kept {
+    number = u32(index + 1)
+    for strand in plume.strands {
+      plumes.threads.push(Thread { strand, thrown_at: long_ago, plume: number })
+      newest = number
+    }
+  }
+
+  plumes.make_room_for(newest)
+  plumes
+}
+
+pub fn Plumes.plume(self, number: u32) -> Plume {
+  Plume { strands: @threads.filter(thread => thread.plume == number).map(thread => thread.strand) }
+}
 
 // Records a goat's flight in the tipping whose number is `plume`.
 pub fn Plumes.trace(edit self, plume: u32, id: GoatId, thrown: Flight, now: F32) {
@@ -25,20 +54,21 @@ pub fn Plumes.trace(edit self, plume: u32, id: GoatId, thrown: Flight, now: F32)
   }
 
   claim if id % 41 == 0 {
-    @threads.last() is some(last) and last.plume == plume and identical(last.arc, thrown.arc)
+    @threads.last() is some(last) and last.plume == plume and identical(last.strand.arc, thrown.arc)
   }
 
   if id % goats_to_a_thread != 0 { return }
   if plume > @newest { @make_room_for(plume) }
 
-  @threads.push(Thread {
+  strand = Strand {
     arc: thrown.arc,
-    thrown_at: now,
     seconds: flight.to_seconds(thrown.duration),
     nerve: tipping.nerve_of(id),
-    plume,
+    palette: plume,
     rank: u32(id / goats_to_a_thread),
-  })
+  }
+
+  @threads.push(Thread { strand, thrown_at: now, plume })
 }
 
 // Whether each plume still has a dozen threads, or all that it had.
@@ -63,7 +93,7 @@ fn Plumes.make_room_for(edit self, newest: u32) {
   claim every plume: u32 { size_of(plume, @threads) <= size_of(plume, old @threads) }
 
   @newest = newest
-  sorted = @threads.sorted_by(thread => (thread.plume, thread.rank))
+  sorted = @threads.sorted_by(thread => (thread.plume, thread.strand.rank))
   @threads.clear()
 
   // `kept` counts the threads that stay in the `current` plume.
@@ -77,7 +107,7 @@ fn Plumes.make_room_for(edit self, newest: u32) {
     }
 
     if thread.plume != current { (current, kept) = (thread.plume, 0) }
-    if kept < fewest_threads or thread.rank < ranks_kept(Int(newest) - thread.plume) {
+    if kept < fewest_threads or thread.strand.rank < ranks_kept(Int(newest) - thread.plume) {
       @threads.push(thread)
       kept += 1
     }

@@ -31,8 +31,15 @@ pub type Tipping {
 }
   // Each touchdown is counted once, and the tree can't stand again until it has been.
   claim @count == @touchdowns or (@phase == :resting and @count == @touchdowns - 1)
+  claim @phase == :standing or @touchdowns > 0
 
-pub fn Tipping.new() -> Tipping { Tipping {} }
+// A standing tree that has already tipped `count` times.
+pub fn Tipping.new(count: u32 = 0) -> Tipping { Tipping { touchdowns: count, count } }
+
+// How many tippings are over.
+pub fn Tipping.finished(self) -> u32 {
+  if @phase == :standing { @touchdowns } else { @touchdowns - 1 }
+}
 
 pub fn Tipping.advance(edit self, tree: Tree, wood: Wood, seconds: F32) {
   proved require wood.poses.size == tree.limbs.size

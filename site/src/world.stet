@@ -8,7 +8,7 @@ import ./goat { Goat, Perch, Place }
 import ./ground
 import ./growth
 import ./herd { GoatId, Herd }
-import ./plumes { Plumes }
+import ./plumes { Plume, Plumes }
 import ./stance { Stance }
 import ./sunbeam { Sunbeam }
 import ./tipping { Tipping }
@@ -19,7 +19,8 @@ import ./wood { Wood }
 // What a person can adjust. Each runs from 0 to 1.
 pub data Temper { stubbornness: F32 = 0.5, spring: F32 = 0.5 }
 
-// `unbent` is the wood in the shape that it grew in.
+// `unbent` is the wood in the shape that it grew in, and `inherited` is how many plumes the sky had
+// when this herd came.
 pub type World {
   pub readonly tree: Tree,
   pub readonly wood: Wood,
@@ -28,6 +29,7 @@ pub type World {
   pub readonly ambition: Ambition,
   pub readonly tipping: Tipping = Tipping(),
   pub readonly plumes: Plumes = Plumes(),
+  pub readonly inherited: u32 = 0,
   pub readonly seconds: F64 = 0.0,
   unbent: Wood,
   sunbeam: Sunbeam = Sunbeam(),
@@ -51,6 +53,12 @@ pub fn World.new(seed: u32) -> World {
   }
 
   World { tree, wood, fruit, herd: Herd(goats), ambition, unbent: wood, dice }
+}
+
+// A fresh herd under the plumes of earlier visits, which are given oldest first.
+pub fn World.under(seed: u32, kept: [Plume]) -> World {
+  inherited = u32(kept.size)
+  World { ..World(seed), tipping: Tipping(count: inherited), plumes: Plumes.of(kept), inherited }
 }
 
 // The world opens with half of the herd still on its way in, and the rest strung out up the tree.

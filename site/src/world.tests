@@ -64,7 +64,7 @@ test "a laden crown touches down, the nearest step off, and the rest are thrown 
   expect world.fruit.ripe.is_empty()
   expect world.plumes.threads.size > 300
   for thread in world.plumes.threads[..20] {
-    expect world.herd.goats.any(goat => goat.place is :flying(flight) and flight.arc == thread.arc)
+    expect world.herd.goats.any(goat => goat.place is :flying(flight) and flight.arc == thread.strand.arc)
   }
 
   run_for(edit world, 25)
@@ -481,4 +481,40 @@ test "through a tipping, no goat is seen to vanish and reappear, and each lands 
   }
 
   expect landings > 1000
+}
+
+// Ripens the right edge until one more tipping is over, and returns its plume.
+fn tip_once(edit world: World) -> Plume {
+  (number, deadline) = (world.tipping.finished() + 1, world.seconds + 60.0)
+  while world.tipping.finished() < number {
+    world.brush_edge(1)
+    world.step(Temper {}, 33_333)
+    expect world.seconds < deadline
+  }
+
+  expect world.tipping.phase == :standing and world.tipping.count == number
+  world.plumes.plume(number)
+}
+
+// The way that a plume leans, in radians from the right.
+fn aim_of(plume: Plume) -> F32 {
+  up = plume.strands.sum(strand => strand.arc.velocity.y)
+  up.atan2(plume.strands.sum(strand => strand.arc.velocity.x))
+}
+
+test "under two kept plumes, a fresh herd makes a third with a third plume's colors and aim" {
+  set_time_limit(5m)
+  var stayed = World(1)
+  kept = [tip_once(edit stayed), tip_once(edit stayed)]
+  var returned = World.under(1, kept)
+  expect returned.tipping.count == 2 and returned.tipping.finished() == 2
+  expect returned.herd == World(1).herd and returned.wood == World(1).wood
+
+  (usual, third) = (tip_once(edit stayed), tip_once(edit returned))
+  expect third.strands.size > 200 and third.strands.all(strand => strand.palette == 3)
+  expect aim_of(third).is_near(aim_of(usual), 0.05)
+  expect kept.all(earlier => not aim_of(third).is_near(aim_of(earlier), 0.08))
+  for number in 1..=u32(2) {
+    expect returned.plumes.plume(number) == stayed.plumes.plume(number)
+  }
 }

@@ -40,9 +40,9 @@ fn corner_of(thread: Thread, number: Size, stage: Stage) -> (Vec4, Corner) {
   age = stage.time - thread.thrown_at
 
   // The pieces are closer together early on, where the arc turns most.
-  seconds = min(along * (0.4 + along * 0.6) * thread.seconds, age)
-  at = thread.arc.at(seconds)
-  sideways = (thread.arc.at(seconds + 0.02) - at).normalize_or_zero().perpendicular()
+  seconds = min(along * (0.4 + along * 0.6) * thread.strand.seconds, age)
+  at = thread.strand.arc.at(seconds)
+  sideways = (thread.strand.arc.at(seconds + 0.02) - at).normalize_or_zero().perpendicular()
 
   strength = strength_of(thread, seconds, stage)
   corner = Corner { color: color_of(thread), strength, across }
@@ -51,15 +51,15 @@ fn corner_of(thread: Thread, number: Size, stage: Stage) -> (Vec4, Corner) {
 
 // A thread is brightest while it's new, and fades out at both ends. A few are bolder than the rest.
 fn strength_of(thread: Thread, seconds: F32, stage: Stage) -> F32 {
-  boldness = mix(0.1, 0.75, shading.random(thread.rank).powi(5))
+  boldness = mix(0.1, 0.75, shading.random(thread.strand.rank).powi(5))
   freshness = 0.5 + exp((thread.thrown_at - stage.time) / 30)
-  ends = smoothstep(0, 0.4, seconds) * smoothstep(0.85, 0.3, seconds / thread.seconds)
+  ends = smoothstep(0, 0.4, seconds) * smoothstep(0.85, 0.3, seconds / thread.strand.seconds)
 
   // In a small picture more threads share each pixel, so each has to be fainter.
   saturate(boldness * freshness) * ends * min(0.2 / stage.hairline, 1)
 }
 
 fn color_of(thread: Thread) -> Rgb {
-  first = (thread.plume % 7 * 3 + 4) % 7
-  silks[first].mix(silks[(first + 1) % 7], smoothstep(0.1, 0.8, thread.nerve))
+  first = (thread.strand.palette % 7 * 3 + 4) % 7
+  silks[first].mix(silks[(first + 1) % 7], smoothstep(0.1, 0.8, thread.strand.nerve))
 }
