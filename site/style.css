@@ -16,6 +16,7 @@ h1 { margin: 0; font: italic 400 1.8rem/1.2 var(--font-heading); }
 .remark { margin: 0.25rem 0 0; opacity: 0.85; }
 header small { opacity: 0.55; color: inherit; }
 main:has(canvas:focus-visible) .for-pointer, main:not(:has(canvas:focus-visible)) .for-keys { display: none; }
+.troubles p { width: fit-content; margin: 0.3rem 0 0; padding: 0.1rem 0.6rem; border-radius: 0.7rem; background: #7a1f2bd8; font-size: 0.8rem; }
 .notice { position: fixed; top: 5.4rem; left: 1.6rem; margin: 0; }
 
 .tally { right: 1.6rem; display: flex; gap: 1.2rem; text-align: right; }

@@ -7,6 +7,7 @@ import ./flight
 import ./hand
 import ./news { Reporter }
 import ./panel { Controls, Heading }
+import ./skies
 import ./world { World }
 
 // The figures on the page change this often, in milliseconds, so that they can be read.
@@ -32,9 +33,11 @@ task play {
   run while @screen is some(canvas)
   restart on panel.seed
 
-  var world = World(panel.seed), reporter = Reporter(), next_report = 0.0
+  seed = panel.seed
+  var world = World.under(seed, await skies.open(seed))
+  var reporter = Reporter(), next_report = 0.0
   var last_frame = await Window.next_frame()
-  hand.reset(fit(canvas))
+  hand.reset(world, fit(canvas))
   loop {
     now = await Window.next_frame()
 
@@ -48,7 +51,12 @@ task play {
     if @has_gpu != true { continue }
 
     step = (seconds * hand.lens.time_scale() * 1e6).to_int_clamped(1, flight.longest_step)
+    finished = world.tipping.finished()
     world.step(panel.temper, step)
+    if world.tipping.finished() > finished {
+      skies.keep(seed, world.plumes.plume(world.tipping.count))
+    }
+
     hand.track(world, fit(canvas), seconds)
     picture.draw(canvas, world, hand.lens.view(), hand.brush(), hand.followed_goat())
     if now >= next_report {

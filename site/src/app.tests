@@ -3,15 +3,10 @@ import ./camera
 import ./ground
 import ./world { Temper }
 import ./viewing {
-  color_of, is_bark, is_fruit, is_leaf, is_white_goat, open_world, paint, patch, pixel_of, watch,
+  color_of, is_bark, is_fruit, is_leaf, is_white_goat, open_world, paint, patch, pixel_of, tally, watch,
 }
 
 with test_tabs
-
-// The goats in the tree, on the ground and in the air, and then the plumes.
-fn tally(tab: BrowserTab) -> List<Int> {
-  tab.texts(css(".tally dd")).map(text => text.replace(",", "").to_int() else panic("not a number"))
-}
 
 // How many places on a line across the high sky aren't the blue of dusk.
 fn marks_in_the_sky(tab: BrowserTab) -> Int {

@@ -2,7 +2,7 @@
 import shading { Vec2, vec2 }
 import extra/gestures
 import ./art/markers { Circle }
-import ./camera { Camera }
+import ./camera { Camera, Shot }
 import ./fruit { Stroke }
 import ./herd { GoatId }
 import ./painter { Mark, Painter }
@@ -90,18 +90,25 @@ pub fn followed_goat() -> GoatId? {
   if @subject is :goat(id, _) { id } else { none }
 }
 
-pub fn reset(aspect: F32) {
-  @lens = Camera(aspect)
+// Starts on a new world. What was painted on the last one doesn't carry over.
+pub fn reset(world: World, aspect: F32) {
+  @lens = Camera { shot: scene_shot(world, aspect), aspect }
   @subject = :scene
+  _ = take_strokes()
+  _ = take_sides()
 }
 
-// Moves the camera on by one frame. It stands back for the first plume.
+// The camera stands back for the first plume.
+fn scene_shot(world: World, aspect: F32) -> Shot {
+  has_tipped = world.tipping.count > 0 or world.tipping.phase != :standing
+  if has_tipped { camera.sky_shot(aspect) } else { camera.tree_shot(aspect) }
+}
+
+// Moves the camera on by one frame.
 pub fn track(world: World, aspect: F32, seconds: F32) {
   @lens.aspect = aspect
-  has_tipped = world.tipping.count > 0 or world.tipping.phase != :standing
   match @subject {
-    :scene if has_tipped => @lens.glide(camera.sky_shot(aspect), seconds)
-    :scene => @lens.glide(camera.tree_shot(aspect), seconds)
+    :scene => @lens.glide(scene_shot(world, aspect), seconds)
     :free => {}
     :top_goat => {
       id = world.top_goat()

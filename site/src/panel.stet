@@ -2,6 +2,7 @@
 import icons { Icon }
 import ./hand
 import ./news { News }
+import ./skies
 import ./world { Temper }
 
 const most_seeds = 1_000_000
@@ -23,6 +24,9 @@ pub view Heading() {
     <small class="for-keys">
       "← → ripen a side, and Enter the middle. + − zoom. Shift-arrows pan."
     </small>
+    <div class="troubles" role="status">
+      for trouble in skies.troubles { <p>{trouble}</p> }
+    </div>
   </header>
   if @latest is some(latest) {
     <dl class="tally">

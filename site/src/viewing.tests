@@ -1,15 +1,77 @@
 // Helpers for the tests that open the page and look at its picture.
-import test_tabs { BrowserTab, TestColor, css, open_blank_tab, wait }
+import shading { vec2 }
+import test_tabs { BrowserTab, TestColor, becomes_true, css, open_blank_tab, wait }
+import ./flight { Arc }
+import ./kept { Label }
+import ./plumes { Plume, Strand }
 
 pub fn open_world() -> BrowserTab {
+  tab = open_undrawn()
+  watch(tab, 136ms)
+  tab
+}
+
+// The page, before its first frame.
+pub fn open_undrawn() -> BrowserTab {
   tab = open_blank_tab()
   tab.add_gpu()
   tab.resize(1040, 650)
   tab.set_frame_rate(30)
   tab.set_gpu_drawing(false)
   tab.visit("/")
-  watch(tab, 136ms)
   tab
+}
+
+// The goats in the tree, on the ground and in the air, and then the plumes.
+pub fn tally(tab: BrowserTab) -> List<Int> {
+  tab.texts(css(".tally dd")).map(text => text.replace(",", "").to_int() else panic("not a number"))
+}
+
+pub fn plume_count(tab: BrowserTab) -> Int { tally(tab)[3] }
+
+pub fn reload(tab: BrowserTab) {
+  tab.reload()
+  wait(100ms)
+}
+
+pub fn enter_seed(tab: BrowserTab, seed: u32) {
+  tab.type("Seed", "{seed}")
+  tab.press("enter")
+  wait(100ms)
+}
+
+// Ripens the right edge, and returns within a quarter of a second of the next whip's start.
+pub fn start_whip(tab: BrowserTab) {
+  before = plume_count(tab)
+  tab.press_in(css("canvas"), "right")
+  expect becomes_true(40s, () => plume_count(tab) > before)
+}
+
+pub fn tip(tab: BrowserTab) {
+  start_whip(tab)
+  wait(2s)
+}
+
+// A fan of threads that's quicker to come by than a real plume.
+pub fn sample_plume(palette: u32) -> Plume {
+  Plume {
+    strands: List.filled_by(400, rank => {
+      velocity = vec2(F32(rank % 100) / -2 - F32(palette) * 20, 70 + F32(rank) / 10)
+      arc = Arc { from: vec2(40, 40), velocity }
+      Strand { arc, seconds: 8, nerve: F32(rank) / 400, palette, rank: u32(rank) }
+    }),
+  }
+}
+
+pub fn key_of(seed: u32, number: u32) -> Text {
+  Label { seed, ended: Moment.from_seconds(Int(seed) * 1000 + number) }.key("sample")
+}
+
+// Stores a sky as an earlier visit would have. A higher seed was tipped more recently.
+pub fn store_sky(tab: BrowserTab, seed: u32, count: u32) {
+  for number in 1..=count {
+    tab.store_file(key_of(seed, number), kept.encode(seed, sample_plume(number)))
+  }
 }
 
 // Lets time pass, and draws only the last frame, since a test's GPU is slow.

@@ -1,0 +1,37 @@
+// How skies are kept. Each plume is a file of its own, which is written once and never changed. So
+// two tabs can't overwrite each other's, and a save that fails harms nothing older.
+import bytes { Bytes }
+import ./plumes { Plume, Strand }
+
+data PlumeFile is Bytes { seed: u32, plume: Plume }
+
+pub fn encode(seed: u32, plume: Plume) -> List<u8> { bytes.encode(PlumeFile { seed, plume }) }
+
+// It's none if the file is damaged, or belongs to another seed.
+pub fn decode(seed: u32, contents: [u8]) -> Plume? {
+  file = try bytes.try_decode<PlumeFile>(contents)
+  if file.seed == seed and file.plume.strands.all(is_plausible) { file.plume } else { none }
+}
+
+// No goat is thrown anywhere near this far or this fast, and a NaN fails these tests too.
+fn is_plausible(strand: Strand) -> Bool {
+  strand.arc.from.length() < 1000
+    and strand.arc.velocity.length() < 2000
+    and 0 < strand.seconds < 31
+    and 0 <= strand.nerve <= 1
+}
+
+// What a file's key says: whose plume it is, and when its tipping ended.
+pub data Label { seed: u32, ended: Moment }
+
+pub const all_skies = "sky/"
+
+pub fn folder_of(seed: u32) -> Text { "{all_skies}{seed}/" }
+
+// One seed's keys sort from oldest to newest. `unique` tells apart two that ended together.
+pub fn Label.key(self, unique: Str) -> Text { "{folder_of(@seed)}{@ended.sort_key()}/{unique}" }
+
+pub fn Label.of(key: Str) -> Label? {
+  [_, seed, ended, _] = key.split('/').list() else return none
+  Label { seed: try u32.of(try seed.to_int()), ended: try Moment.from_sort_key(ended) }
+}

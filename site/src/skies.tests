@@ -1,0 +1,79 @@
+import test_tabs { BrowserTab, css, wait }
+import ./viewing {
+  enter_seed, key_of, open_undrawn, plume_count, reload, start_whip, store_sky, tally, tip, watch,
+}
+
+with test_tabs
+
+fn open_under(count: u32) -> BrowserTab {
+  tab = open_undrawn()
+  store_sky(tab, 1, count)
+  reload(tab)
+  tab
+}
+
+fn troubles_of(tab: BrowserTab) -> List<Text> { tab.texts(css(".troubles p")) }
+
+test "a tipping that's left in the middle of its whip is dropped whole" {
+  set_time_limit(20m)
+  tab = open_under(1)
+  start_whip(tab)
+  wait(300ms)
+  expect plume_count(tab) == 2 and tally(tab)[2] > 1000
+
+  enter_seed(tab, 2)
+  wait(3s)
+  expect plume_count(tab) == 0
+  enter_seed(tab, 1)
+  expect plume_count(tab) == 1 and troubles_of(tab).is_empty()
+}
+
+test "when two tabs tip one seed at the same moment, both plumes are kept" {
+  set_time_limit(20m)
+  (first, second) = (open_under(1), open_undrawn())
+  for tab in [first, second] { tab.reload() }
+  wait(100ms)
+  second.press_in(css("canvas"), "right")
+  tip(first)
+  expect plume_count(first) == 2 and plume_count(second) == 2
+
+  for tab in [first, second] {
+    reload(tab)
+    expect plume_count(tab) == 3
+  }
+}
+
+test "when storage is full, the page says so, play goes on and the older plume stays" {
+  set_time_limit(20m)
+  tab = open_under(1)
+  tab.set_storage_full(true)
+  tip(tab)
+  expect plume_count(tab) == 2
+  expect troubles_of(tab)
+    == ["Seed 1's new plume couldn't be kept. The browser's storage may be full."]
+
+  before = tally(tab)
+  wait(1s)
+  expect tally(tab) != before
+
+  reload(tab)
+  expect plume_count(tab) == 1 and troubles_of(tab).is_empty()
+}
+
+test "a sky that can't be read opens clear, harms no other, and can gather new plumes" {
+  set_time_limit(20m)
+  tab = open_undrawn()
+  store_sky(tab, 12, 2)
+  tab.store_file(key_of(1, 1), "scribble")
+  reload(tab)
+  expect plume_count(tab) == 0
+  expect troubles_of(tab) == ["Seed 1's kept sky couldn't be read, so it opened clear."]
+
+  tip(tab)
+  enter_seed(tab, 12)
+  expect plume_count(tab) == 2 and troubles_of(tab).is_empty()
+
+  enter_seed(tab, 1)
+  expect plume_count(tab) == 1 and troubles_of(tab) == ["1 kept plume couldn't be read."]
+  expect tab.stored_file(key_of(1, 1))?.text() == "scribble"
+}
