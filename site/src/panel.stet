@@ -2,17 +2,23 @@
 import icons { Icon }
 import ./hand
 import ./news { News }
+import ./settings
 import ./skies
 import ./world { Temper }
 
 const most_seeds = 1_000_000
 
-pub var seed: u32 = 1
-var stubbornness = 50
-var spring = 50
+var chosen = settings.recall()
 var latest: News? = none
 
-pub live temper = Temper { stubbornness: F32(@stubbornness) / 100, spring: F32(@spring) / 100 }
+pub live seed = @chosen.seed
+pub live temper = Temper { stubbornness: F32(@chosen.stubbornness) / 100, spring: F32(@chosen.spring) / 100 }
+
+task remember {
+  restart on @chosen
+
+  settings.remember(@chosen)
+}
 
 pub fn report(fresh: News) { @latest = fresh }
 
@@ -44,12 +50,12 @@ view Figure(label: Str, count: Int) {
 
 pub view Controls() {
   <footer>
-    <label>"Stubbornness" <input type="range" min="0" max="100" value={edit @stubbornness}/></label>
-    <label>"Spring of the wood" <input type="range" min="0" max="100" value={edit @spring}/></label>
+    <label>"Stubbornness" <input type="range" min="0" max="100" value={edit @chosen.stubbornness}/></label>
+    <label>"Spring of the wood" <input type="range" min="0" max="100" value={edit @chosen.spring}/></label>
     <label class="seed">
-      "Seed" <input inputmode="numeric" value={@seed} on.change={@seed = value}/>
+      "Seed" <input inputmode="numeric" value={@seed} on.change={@chosen.seed = value}/>
     </label>
-    <button on.click={@seed = u32(Random.below(most_seeds))}>
+    <button on.click={@chosen.seed = u32(Random.below(most_seeds))}>
       <Icon name={icons.sprout}/>"New tree"
     </button>
     <button

@@ -34,9 +34,13 @@ pub fn open(seed: u32) -> List<Plume> {
   found
 }
 
-fn unreadable(seed: u32) -> Text { "Seed {seed}'s kept sky couldn't be read, so it opened clear." }
+fn unreadable(seed: u32) -> Text {
+  "Seed {seed}'s kept sky couldn't be read, so it opened clear."
+}
 
-fn read_plume(seed: u32, file: File) -> Plume? { kept.decode(seed, try await Files.read_bytes(file)) }
+fn read_plume(seed: u32, file: File) -> Plume? {
+  kept.decode(seed, try await Files.read_bytes(file))
+}
 
 pub action keep(seed: u32, plume: Plume) {
   overlap if running

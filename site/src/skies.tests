@@ -1,4 +1,4 @@
-import test_tabs { BrowserTab, css, wait }
+import test_tabs { BrowserTab, TestColor, css, wait }
 import ./viewing {
   enter_seed, key_of, open_undrawn, plume_count, reload, start_whip, store_sky, tally, tip, watch,
 }
@@ -13,6 +13,51 @@ fn open_under(count: u32) -> BrowserTab {
 }
 
 fn troubles_of(tab: BrowserTab) -> List<Text> { tab.texts(css(".troubles p")) }
+
+// The colors along a line across the high sky.
+fn high_sky(tab: BrowserTab) -> List<TestColor> {
+  List.filled_by(150, k => tab.color_at(css("canvas"), 150.0 + F64(k) * 5.0, 110.0))
+}
+
+fn added_to(bare: [TestColor], colors: [TestColor]) -> List<Int> {
+  var levels = List<Int>()
+  for k, color in colors {
+    levels.extend([color.r - bare[k].r, color.g - bare[k].g, color.b - bare[k].b])
+  }
+
+  levels
+}
+
+test "two plumes are back from the first frame after a reload, and the count goes on" {
+  set_time_limit(20m)
+  tab = open_under(0)
+  for _ in 0..2 { tip(tab) }
+  watch(tab, 8s)
+  before = high_sky(tab)
+  tab.type("Spring of the wood", "70")
+  tab.reload()
+  watch(tab, 34ms)
+  expect tab.value("Seed") == "1" and tab.value("Spring of the wood") == "70"
+  expect plume_count(tab) == 2 and tally(tab)[..3].sum() == 20_000
+  expect tab.is_visible("Brush one side of the crown to ripen its fruit.")
+
+  after = high_sky(tab)
+
+  tip(tab)
+  reload(tab)
+  expect plume_count(tab) == 3
+
+  // A plume with no threads gives the bare sky from the same camera. Each color that the threads
+  // added to that is still there, and they add no other. It has dimmed by up to about half, or
+  // grown a little where the first plume now shows through the second.
+  tab.store_file(key_of(2, 1), kept.encode(2, Plume { strands: [] }))
+  enter_seed(tab, 2)
+  watch(tab, 34ms)
+  bare = high_sky(tab)
+  (was, now) = (added_to(bare, before), added_to(bare, after))
+  expect now.count(level => level > 20) > 40
+  for k, level in was { expect level * 2 / 5 - 2 <= now[k] <= level * 6 / 5 + 2 }
+}
 
 test "a tipping that's left in the middle of its whip is dropped whole" {
   set_time_limit(20m)
