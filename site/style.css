@@ -31,6 +31,7 @@ footer .seed { display: flex; align-items: center; gap: 0.5rem; width: auto; }
 .seed input { width: 5.6rem; text-align: center; }
 .seed input, footer button { border: 1px solid #fff0d850; border-radius: 2rem; background: #2a0c1460; color: inherit; }
 .camera { min-width: 10.6rem; }
+.pause { min-width: 5.8rem; }
 footer button:hover { background: #2a0c14b0; }
 
 @media (max-width: 56rem) {

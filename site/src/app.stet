@@ -31,11 +31,11 @@ task find_gpu {
 
 task play {
   run while @screen is some(canvas)
-  restart on panel.seed
+  restart on panel.openings
 
   seed = panel.seed
   var world = World.under(seed, await skies.open(seed))
-  var reporter = Reporter(), next_report = 0.0
+  var temper = panel.temper, reporter = Reporter(), next_report = 0.0
   var last_frame = await Window.next_frame()
   hand.reset(world, fit(canvas))
   loop {
@@ -50,17 +50,21 @@ task play {
     // The world waits while there's no GPU. None of it is kept there, so nothing is lost.
     if @has_gpu != true { continue }
 
-    step = (seconds * hand.lens.time_scale() * 1e6).to_int_clamped(1, flight.longest_step)
-    finished = world.tipping.finished()
-    world.step(panel.temper, step)
-    if world.tipping.finished() > finished {
-      skies.keep(seed, world.plumes.plume(world.tipping.count))
+    if not hand.is_paused {
+      temper = panel.temper
+      step = (seconds * hand.lens.time_scale() * 1e6).to_int_clamped(1, flight.longest_step)
+      finished = world.tipping.finished()
+      world.step(temper, step)
+      if world.tipping.finished() > finished {
+        skies.keep(seed, world.plumes.plume(world.tipping.count))
+      }
     }
 
     hand.track(world, fit(canvas), seconds)
     picture.draw(canvas, world, hand.lens.view(), hand.brush(), hand.followed_goat())
+    panel.report(reporter.news_of(world, temper.spring))
     if now >= next_report {
-      panel.report(reporter.news_of(world, panel.temper.spring))
+      panel.show_report()
       next_report = now + report_gap
     }
   }

@@ -16,6 +16,11 @@ pub var lens = Camera(1.6)
 pub var subject = Subject.scene
 var brushwork = Painter()
 
+// A pause stops the world and the brush, but not the camera.
+pub live is_paused = @brushwork.is_paused
+
+pub fn set_paused(is_stopped: Bool) { @brushwork.is_paused = is_stopped }
+
 // Where the brush is in the window, if it's over the picture.
 var cursor: Vec2? = none
 
@@ -38,8 +43,8 @@ pub fn cancel(event: PointerEvent) { @brushwork.cancel(event) }
 pub fn press_key(event: KeyEvent) {
   middle = vec2(0.5, 0.5)
   match event.key {
-    "ArrowLeft" if not event.shift => @keyed_sides.push(-1)
-    "ArrowRight" if not event.shift => @keyed_sides.push(1)
+    "ArrowLeft" if not event.shift => ask_for_side(-1)
+    "ArrowRight" if not event.shift => ask_for_side(1)
     "Enter" | " " => {
       @brushwork.dab(middle)
       @cursor = middle
@@ -50,6 +55,10 @@ pub fn press_key(event: KeyEvent) {
       @cursor = middle
     }
   }
+}
+
+fn ask_for_side(side: F32) {
+  if not @is_paused { @keyed_sides.push(side) }
 }
 
 pub fn take_sides() -> List<F32> { replace(edit @keyed_sides, []) }

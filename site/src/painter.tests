@@ -66,3 +66,31 @@ test "wherever the frames fall, the brush paints all of each plain drag and noth
   ends = painted.flat_map(mark => [mark.from, mark.to])
   expect ends.all(end => pressed.has(end)) and pressed.all(place => ends.has(place))
 }
+
+test "a press that begins in a pause paints nothing, then or later" (path: Path, ends_first: Bool) {
+  var painter = Painter { is_paused: true }
+  last = follow(edit painter, path)
+  painter.dab(on_grid(last))
+  if not ends_first {
+    painter.is_paused = false
+    for place in path.rest { _ = painter.move(event_at(place, is_touch: path.is_touch)) }
+  }
+
+  painter.lift(event_at(last, is_touch: path.is_touch))
+  painter.is_paused = false
+  expect painter.take_marks().is_empty()
+
+  painter.lift(event_at(follow(edit painter, path), is_touch: path.is_touch))
+  expect not painter.take_marks().is_empty()
+}
+
+test "a drag keeps what it painted before a pause, and skips what it crossed in it" {
+  var painter = Painter()
+  _ = follow(edit painter, Path { first: 1, rest: [2], is_touch: true })
+  for (place, is_paused) in [(u8(3), true), (u8(4), false)] {
+    painter.is_paused = is_paused
+    _ = painter.move(event_at(place, is_touch: true))
+  }
+
+  expect painter.take_marks().map(mark => (mark.from.x * 16, mark.to.x * 16)) == [(1, 2), (3, 4)]
+}

@@ -9,10 +9,20 @@ import ./world { Temper }
 const most_seeds = 1_000_000
 
 var chosen = settings.recall()
+
+// How many times a tree has been asked for. It may be the same one again.
+pub var openings = 0
+
+// `latest` is on show, and `current` is of the last frame.
 var latest: News? = none
+var current: News? = none
 
 pub live seed = @chosen.seed
-pub live temper = Temper { stubbornness: F32(@chosen.stubbornness) / 100, spring: F32(@chosen.spring) / 100 }
+
+pub live temper = Temper {
+  stubbornness: F32(@chosen.stubbornness) / 100,
+  spring: F32(@chosen.spring) / 100,
+}
 
 task remember {
   restart on @chosen
@@ -20,7 +30,21 @@ task remember {
   settings.remember(@chosen)
 }
 
-pub fn report(fresh: News) { @latest = fresh }
+pub fn report(fresh: News) { @current = fresh }
+
+pub fn show_report() { @latest = @current }
+
+pub fn open_tree(wanted: u32) {
+  @chosen.seed = wanted
+  @openings += 1
+  hand.set_paused(false)
+}
+
+// The figures catch up at once, so that they don't change in the pause.
+fn toggle_pause() {
+  hand.set_paused(not hand.is_paused)
+  show_report()
+}
 
 pub view Heading() {
   <header>
@@ -50,12 +74,17 @@ view Figure(label: Str, count: Int) {
 
 pub view Controls() {
   <footer>
-    <label>"Stubbornness" <input type="range" min="0" max="100" value={edit @chosen.stubbornness}/></label>
-    <label>"Spring of the wood" <input type="range" min="0" max="100" value={edit @chosen.spring}/></label>
-    <label class="seed">
-      "Seed" <input inputmode="numeric" value={@seed} on.change={@chosen.seed = value}/>
+    <label>
+      "Stubbornness" <input type="range" min="0" max="100" value={edit @chosen.stubbornness}/>
     </label>
-    <button on.click={@chosen.seed = u32(Random.below(most_seeds))}>
+    <label>
+      "Spring of the wood" <input type="range" min="0" max="100" value={edit @chosen.spring}/>
+    </label>
+    <label class="seed">
+      "Seed"
+      <input inputmode="numeric" value={@seed} on.change={if value != @seed { open_tree(value) }}/>
+    </label>
+    <button on.click={open_tree(u32(Random.below(most_seeds)))}>
       <Icon name={icons.sprout}/>"New tree"
     </button>
     <button
@@ -68,6 +97,15 @@ pub view Controls() {
       } else {
         <Icon name={icons.tree_deciduous}/>
         "Stand back"
+      }
+    </button>
+    <button class="pause" on.click={toggle_pause()}>
+      if hand.is_paused {
+        <Icon name={icons.play}/>
+        "Go on"
+      } else {
+        <Icon name={icons.pause}/>
+        "Pause"
       }
     </button>
   </footer>

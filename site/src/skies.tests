@@ -1,6 +1,6 @@
 import test_tabs { BrowserTab, TestColor, css, wait }
 import ./viewing {
-  enter_seed, key_of, open_undrawn, plume_count, reload, start_whip, store_sky, tally, tip, watch,
+  enter_seed, high_sky, key_of, open_undrawn, plume_count, reload, start_whip, store_sky, tally, tip, watch,
 }
 
 with test_tabs
@@ -13,11 +13,6 @@ fn open_under(count: u32) -> BrowserTab {
 }
 
 fn troubles_of(tab: BrowserTab) -> List<Text> { tab.texts(css(".troubles p")) }
-
-// The colors along a line across the high sky.
-fn high_sky(tab: BrowserTab) -> List<TestColor> {
-  List.filled_by(150, k => tab.color_at(css("canvas"), 150.0 + F64(k) * 5.0, 110.0))
-}
 
 fn added_to(bare: [TestColor], colors: [TestColor]) -> List<Int> {
   var levels = List<Int>()

@@ -96,6 +96,11 @@ pub fn patch(tab: BrowserTab, x: F64, y: F64, size: F64) -> List<TestColor> {
   List.filled_by(49, k => color_of(tab, x + F64(k % 7 - 3) * gap, y + F64(k / 7 - 3) * gap))
 }
 
+// The colors along a line across the high sky.
+pub fn high_sky(tab: BrowserTab) -> List<TestColor> {
+  List.filled_by(150, k => tab.color_at(css("canvas"), 150.0 + F64(k) * 5.0, 110.0))
+}
+
 pub fn is_leaf(color: TestColor) -> Bool { color.g > color.r and color.g > color.b }
 
 pub fn is_bark(color: TestColor) -> Bool {
