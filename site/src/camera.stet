@@ -4,23 +4,39 @@ import shading { Camera2d, Vec2, clamp, exp, mix, smoothstep, vec2 }
 
 const closest: F32 = 3
 
+// The meters to spare at the edge of the widest shot, which is more than a goat or a leaf needs.
+const margin: F32 = 4
+
 // `height` is how many meters the window shows from top to bottom.
 pub data Shot { center: Vec2, height: F32 }
 
-// `aspect` is the window's width over its height.
-pub data Camera { shot: Shot, aspect: F32 }
+// `aspect` is the window's width over its height. `reach` is how far to either side of the trunk,
+// and how high, a person has to be able to see at once.
+pub data Camera { shot: Shot, aspect: F32, reach: Vec2 = vec2(0, 0) }
 
 pub fn Camera.new(aspect: F32) -> Camera { Camera { shot: tree_shot(aspect), aspect } }
 
 pub fn tree_shot(aspect: F32) -> Shot { standing_shot(max(130, 135 / aspect)) }
 
-// This one has room for the plumes, and is as far back as the camera goes.
+// This one has room for most of the plumes.
 pub fn sky_shot(aspect: F32) -> Shot { standing_shot(max(168, 175 / aspect)) }
+
+// This one has room for all that's within `reach`, and is as far back as the camera goes.
+pub fn widest_shot(aspect: F32, reach: Vec2) -> Shot {
+  (side, top) = (reach.x + margin, reach.y + margin)
+  for_top = max(top / (0.5 + eye_share), (top - highest_eye) * 2)
+  standing_shot(max(sky_shot(aspect).height, max(side * 2 / aspect, for_top)))
+}
 
 pub fn close_up(feet: Vec2) -> Shot { Shot { center: feet + vec2(0, 0.2), height: 4 } }
 
 // The foot of the tree is a fifth of the way up the window, or more in a tall one.
-fn standing_shot(height: F32) -> Shot { Shot { center: vec2(0, min(height * 0.3, 52)), height } }
+const eye_share: F32 = 0.3
+const highest_eye: F32 = 52
+
+fn standing_shot(height: F32) -> Shot {
+  Shot { center: vec2(0, min(height * eye_share, highest_eye)), height }
+}
 
 // The view's height is negative, since the world's y runs up.
 pub fn Camera.view(self) -> Camera2d {
@@ -33,7 +49,7 @@ pub fn Camera.place_at(self, uv: Vec2) -> Vec2 { @view().top_left + uv * @view()
 // Magnifies the picture by `scale`, and moves what was at `from` in the window to `to`. It stops at
 // the edges of the widest shot.
 pub fn Camera.drag(edit self, from: Vec2, to: Vec2, scale: F32) {
-  (held, widest) = (@place_at(from), sky_shot(@aspect))
+  (held, widest) = (@place_at(from), widest_shot(@aspect, @reach))
   @shot.height = clamp(@shot.height / max(scale, 0.001), closest, widest.height)
   wanted = @shot.center + held - @place_at(to)
   slack = vec2(@aspect, 1) * ((widest.height - @shot.height) / 2)

@@ -1,3 +1,6 @@
+import ./flight { Arc, Flight }
+import ./plumes { Plumes }
+
 test "zooming keeps the place under the pointer where it is, and slows time" {
   var camera = Camera(1.6)
   pointer = vec2(0.6, 0.3)
@@ -25,4 +28,28 @@ test "a glide ends at its goal" {
   for _ in 0..240 { camera.glide(goal, 0.02) }
   expect (camera.shot.center - goal.center).length() < 0.01
   expect camera.shot.height.is_near(goal.height, 0.01)
+}
+
+test "in any window, zooming out brings all of every thread into view" (
+  throws: List<(i8, u8, i8, i8)>,
+  width: u8,
+  height: u8,
+) {
+  var plumes = Plumes()
+  for (x, y, across, up) in throws {
+    arc = Arc { from: vec2(F32(x), F32(y)) / 2, velocity: vec2(F32(across), F32(up)) * 2 }
+    plumes.trace(1, 0, Flight.new(0, arc, 0), 0)
+  }
+
+  aspect = (F32(width) + 30) / (F32(height) + 30)
+  var camera = Camera { shot: close_up(vec2(30, 60)), aspect, reach: plumes.reach() }
+  for _ in 0..40 { camera.drag(vec2(0.9, 0.1), vec2(0.9, 0.1), 0.8) }
+
+  (top_left, bottom_right) = (camera.place_at(vec2(0, 0)), camera.place_at(vec2(1, 1)))
+  for thread in plumes.threads {
+    for k in 0..=100 {
+      at = thread.strand.arc.at(thread.strand.seconds * F32(k) / 100)
+      expect top_left.x < at.x < bottom_right.x and bottom_right.y < at.y < top_left.y
+    }
+  }
 }

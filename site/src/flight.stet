@@ -23,6 +23,12 @@ pub fn Arc.at(self, seconds: F32) -> Vec2 {
   @from + sinking * seconds + (@velocity - sinking) * coasting(seconds)
 }
 
+// How far to either side of the trunk it gets in this time, and how high it can rise.
+pub fn Arc.reach(self, seconds: F32) -> Vec2 {
+  rising = (1 + max(@velocity.y, 0) / -sinking.y).ln() / drag
+  vec2(max(@from.x.abs(), @at(seconds).x.abs()), @at(rising).y)
+}
+
 // How far each meter a second of a throw has carried a goat by this time.
 fn coasting(seconds: F32) -> F32 { (1 - exp(-drag * seconds)) / drag }
 

@@ -101,7 +101,7 @@ pub fn followed_goat() -> GoatId? {
 
 // Starts on a new world. What was painted on the last one doesn't carry over.
 pub fn reset(world: World, aspect: F32) {
-  @lens = Camera { shot: scene_shot(world, aspect), aspect }
+  @lens = Camera { shot: scene_shot(world, aspect), aspect, reach: world.plumes.reach() }
   @subject = :scene
   _ = take_strokes()
   _ = take_sides()
@@ -116,6 +116,9 @@ fn scene_shot(world: World, aspect: F32) -> Shot {
 // Moves the camera on by one frame.
 pub fn track(world: World, aspect: F32, seconds: F32) {
   @lens.aspect = aspect
+
+  // Only a whip changes the threads.
+  if world.tipping.phase == :whipping { @lens.reach = world.plumes.reach() }
   match @subject {
     :scene => @lens.glide(scene_shot(world, aspect), seconds)
     :free => {}

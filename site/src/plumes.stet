@@ -1,4 +1,5 @@
 // The threads that thrown goats leave in the sky. Each tipping's make one plume.
+import shading { Vec2 }
 import ./flight { Arc, Flight }
 import ./herd { GoatId, head_count }
 import ./tipping
@@ -43,6 +44,13 @@ pub fn Plumes.of(kept: [Plume]) -> Plumes {
 
 pub fn Plumes.plume(self, number: u32) -> Plume {
   Plume { strands: @threads.filter(thread => thread.plume == number).map(thread => thread.strand) }
+}
+
+// How far to either side of the trunk the threads go, and how high.
+pub fn Plumes.reach(self) -> Vec2 {
+  var reach = Vec2.zero()
+  for thread in @threads { reach = reach.max(thread.strand.arc.reach(thread.strand.seconds)) }
+  reach
 }
 
 // Records a goat's flight in the tipping whose number is `plume`.

@@ -1,6 +1,7 @@
 import test_tabs { BrowserTab, TestColor, css, wait }
 import ./viewing {
-  enter_seed, high_sky, key_of, open_undrawn, plume_count, reload, start_whip, store_sky, tally, tip, watch,
+  enter_seed, high_sky, key_of, open_undrawn, plume_count, reload, start_whip, store_sky, tally,
+  tip, watch,
 }
 
 with test_tabs
@@ -116,4 +117,32 @@ test "a sky that can't be read opens clear, harms no other, and can gather new p
   enter_seed(tab, 1)
   expect plume_count(tab) == 1 and troubles_of(tab) == ["1 kept plume couldn't be read."]
   expect tab.stored_file(key_of(1, 1))?.text() == "scribble"
+}
+
+// The most that the sky's red changes between two places that are 2 pixels apart, down one edge of
+// an upright phone. The bare sky is smooth.
+fn sharpest_line(tab: BrowserTab, column: F64) -> Int {
+  reds = List.filled_by(60, k => tab.color_at(css("canvas"), column, 270.0 + F64(k) * 2.0).r)
+  List.filled_by(59, k => (reds[k + 1] - reds[k]).abs()).max() else 0
+}
+
+test "on an upright phone, a pinch brings a new plume in from the side, and a kept one too" {
+  set_time_limit(20m)
+  tab = open_under(0)
+  tab.resize(390, 800)
+  tip(tab)
+  wait(4s)
+  for _ in 0..2 {
+    watch(tab, 1s)
+    expect sharpest_line(tab, 2.0) > 20
+    for (finger, from) in [(1, 200.0), (2, 600.0)] {
+      tab.finger_down(css("canvas"), 195.0, from, finger: finger)
+    }
+
+    tab.finger_move(css("canvas"), 195.0, 550.0, finger: 1)
+    tab.cancel_touch()
+    watch(tab, 100ms)
+    expect sharpest_line(tab, 2.0) < 10
+    reload(tab)
+  }
 }
