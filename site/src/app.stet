@@ -8,6 +8,7 @@ import ./hand
 import ./news { Reporter }
 import ./panel { Controls, Heading }
 import ./skies
+import ./snapshot
 import ./world { World }
 
 // The figures on the page change this often, in milliseconds, so that they can be read.
@@ -50,6 +51,7 @@ task play {
     // The world waits while there's no GPU. None of it is kept there, so nothing is lost.
     if @has_gpu != true { continue }
 
+    snapshot.save_if_wanted(seed, world)
     if not hand.is_paused {
       temper = panel.temper
       step = (seconds * hand.lens.time_scale() * 1e6).to_int_clamped(1, flight.longest_step)

@@ -3,7 +3,8 @@ import ./camera
 import ./ground
 import ./world { Temper }
 import ./viewing {
-  color_of, is_bark, is_fruit, is_leaf, is_white_goat, open_world, paint, patch, pixel_of, tally, watch,
+  color_of, is_bark, is_fruit, is_leaf, is_white_goat, open_world, paint, patch, pixel_of, tally,
+  watch,
 }
 
 with test_tabs

@@ -4,6 +4,7 @@ import ./hand
 import ./news { News }
 import ./settings
 import ./skies
+import ./snapshot
 import ./world { Temper }
 
 const most_seeds = 1_000_000
@@ -56,6 +57,7 @@ pub view Heading() {
     </small>
     <div class="troubles" role="status">
       for trouble in skies.troubles { <p>{trouble}</p> }
+      if snapshot.has_failed { <p>"The browser couldn't make the picture."</p> }
     </div>
   </header>
   if @latest is some(latest) {
@@ -108,5 +110,6 @@ pub view Controls() {
         "Pause"
       }
     </button>
+    <button on.click={snapshot.ask()}><Icon name={icons.image_down}/>"Save picture"</button>
   </footer>
 }

@@ -49,7 +49,10 @@ pub fn Plumes.plume(self, number: u32) -> Plume {
 // How far to either side of the trunk the threads go, and how high.
 pub fn Plumes.reach(self) -> Vec2 {
   var reach = Vec2.zero()
-  for thread in @threads { reach = reach.max(thread.strand.arc.reach(thread.strand.seconds)) }
+  for thread in @threads {
+    reach = reach.max(thread.strand.arc.reach(thread.strand.seconds))
+  }
+
   reach
 }
 

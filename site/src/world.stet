@@ -1,5 +1,5 @@
 // The tree and its herd, and the order in which things happen to them. Nothing here draws.
-import shading { vec2 }
+import shading { Vec2, vec2 }
 import ./ambition { Ambition, Outlook }
 import ./dice { Dice }
 import ./flight { Arc, Flight, Step }
@@ -89,6 +89,14 @@ pub fn World.top_goat(self) -> GoatId {
   }
 
   top
+}
+
+// How far to either side of the trunk there's any wood, goat or thread, and how high.
+pub fn World.reach(self) -> Vec2 {
+  var reach = @plumes.reach()
+  for pose in @wood.poses { reach = reach.max(pose.tip.abs()) }
+  for id in 0..herd.head_count { reach = reach.max(@stance_of(id).feet.abs()) }
+  reach
 }
 
 pub fn World.brush(edit self, stroke: Stroke) {

@@ -64,7 +64,9 @@ test "a laden crown touches down, the nearest step off, and the rest are thrown 
   expect world.fruit.ripe.is_empty()
   expect world.plumes.threads.size > 300
   for thread in world.plumes.threads[..20] {
-    expect world.herd.goats.any(goat => goat.place is :flying(flight) and flight.arc == thread.strand.arc)
+    expect world.herd.goats.any(
+      goat => goat.place is :flying(flight) and flight.arc == thread.strand.arc
+    )
   }
 
   run_for(edit world, 25)

@@ -1,7 +1,7 @@
 // Draws the world, from far to near.
 import browser
 import gpu
-import graphics { Frame, RenderPass }
+import graphics { Extent, Frame, RenderPass, Sampler, Texture }
 import shading { Camera2d, black, vec2 }
 import ../herd { GoatId }
 import ../world { World }
@@ -23,17 +23,37 @@ pub fn draw(
   followed: GoatId?,
 ) {
   frame = Frame.new(canvas)
-  pixel_size = view.size.x / F32(frame.width)
-  hairline = max(pixel_size, view.size.y.abs() / 1100)
-  stage = Stage { view, pixel: pixel_size, hairline, time: F32(world.seconds) }
+  stage = stage_for(world, view, frame.width)
   frame.render_to_screen(black, (edit pass) => {
-    pass.camera = view
-    pass.fill(pixel => landscape.color_at(pixel.position_2d(), stage))
-    threads.draw(edit pass, world.plumes.threads, stage)
-    draw_tree(edit pass, world, stage)
-    draw_goats(edit pass, world, followed, stage)
+    draw_scene(edit pass, world, followed, stage)
     draw_markers(edit pass, world, brush, stage)
   })
+}
+
+// The world alone, with no star and no brush, off the screen.
+pub fn still(world: World, view: Camera2d, width: Extent, height: Extent) -> Texture {
+  graphics.create_texture_by_drawing(
+    width,
+    height,
+    black.opaque(),
+    (edit pass) => draw_scene(edit pass, world, none, stage_for(world, view, width)),
+    format: :rgba8,
+    sampler: Sampler { mipmaps: false },
+  )
+}
+
+fn stage_for(world: World, view: Camera2d, width: Extent) -> Stage {
+  pixel_size = view.size.x / F32(width)
+  hairline = max(pixel_size, view.size.y.abs() / 1100)
+  Stage { view, pixel: pixel_size, hairline, time: F32(world.seconds) }
+}
+
+fn draw_scene(edit pass: RenderPass, world: World, followed: GoatId?, stage: Stage) {
+  pass.camera = stage.view
+  pass.fill(pixel => landscape.color_at(pixel.position_2d(), stage))
+  threads.draw(edit pass, world.plumes.threads, stage)
+  draw_tree(edit pass, world, stage)
+  draw_goats(edit pass, world, followed, stage)
 }
 
 fn draw_tree(edit pass: RenderPass, world: World, stage: Stage) {
