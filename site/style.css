@@ -8,12 +8,16 @@ main { color: var(--cream); }
 canvas { position: fixed; inset: 0; width: 100%; height: 100%; touch-action: none; cursor: crosshair; }
 canvas:focus-visible { outline-offset: -3px; }
 
+/* A large sky takes a while to read, and the last seed's picture isn't left up meanwhile. */
+.opening canvas { filter: opacity(0); transition: filter 0.15s 0.15s; }
+main:not(.opening) .wait { display: none; }
+
 /* The words let the pointer through to the picture. */
 header, .tally, footer { position: fixed; margin: 0; pointer-events: none; user-select: none; }
 header, .tally { top: 1.2rem; text-shadow: 0 1px 8px #141a3c; }
 header { left: 1.6rem; }
 h1 { margin: 0; font: italic 400 1.8rem/1.2 var(--font-heading); }
-.remark { margin: 0.25rem 0 0; opacity: 0.85; }
+.remark, .wait { margin: 0.25rem 0 0; opacity: 0.85; }
 header small { opacity: 0.55; color: inherit; }
 main:has(canvas:focus-visible) .for-pointer, main:not(:has(canvas:focus-visible)) .for-keys { display: none; }
 .troubles p { width: fit-content; margin: 0.3rem 0 0; padding: 0.1rem 0.6rem; border-radius: 0.7rem; background: #7a1f2bd8; font-size: 0.8rem; }
@@ -38,7 +42,7 @@ footer button:hover { background: #2a0c14b0; }
   header { inset: 0.9rem 0.8rem auto; text-align: center; }
   h1 { font-size: 1.45rem; }
   header small { display: none; }
-  .remark { font-size: 0.8rem; }
+  .remark, .wait { font-size: 0.8rem; }
   .tally { inset: 5.2rem 0 auto; justify-content: center; text-align: center; }
   footer { bottom: 0.3rem; gap: 0.25rem 0.8rem; }
   footer label { width: 44%; max-width: 10.5rem; }
@@ -49,7 +53,7 @@ footer button:hover { background: #2a0c14b0; }
   header { inset: 0.5rem 17rem auto 0.8rem; text-align: left; }
   h1 { font-size: 1.1rem; }
   header small { display: none; }
-  .remark { margin: 0; font-size: 0.75rem; }
+  .remark, .wait { margin: 0; font-size: 0.75rem; }
   .tally { inset: 0.5rem 0.8rem auto auto; gap: 0.6rem; text-align: right; }
   .tally div { min-width: 0; }
   .tally dd { font-size: 0.85rem; }

@@ -79,7 +79,7 @@ fn fit(canvas: HTMLCanvasElement) -> F32 {
 }
 
 view Page() {
-  <main class="dark">
+  <main class="dark" class.opening={panel.is_opening and @has_gpu != false}>
     <canvas
       role="img"
       aria-label="Twenty thousand goats climb an enormous argan tree, which bends under them. Drag to ripen fruit, or press the left or right arrow to ripen that side. Plus and minus zoom, Shift and an arrow pan, and Enter ripens the middle."

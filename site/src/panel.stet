@@ -31,6 +31,9 @@ task remember {
   settings.remember(@chosen)
 }
 
+// Until a tree's first frame, the canvas still has the last one's plumes.
+pub live is_opening = @latest is none
+
 pub fn report(fresh: News) { @current = fresh }
 
 pub fn show_report() { @latest = @current }
@@ -38,6 +41,7 @@ pub fn show_report() { @latest = @current }
 pub fn open_tree(wanted: u32) {
   @chosen.seed = wanted
   @openings += 1
+  (@latest, @current) = (none, none)
   hand.set_paused(false)
 }
 
@@ -51,6 +55,7 @@ pub view Heading() {
   <header>
     <h1>"Every Goat Wants the Top"</h1>
     if @latest is some(latest) { <p class="remark">{latest.remark.words}</p> }
+    <p class="wait">"Opening this seed's sky…"</p>
     <small class="for-pointer">"Scroll or pinch to zoom. Shift-drag to pan."</small>
     <small class="for-keys">
       "← → ripen a side, and Enter the middle. + − zoom. Shift-arrows pan."

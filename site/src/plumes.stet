@@ -42,6 +42,13 @@ pub fn Plumes.of(kept: [Plume]) -> Plumes {
   plumes
 }
 
+// What the usual thinning leaves of it after `age` more tippings.
+pub fn Plume.thinned(self, age: u32) -> Plume {
+  var alone = Plumes.of([self])
+  alone.make_room_for(age + 1)
+  alone.plume(1)
+}
+
 pub fn Plumes.plume(self, number: u32) -> Plume {
   Plume { strands: @threads.filter(thread => thread.plume == number).map(thread => thread.strand) }
 }

@@ -64,6 +64,11 @@ fn expect_as_if_never_left(gaps: [u8]) {
     expect as_seen(returned) == as_seen(stayed)
     kept.push(returned.plume(number))
   }
+
+  // Thinning them beforehand, as they're read, comes to the same.
+  thinned =
+    List.filled_by(kept.size, k => kept[k].thinned(u32(gaps[k + 1..].count(gap => gap > 0))))
+  expect as_seen(Plumes.of(thinned)) == as_seen(stayed)
 }
 
 type Gaps = List<u8> where it.size <= 10

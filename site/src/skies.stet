@@ -17,11 +17,14 @@ pub fn open(seed: u32) -> List<Plume> {
     return []
   }
 
-  var found = List<Plume>()
-  for (key, file) in files {
+  // Each is thinned as it's read, or a sky of thousands would fill the memory.
+  var found = List<Plume>(), age: u32 = 0
+  for (key, file) in reverse files {
     label = Label.of(key) else continue
     @latest = max(@latest, label.ended)
-    if await read_plume(seed, file) is some(plume) { found.push(plume) }
+    plume = await read_plume(seed, file) else continue
+    found.push(plume.thinned(age))
+    if not plume.strands.is_empty() { age += 1 }
   }
 
   missing = files.size - found.size
@@ -31,7 +34,7 @@ pub fn open(seed: u32) -> List<Plume> {
     @troubles.add("{missing.with_noun("kept plume", "kept plumes")} couldn't be read.")
   }
 
-  found
+  found.reversed()
 }
 
 fn unreadable(seed: u32) -> Text {

@@ -146,3 +146,16 @@ test "on an upright phone, a pinch brings a new plume in from the side, and a ke
     reload(tab)
   }
 }
+
+test "a sky of 200 plumes opens with its count, and that's never shown under the next seed" {
+  set_time_limit(20m)
+  tab = open_under(200)
+  expect plume_count(tab) == 200 and not tab.is_visible("Opening this seed's sky…")
+
+  // With no GPU, the next seed's first frame is late.
+  tab.lose_gpu(1s)
+  enter_seed(tab, 2)
+  expect tally(tab).is_empty() and tab.is_visible("Opening this seed's sky…")
+  wait(3s)
+  expect plume_count(tab) == 0
+}

@@ -46,7 +46,7 @@ test "a picture has the whole tree and both plumes, whatever the window and the 
   expect patch(tab, -65.0, 24.0, 50.0) == close_up and tally(tab) == counts
   expect tab.is_visible("Stand back") and tab.is_visible("Go on")
 
-  // The pause came before the first step.
+  // The pause came within a step or two of the start.
   png = Png.of(file.body)
   twin = World.under(42, [sample_plume(1), sample_plume(2)])
   expect png.width == 1920 and png.height == 1200

@@ -56,7 +56,7 @@ pub fn tip(tab: BrowserTab) {
 pub fn sample_plume(palette: u32) -> Plume {
   Plume {
     strands: List.filled_by(400, rank => {
-      velocity = vec2(F32(rank % 100) / -2 - F32(palette) * 20, 70 + F32(rank) / 10)
+      velocity = vec2(F32(rank % 100) / -2 - F32(palette % 4) * 20, 70 + F32(rank) / 10)
       arc = Arc { from: vec2(40, 40), velocity }
       Strand { arc, seconds: 8, nerve: F32(rank) / 400, palette, rank: u32(rank) }
     }),
