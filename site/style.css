@@ -38,6 +38,11 @@ footer .seed { display: flex; align-items: center; gap: 0.5rem; width: auto; }
 .pause { min-width: 5.8rem; }
 footer button:hover { background: #2a0c14b0; }
 
+.skies h2 { margin: 0; font: italic 400 1.5rem var(--font-heading); }
+.skies .plain { flex: 1; align-self: stretch; text-align: left; }
+.skies strong { margin-right: 0.5rem; }
+.skies [aria-current="true"] strong { color: #ffc860; }
+
 @media (max-width: 56rem) {
   header { inset: 0.9rem 0.8rem auto; text-align: center; }
   h1 { font-size: 1.45rem; }

@@ -35,3 +35,19 @@ pub fn Label.of(key: Str) -> Label? {
   [_, seed, ended, _] = key.split('/').list() else return none
   Label { seed: try u32.of(try seed.to_int()), ended: try Moment.from_sort_key(ended) }
 }
+
+// One line of the list of skies. `count` leaves out the plumes that are `unreadable`.
+pub data Listing { key seed: u32, count: Size = 0, unreadable: Size = 0, ended: Moment }
+
+// The seeds that these keys belong to, the most recently tipped first.
+pub fn listings(keys: [Text], damaged: Set<Text>) -> List<Listing> {
+  var by_seed = Map<u32, Listing>()
+  for key in keys {
+    Label { seed, ended } = Label.of(key) else continue
+    edit listing = by_seed.get_or_insert(seed, Listing { seed, ended })
+    listing.ended = max(listing.ended, ended)
+    if damaged.has(key) { listing.unreadable += 1 } else { listing.count += 1 }
+  }
+
+  by_seed.values().sorted_by(listing => listing.ended).reversed()
+}

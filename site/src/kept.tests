@@ -41,3 +41,24 @@ test "a key gives back its label, is in its own seed's folder alone, and sorts b
 }
 
 expect not Label { seed: 12, ended: Moment.epoch() }.key("x").starts_with(folder_of(1))
+
+test "the list has each seed once, with its own count, the most recently tipped first" (
+  tippings: List<(u8, Bool)>,
+) {
+  var keys = List<Text>(), damaged = Set<Text>(), model = List<Listing>()
+  for second, (drawn, is_damaged) in tippings {
+    (seed, ended) = (u32(drawn % 4) * 5, Moment.from_seconds(second))
+    key = Label { seed, ended }.key("x")
+    keys.push(key)
+    if is_damaged { damaged.add(key) }
+
+    // A tipping moves its seed to the top.
+    var line = model.first_where(other => other.seed == seed) else Listing { seed, ended }
+    line.ended = ended
+    if is_damaged { line.unreadable += 1 } else { line.count += 1 }
+    model.retain(other => other.seed != seed)
+    model.insert(0, line)
+  }
+
+  expect listings(keys.sorted(), damaged) == model
+}

@@ -1,9 +1,11 @@
 // The words and the controls that lie over the picture.
 import icons { Icon }
+import widgets/dialog
 import ./hand
 import ./news { News }
 import ./settings
 import ./skies
+import ./sky_list { SkyList }
 import ./snapshot
 import ./world { Temper }
 
@@ -80,6 +82,8 @@ view Figure(label: Str, count: Int) {
 }
 
 pub view Controls() {
+  var is_listing = false
+
   <footer>
     <label>
       "Stubbornness" <input type="range" min="0" max="100" value={edit @chosen.stubbornness}/>
@@ -94,6 +98,7 @@ pub view Controls() {
     <button on.click={open_tree(u32(Random.below(most_seeds)))}>
       <Icon name={icons.sprout}/>"New tree"
     </button>
+    <button on.click={@is_listing = true}><Icon name={icons.images}/>"Skies"</button>
     <button
       class="camera"
       on.click={hand.look_at(if hand.subject == :scene { :top_goat } else { :scene })}
@@ -117,4 +122,6 @@ pub view Controls() {
     </button>
     <button on.click={snapshot.ask()}><Icon name={icons.image_down}/>"Save picture"</button>
   </footer>
+  if @is_listing { <SkyList on.close={@is_listing = false}/> }
+  <dialog.ConfirmDialog/>
 }

@@ -1,10 +1,18 @@
 // The skies that the browser keeps. Nothing else reads or writes its files.
 import page
-import ./kept { Label }
+import ./kept { Label, Listing }
 import ./plumes { Plume }
 
 // What has gone wrong since this sky was opened.
 pub var troubles = Set<Text>()
+
+pub var has_forget_failed = false
+
+// This goes up whenever the list of skies may have changed.
+pub var revision = 0
+
+// The keys of the files that this tab has failed to read.
+var damaged = Set<Text>()
 
 // When the newest plume that this tab knows of ended.
 var latest = Moment.epoch()
@@ -12,6 +20,7 @@ var latest = Moment.epoch()
 // A seed's plumes, oldest first. One that can't be read is left out, and its file is left alone.
 pub fn open(seed: u32) -> List<Plume> {
   @troubles = Set()
+  await until not forget.running
   files = await Storage.files(kept.folder_of(seed)) else {
     @troubles.add(unreadable(seed))
     return []
@@ -22,7 +31,12 @@ pub fn open(seed: u32) -> List<Plume> {
   for (key, file) in reverse files {
     label = Label.of(key) else continue
     @latest = max(@latest, label.ended)
-    plume = await read_plume(seed, file) else continue
+    plume = await read_plume(seed, file) else {
+      @damaged.add(key)
+      continue
+    }
+
+    @damaged.swap_remove(key)
     found.push(plume.thinned(age))
     if not plume.strands.is_empty() { age += 1 }
   }
@@ -34,6 +48,7 @@ pub fn open(seed: u32) -> List<Plume> {
     @troubles.add("{missing.with_noun("kept plume", "kept plumes")} couldn't be read.")
   }
 
+  @revision += 1
   found.reversed()
 }
 
@@ -55,4 +70,27 @@ pub action keep(seed: u32, plume: Plume) {
   if not await Storage.set_file(key, file) {
     @troubles.add("Seed {seed}'s new plume couldn't be kept. The browser's storage may be full.")
   }
+
+  @revision += 1
+}
+
+// Only the keys are read, so a damaged plume is counted until its sky has been opened. It's none
+// if the browser won't say what it has.
+pub fn list() -> List<Listing>? {
+  files = try await Storage.files(kept.all_skies)
+  kept.listings(files.map(((key, _)) => key), @damaged)
+}
+
+pub action forget(seed: u32) {
+  queue if running
+
+  @has_forget_failed = false
+  @has_forget_failed = not await remove_files(kept.folder_of(seed))
+  @revision += 1
+}
+
+// They're all asked for at once, since a tab that closed partway would leave half a sky.
+fn remove_files(folder: Text) -> Bool {
+  files = await Storage.files(folder) else return false
+  not (await all_of(files, ((key, _)) => await Storage.set_file(key, none))).has(false)
 }

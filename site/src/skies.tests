@@ -1,17 +1,10 @@
 import test_tabs { BrowserTab, TestColor, css, wait }
 import ./viewing {
-  enter_seed, high_sky, key_of, open_undrawn, plume_count, reload, start_whip, store_sky, tally,
-  tip, watch,
+  enter_seed, high_sky, key_of, open_under, open_undrawn, plume_count, reload, start_whip,
+  store_sky, tally, tip, watch,
 }
 
 with test_tabs
-
-fn open_under(count: u32) -> BrowserTab {
-  tab = open_undrawn()
-  store_sky(tab, 1, count)
-  reload(tab)
-  tab
-}
 
 fn troubles_of(tab: BrowserTab) -> List<Text> { tab.texts(css(".troubles p")) }
 

@@ -119,3 +119,11 @@ pub fn paint(tab: BrowserTab, from: (F64, F64), to: (F64, F64)) {
   tab.point_at(css("canvas"), end.0, end.1)
   tab.pointer_up()
 }
+
+// The page on seed 1, which has this many kept plumes.
+pub fn open_under(count: u32) -> BrowserTab {
+  tab = open_undrawn()
+  store_sky(tab, 1, count)
+  reload(tab)
+  tab
+}
