@@ -28,7 +28,7 @@ main:has(canvas:focus-visible) .for-pointer, main:not(:has(canvas:focus-visible)
 .tally dd { margin: 0; font-size: 1.05rem; font-variant-numeric: tabular-nums; }
 .tally dt { font-size: 0.75rem; font-weight: 400; color: inherit; opacity: 0.75; }
 
-footer { inset: auto 0.6rem 0.6rem; width: fit-content; margin-inline: auto; display: flex; flex-wrap: wrap; justify-content: center; align-items: center; gap: 0.5rem 1.2rem; }
+footer { inset: auto 0.6rem 0.6rem; width: fit-content; margin-inline: auto; display: flex; flex-wrap: wrap; justify-content: center; align-items: center; gap: 0.5rem 0.7rem; }
 footer { padding: 0.45rem 1.2rem; border-radius: 1.1rem; background: #34101ac8; pointer-events: auto; }
 footer label { width: 10.5rem; margin: 0; gap: 0; font-size: 0.8rem; font-weight: 400; color: inherit; }
 footer .seed { display: flex; align-items: center; gap: 0.5rem; width: auto; }
@@ -43,18 +43,33 @@ footer button:hover { background: #2a0c14b0; }
 .skies strong { margin-right: 0.5rem; }
 .skies [aria-current="true"] strong { color: #ffc860; }
 
+/* Buttons lose their icons before the controls take another row. */
+@media (max-width: 74rem) {
+  footer label { width: 9rem; }
+  footer button { padding-inline: 0.75rem; font-size: 0.85rem; }
+  footer svg { display: none; }
+  .camera { min-width: 8.8rem; }
+  .pause { min-width: 4.2rem; }
+}
+
 @media (max-width: 56rem) {
   header { inset: 0.9rem 0.8rem auto; text-align: center; }
   h1 { font-size: 1.45rem; }
   header small { display: none; }
   .remark, .wait { font-size: 0.8rem; }
   .tally { inset: 5.2rem 0 auto; justify-content: center; text-align: center; }
-  footer { bottom: 0.3rem; gap: 0.25rem 0.8rem; }
+  .troubles { position: fixed; inset: 7.8rem 0.8rem auto; }
+  .troubles p { margin-inline: auto; }
+  footer { bottom: 0.3rem; gap: 0.25rem 0.4rem; padding: 0.3rem 0.5rem; }
   footer label { width: 44%; max-width: 10.5rem; }
+  .seed input, footer button { min-height: 2.1rem; padding: 0 0.6rem; }
+  footer button { font-size: 0.8rem; }
+  .camera { min-width: 8rem; }
+  .pause { min-width: 3.8rem; }
 }
 
 /* On a phone that's held sideways, the words keep to the corners and the controls to one row. */
-@media (34rem <= width <= 60rem) and (height <= 36rem) {
+@media (orientation: landscape) and (width <= 74rem) and (height <= 36rem) {
   header { inset: 0.5rem 17rem auto 0.8rem; text-align: left; }
   h1 { font-size: 1.1rem; }
   header small { display: none; }
@@ -63,12 +78,20 @@ footer button:hover { background: #2a0c14b0; }
   .tally div { min-width: 0; }
   .tally dd { font-size: 0.85rem; }
   .tally dt { font-size: 0.65rem; }
-  footer { bottom: 0.3rem; max-width: calc(100% - 1.2rem); flex-wrap: nowrap; gap: 0.5rem; padding: 0.2rem 0.7rem; white-space: nowrap; }
+  .troubles { position: static; max-width: 26vw; }
+  .troubles p { margin-inline: 0; font-size: 0.7rem; }
+  footer { bottom: 0.3rem; max-width: calc(100% - 1.2rem); flex-wrap: nowrap; gap: 0.35rem; padding: 0.2rem 0.7rem; white-space: nowrap; }
   footer label { width: 10.5rem; min-width: 0; font-size: 0.7rem; }
   footer .seed { flex: none; }
   .seed input { width: 4.6rem; }
   .seed input, footer button { padding-inline: 0.5rem; font-size: 0.75rem; }
   footer button { flex: none; }
-  footer svg { display: none; }
   .camera { min-width: 7.6rem; }
+}
+
+/* Where there's no room for the buttons' words, they're left to screen readers. */
+@media (orientation: landscape) and (width <= 48rem) and (height <= 36rem), (width < 22rem) {
+  footer button, .camera, .pause { min-width: 2.2rem; }
+  footer svg { display: block; }
+  footer button span { position: absolute; width: 1px; height: 1px; overflow: hidden; clip-path: inset(50%); }
 }

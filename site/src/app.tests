@@ -1,4 +1,4 @@
-import test_tabs { BoundingBox, BrowserTab, becomes_true, css, open_tab, wait }
+import test_tabs { BoundingBox, BrowserTab, becomes_true, css, open_blank_tab, open_tab, wait }
 import ./camera
 import ./ground
 import ./world { Temper }
@@ -297,6 +297,30 @@ test "on phones, tablets and laptops, either way up, the words and controls keep
       plume = BoundingBox { x: F64(width) / 2.0, y: row, width: 1.0, height: 1.0 }
       figures = tab.bounding_box(css(".tally"))
       expect not figures.overlaps(plume) and not figures.overlaps(tab.bounding_box(css("header")))
+    }
+  }
+}
+
+test "on a touch screen, every control is in reach, and none covers another or the tree" {
+  set_time_limit(20m)
+  tab = open_blank_tab()
+  tab.add_gpu()
+  tab.add_touch_screen()
+  tab.set_frame_rate(4)
+  tab.set_gpu_drawing(false)
+  tab.visit("/")
+  for (long, short) in [(568, 320), (568, 360), (750, 310), (780, 360), (844, 390), (1024, 600)] {
+    for (width, height) in [(long, short), (short, long)] {
+      expect_clear_picture(tab, width, height)
+      expect not tab.overflows_horizontally(css("footer, footer label"))
+
+      controls = tab.bounding_boxes(css("footer label, footer button"))
+      expect controls.size == 8
+      for k, control in controls {
+        expect 0 <= control.x and control.x + control.width <= F64(width)
+        expect control.width >= 32 and control.height >= 32
+        expect not controls[..k].any(other => other.overlaps(control))
+      }
     }
   }
 }

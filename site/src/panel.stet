@@ -96,31 +96,33 @@ pub view Controls() {
       <input inputmode="numeric" value={@seed} on.change={if value != @seed { open_tree(value) }}/>
     </label>
     <button on.click={open_tree(u32(Random.below(most_seeds)))}>
-      <Icon name={icons.sprout}/>"New tree"
+      <Icon name={icons.sprout}/><span>"New tree"</span>
     </button>
-    <button on.click={@is_listing = true}><Icon name={icons.images}/>"Skies"</button>
+    <button on.click={@is_listing = true}><Icon name={icons.images}/><span>"Skies"</span></button>
     <button
       class="camera"
       on.click={hand.look_at(if hand.subject == :scene { :top_goat } else { :scene })}
     >
       if hand.subject == :scene {
         <Icon name={icons.crown}/>
-        "Meet the top goat"
+        <span>"Meet the top goat"</span>
       } else {
         <Icon name={icons.tree_deciduous}/>
-        "Stand back"
+        <span>"Stand back"</span>
       }
     </button>
     <button class="pause" on.click={toggle_pause()}>
       if hand.is_paused {
         <Icon name={icons.play}/>
-        "Go on"
+        <span>"Go on"</span>
       } else {
         <Icon name={icons.pause}/>
-        "Pause"
+        <span>"Pause"</span>
       }
     </button>
-    <button on.click={snapshot.ask()}><Icon name={icons.image_down}/>"Save picture"</button>
+    <button on.click={snapshot.ask()}>
+      <Icon name={icons.image_down}/><span>"Save picture"</span>
+    </button>
   </footer>
   if @is_listing { <SkyList on.close={@is_listing = false}/> }
   <dialog.ConfirmDialog/>
