@@ -2,14 +2,20 @@
 import browser
 import gpu
 import graphics
+import widgets/dialog
 import ./art/picture
 import ./flight
 import ./hand
 import ./news { Reporter }
 import ./panel { Controls, Heading }
+import ./settings
 import ./skies
 import ./snapshot
 import ./world { World }
+
+// A sky is only forgotten after a yes, and nothing else takes anything out of storage.
+claim before skies.forget(_) { dialog.confirm returned true }
+claim never uses Storage.set except [skies.keep, skies.forget, settings.remember]
 
 // The figures on the page change this often, in milliseconds, so that they can be read.
 const report_gap = 250.0

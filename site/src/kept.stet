@@ -5,7 +5,12 @@ import ./plumes { Plume, Strand }
 
 data PlumeFile is Bytes { seed: u32, plume: Plume }
 
-pub fn encode(seed: u32, plume: Plume) -> List<u8> { bytes.encode(PlumeFile { seed, plume }) }
+pub fn encode(seed: u32, plume: Plume) -> List<u8> {
+  claim if plume.strands.all(is_plausible) { identical(decode(seed, result), some(plume)) }
+  claim every other: u32 { other == seed or decode(other, result) is none }
+
+  bytes.encode(PlumeFile { seed, plume })
+}
 
 // It's none if the file is damaged, or belongs to another seed.
 pub fn decode(seed: u32, contents: [u8]) -> Plume? {

@@ -29,10 +29,23 @@ pub fn Plumes.new() -> Plumes { Plumes {} }
 
 // The sky that these plumes have left, one after another.
 pub fn Plumes.of(kept: [Plume]) -> Plumes {
+  claim result.comes_from(kept)
+
   var plumes = Plumes(), newest: u32 = 0
   for index, plume in kept {
+    invariant every thread in plumes.threads { thread.comes_from(kept) }
+    invariant every other: u32 {
+      size_of(other, plumes.threads) == kept_size(other, kept[..index])
+    }
+
     number = u32(index + 1)
-    for strand in plume.strands {
+    for done, strand in plume.strands {
+      invariant every thread in plumes.threads { thread.comes_from(kept) }
+      invariant every other: u32 {
+        size_of(other, plumes.threads)
+          == if other == number { done } else { kept_size(other, kept[..index]) }
+      }
+
       plumes.threads.push(Thread { strand, thrown_at: long_ago, plume: number })
       newest = number
     }
@@ -40,6 +53,22 @@ pub fn Plumes.of(kept: [Plume]) -> Plumes {
 
   plumes.make_room_for(newest)
   plumes
+}
+
+// Whether each thread is one that its own plume was kept with, and no plume has grown, or shrunk
+// below a dozen.
+pub spec fn Plumes.comes_from(self, kept: [Plume]) -> Bool {
+  (every thread in @threads { thread.comes_from(kept) }) and every number: u32 {
+    min(kept_size(number, kept), 12) <= size_of(number, @threads) <= kept_size(number, kept)
+  }
+}
+
+spec fn kept_size(number: u32, kept: [Plume]) -> Int {
+  if 1 <= number <= kept.size { kept[number - 1].strands.size } else { 0 }
+}
+
+spec fn Thread.comes_from(self, kept: [Plume]) -> Bool {
+  1 <= @plume <= kept.size and any strand in kept[@plume - 1].strands { identical(strand, @strand) }
 }
 
 // What the usual thinning leaves of it after `age` more tippings.
@@ -50,6 +79,11 @@ pub fn Plume.thinned(self, age: u32) -> Plume {
 }
 
 pub fn Plumes.plume(self, number: u32) -> Plume {
+  claim result.strands.size == size_of(number, @threads)
+  claim every thread in @threads {
+    thread.plume != number or any strand in result.strands { identical(strand, thread.strand) }
+  }
+
   Plume { strands: @threads.filter(thread => thread.plume == number).map(thread => thread.strand) }
 }
 

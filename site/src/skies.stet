@@ -63,6 +63,8 @@ fn read_plume(seed: u32, file: File) -> Plume? {
 pub action keep(seed: u32, plume: Plume) {
   overlap if running
 
+  claim before Storage.set_file(_, contents) { contents is not none }
+
   // A new plume is the newest even if the clock has been put back.
   @latest = max(Clock.now(), @latest + 1ms)
   key = Label { seed, ended: @latest }.key(page.uuid())

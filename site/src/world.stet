@@ -57,6 +57,9 @@ pub fn World.new(seed: u32) -> World {
 
 // A fresh herd under the plumes of earlier visits, which are given oldest first.
 pub fn World.under(seed: u32, kept: [Plume]) -> World {
+  claim result.tipping.phase == :standing and result.tipping.count == kept.size
+  claim result.plumes.comes_from(kept)
+
   inherited = u32(kept.size)
   World { ..World(seed), tipping: Tipping(count: inherited), plumes: Plumes.of(kept), inherited }
 }
@@ -160,6 +163,16 @@ pub fn World.step(edit self, temper: Temper, step: Step) {
     thread.is_among(old @plumes.threads)
       or (@tipping.phase == :whipping and thread.plume == @tipping.count)
   }
+
+  // Each tipping is over just once, when the tree stands again. Then its plume is the newest, and
+  // no later whip draws on it or on any before it.
+  claim if old @tipping.phase != :standing and @tipping.phase == :standing {
+    @tipping.finished() == old @tipping.finished() + 1 and @tipping.finished() == @tipping.count
+  } else {
+    @tipping.finished() == old @tipping.finished()
+  }
+
+  claim @tipping.phase != :whipping or @tipping.count > @tipping.finished()
 
   seconds = flight.to_seconds(step)
   @seconds += seconds

@@ -1,3 +1,5 @@
+import ./kept
+
 fn run_for(edit world: World, seconds: Int, temper: Temper = Temper {}) {
   for _ in 0..seconds * 30 { world.step(temper, 33_333) }
 }
@@ -335,6 +337,10 @@ fn play_tipping(edit world: World, pace: fn(F64) -> (Temper, Step)) -> Int {
   expect world.tipping.touchdowns == 1 and world.tipping.count == 1
   expect crown_height(world.wood, world.tree) > 15
   expect world.plumes.threads.all(thread => thread.plume == 1)
+
+  // No real plume may be taken for a damaged one.
+  plume = world.plumes.plume(1)
+  expect kept.decode(1, kept.encode(1, plume)) == plume
   world.plumes.threads.size
 }
 
@@ -507,15 +513,15 @@ fn aim_of(plume: Plume) -> F32 {
 test "under two kept plumes, a fresh herd makes a third with a third plume's colors and aim" {
   set_time_limit(5m)
   var stayed = World(1)
-  kept = [tip_once(edit stayed), tip_once(edit stayed)]
-  var returned = World.under(1, kept)
+  first_two = [tip_once(edit stayed), tip_once(edit stayed)]
+  var returned = World.under(1, first_two)
   expect returned.tipping.count == 2 and returned.tipping.finished() == 2
   expect returned.herd == World(1).herd and returned.wood == World(1).wood
 
   (usual, third) = (tip_once(edit stayed), tip_once(edit returned))
   expect third.strands.size > 200 and third.strands.all(strand => strand.palette == 3)
   expect aim_of(third).is_near(aim_of(usual), 0.05)
-  expect kept.all(earlier => not aim_of(third).is_near(aim_of(earlier), 0.08))
+  expect first_two.all(earlier => not aim_of(third).is_near(aim_of(earlier), 0.08))
   for number in 1..=u32(2) {
     expect returned.plumes.plume(number) == stayed.plumes.plume(number)
   }
