@@ -99,12 +99,9 @@ pub fn followed_goat() -> GoatId? {
   if @subject is :goat(id, _) { id } else { none }
 }
 
-// Starts on a new world. What was painted on the last one doesn't carry over.
 pub fn reset(world: World, aspect: F32) {
   @lens = Camera { shot: scene_shot(world, aspect), aspect, reach: world.plumes.reach() }
   @subject = :scene
-  _ = take_strokes()
-  _ = take_sides()
 }
 
 // The camera stands back for the first plume.

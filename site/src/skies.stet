@@ -70,7 +70,7 @@ pub action keep(seed: u32, plume: Plume) {
   key = Label { seed, ended: @latest }.key(page.uuid())
   file = Files.from_bytes("plume", "application/octet-stream", kept.encode(seed, plume))
   if not await Storage.set_file(key, file) {
-    @troubles.add("Seed {seed}'s new plume couldn't be kept. The browser's storage may be full.")
+    @troubles.add("A new plume of seed {seed} couldn't be kept. The browser's storage may be full.")
   }
 
   @revision += 1

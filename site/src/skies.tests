@@ -84,7 +84,7 @@ test "when storage is full, the page says so, play goes on and the older plume s
   tip(tab)
   expect plume_count(tab) == 2
   expect troubles_of(tab)
-    == ["Seed 1's new plume couldn't be kept. The browser's storage may be full."]
+    == ["A new plume of seed 1 couldn't be kept. The browser's storage may be full."]
 
   before = tally(tab)
   wait(1s)

@@ -1,5 +1,8 @@
 import test_tabs { BrowserTab, css, role, wait }
-import ./viewing { enter_seed, key_of, open_under, plume_count, reload, start_whip, store_sky, tip }
+import ./kept
+import ./viewing {
+  enter_seed, key_of, open_under, plume_count, reload, sample_plume, start_whip, store_sky, tip,
+}
 
 with test_tabs
 
@@ -36,6 +39,17 @@ test "the list has the seeds that were tipped, the latest first, and choosing on
   expect lines(tab) == ["Seed 2 1 plume", "Seed 1 2 plumes"]
   wait(2s)
   expect lines(tab) == ["Seed 1 3 plumes", "Seed 2 1 plume"]
+}
+
+test "a new plume is the most recent even if the clock has been put back" {
+  set_time_limit(20m)
+  tab = open_under(0)
+  next_century = kept.Label { seed: 2, ended: Moment.from_seconds(5_000_000_000) }
+  tab.store_file(next_century.key("sample"), kept.encode(2, sample_plume(1)))
+  for seed in [u32(2), 1] { enter_seed(tab, seed) }
+  tip(tab)
+  tab.click("Skies")
+  expect lines(tab) == ["Seed 1 1 plume", "Seed 2 1 plume"]
 }
 
 test "Forget asks first, and then clears that sky alone, for good" {
