@@ -34,13 +34,9 @@ pub fn Plumes.of(kept: [Plume]) -> Plumes {
   var plumes = Plumes(), newest: u32 = 0
   for index, plume in kept {
     invariant every thread in plumes.threads { thread.comes_from(kept) }
-    invariant every other: u32 {
-      size_of(other, plumes.threads) == kept_size(other, kept[..index])
-    }
 
     number = u32(index + 1)
     for done, strand in plume.strands {
-      invariant every thread in plumes.threads { thread.comes_from(kept) }
       invariant every other: u32 {
         size_of(other, plumes.threads)
           == if other == number { done } else { kept_size(other, kept[..index]) }
