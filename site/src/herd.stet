@@ -1,8 +1,11 @@
 // The herd. Other modules can only change it through these methods, so its rules hold whatever they
 // do.
-import ./flight { Flight, Step }
-import ./goat { Goat, Level, Perch }
+import shading { vec2 }
+import ./flight { Arc, Flight, Step }
+import ./goat { Goat, Level, Perch, Place }
 import ./tree { Tree }
+
+part herd/packed
 
 pub const head_count = 20_000
 

@@ -1,5 +1,3 @@
-import shading { vec2 }
-import ./goat { Place }
 import ./growth
 
 const hop = Flight {
@@ -36,4 +34,13 @@ test "a perched goat stays put until it's sent somewhere" {
   expect herd.goats[0].place == :perched(2, 0)
   expect herd.goats[1].has_arrived() and herd.goats[1].limb() == 4
   expect herd.goats[2].place == :trotting(44_000_000)
+}
+
+test "a packed herd unpacks as itself, wherever its goats are" {
+  arc = Arc { from: vec2(1.5, 2.5), velocity: vec2(-3.5, 4.5) }
+  var herd =
+    herd_with([:climbing(5, 0.25), :perched(6, 3), :trotting(-9_000_000_000), :perched(1, 0)])
+  herd.launch(3, Flight.new(3, arc, -700))
+  herd.send(0, Perch { limb: 9, spot: 1 })
+  expect herd.pack().unpack() == herd
 }

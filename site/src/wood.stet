@@ -4,6 +4,7 @@ import shading { Vec2, direction, mix, smoothstep, sqrt, tanh, vec2 }
 import ./tree { Limb, Tree }
 
 part wood/earth
+part wood/packed
 part wood/swing
 
 // Where a limb is now. `bend` is in radians at its own hinge, and `turn` adds those of all the

@@ -138,3 +138,13 @@ test "wherever a crowd stands, it lowers the wood under it" (seed: u32, choice: 
   wood = settled(tree, loads_on(tree, [twig], 400), spring: F32(spring) / 255)
   expect wood.height(twig) < Wood(tree).height(twig)
 }
+
+test "packed wood unpacks as itself, in the middle of a swing" {
+  tree = growth.grow(1)
+  var wood = Wood(tree)
+  for _ in 0..20 {
+    wood.bear(tree, loads_on(tree, twigs_beyond(tree, 1, 20), 900), 0.5, 0.03)
+  }
+
+  expect wood != Wood(tree) and wood.pack().unpack() == wood
+}

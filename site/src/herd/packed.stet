@@ -1,0 +1,64 @@
+// A herd as two flat lists of numbers. In a browser a plain copy is some 70,000 objects, and
+// keeping those for a few seconds has the garbage collector hold up frames.
+part of herd
+
+// Each goat takes this many numbers in each list.
+const whole_count = 8
+const real_count = 4
+
+// `original` is the herd that was packed, which only proofs can see.
+pub type PackedHerd { wholes: List<Int>, reals: List<F32>, pub readonly original: ProofOnly<Herd> }
+
+pub fn Herd.pack(self) -> PackedHerd {
+  var wholes = List.filled(head_count * whole_count, 0)
+  var reals = List.filled(head_count * real_count, F32(0))
+  for id, goat in @goats {
+    (whole, real) = (id * whole_count, id * real_count)
+    (wholes[whole], wholes[whole + 1]) = (goat.goal.limb, goat.goal.spot)
+    (wholes[whole + 2], wholes[whole + 3]) = (goat.weight, goat.pace)
+    match goat.place {
+      :trotting(x) => (wholes[whole + 4], wholes[whole + 5]) = (0, x)
+      :climbing(limb, along) => {
+        (wholes[whole + 4], wholes[whole + 5], reals[real]) = (1, limb, along)
+      }
+      :perched(limb, level) => {
+        (wholes[whole + 4], wholes[whole + 5], wholes[whole + 6]) = (2, limb, level)
+      }
+      :flying(flight) => {
+        (wholes[whole + 4], wholes[whole + 5]) = (3, flight.duration)
+        (wholes[whole + 6], wholes[whole + 7]) = (flight.left, flight.spin)
+        (reals[real], reals[real + 1]) = (flight.arc.from.x, flight.arc.from.y)
+        (reals[real + 2], reals[real + 3]) = (flight.arc.velocity.x, flight.arc.velocity.y)
+      }
+    }
+  }
+
+  PackedHerd { wholes, reals, original: proof_only(self) }
+}
+
+pub fn PackedHerd.unpack(self) -> Herd {
+  Herd {
+    goats: List.filled_by(
+      head_count,
+      id => goat_of(
+        @wholes[id * whole_count..][..whole_count],
+        @reals[id * real_count..][..real_count],
+      ),
+    ),
+  }
+}
+
+fn goat_of(wholes: [Int], reals: [F32]) -> Goat {
+  place: Place = match wholes[4] {
+    0 => :trotting(wholes[5])
+    1 => :climbing(wholes[5], reals[0])
+    2 => :perched(wholes[5], wholes[6])
+    else => {
+      arc = Arc { from: vec2(reals[0], reals[1]), velocity: vec2(reals[2], reals[3]) }
+      :flying(Flight { arc, duration: wholes[5], left: wholes[6], spin: i16(wholes[7]) })
+    }
+  }
+
+  goal = Perch { limb: wholes[0], spot: wholes[1] }
+  Goat { place, goal, weight: wholes[2], pace: wholes[3] }
+}
