@@ -28,9 +28,12 @@ pub fn Reporter.new() -> Reporter { Reporter {} }
 pub fn Reporter.news_of(edit self, world: World, spring: F32) -> News {
   census = world.herd.census()
   var remark = remark_on(world, census, spring)
-  @tempted_since = if remark == :tempted { @tempted_since else world.seconds } else { none }
+
+  // Back may have put the clock before it began.
+  began = min(@tempted_since else world.seconds, world.seconds)
+  @tempted_since = if remark == :tempted { began } else { none }
   if @tempted_since is some(since) and world.seconds - since >= patience { remark = :stalled }
-  News { census, plumes: world.tipping.count, remark }
+  News { census, plumes: world.plume_count(), remark }
 }
 
 fn remark_on(world: World, census: Census, spring: F32) -> Remark {

@@ -51,3 +51,22 @@ test "a fresh herd under kept plumes isn't said to have landed" {
   news = reporter.news_of(World.under(1, [Plume { strands: [] }, Plume { strands: [] }]), 0.5)
   expect news.plumes == 2 and news.census.on_ground > 4000 and news.remark == :how_to_play
 }
+
+test "after going back to before a break in holding on, the advice is still only 15 seconds off" {
+  set_time_limit(2m)
+  var world = World(1), reporter = Reporter()
+  world.brush(Stroke.down_edge(1))
+  world.step(Temper { spring: 0 }, 33_334)
+  instant = world.record()
+  for _ in 0..90 { world.step(Temper { spring: 0 }, 33_334) }
+  expect reporter.news_of(world, 0.5).remark == :tempted
+
+  world.return_to(instant)
+  for _ in 0..15 {
+    expect reporter.news_of(world, 0.5).remark == :tempted
+    world.brush(Stroke.down_edge(1))
+    for _ in 0..30 { world.step(Temper { spring: 0 }, 33_334) }
+  }
+
+  expect reporter.news_of(world, 0.5).remark == :stalled
+}

@@ -119,6 +119,12 @@ pub fn Plumes.trace(edit self, plume: u32, id: GoatId, thrown: Flight, now: F32)
   @threads.push(Thread { strand, thrown_at: now, plume })
 }
 
+// Leaves the first `finished` plumes alone, and takes any later one from `earlier`.
+pub fn Plumes.replace_after(edit self, finished: u32, earlier: [Thread]) {
+  @threads.retain(thread => thread.plume <= finished)
+  @threads.extend(earlier.filter(thread => thread.plume > finished))
+}
+
 // Whether each plume still has a dozen threads, or all that it had.
 pub spec fn Plumes.keeps_all_of(self, before: Plumes) -> Bool {
   every plume: u32 {

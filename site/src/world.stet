@@ -7,20 +7,22 @@ import ./fruit { Fruit, Stroke }
 import ./goat { Goat, Perch, Place }
 import ./ground
 import ./growth
-import ./herd { GoatId, Herd }
-import ./plumes { Plume, Plumes }
+import ./herd { GoatId, Herd, PackedHerd }
+import ./plumes { Plume, Plumes, Thread }
 import ./stance { Stance }
 import ./sunbeam { Sunbeam }
 import ./tipping { Tipping }
 import ./towers
 import ./tree { Tree }
-import ./wood { Wood }
+import ./wood { PackedWood, Wood }
+
+part world/instant
 
 // What a person can adjust. Each runs from 0 to 1.
 pub data Temper { stubbornness: F32 = 0.5, spring: F32 = 0.5 }
 
 // `unbent` is the wood in the shape that it grew in, and `inherited` is how many plumes the sky had
-// when this herd came.
+// when this herd came. `settled` is how many were finished when the world last went back.
 pub type World {
   pub readonly tree: Tree,
   pub readonly wood: Wood,
@@ -31,6 +33,7 @@ pub type World {
   pub readonly plumes: Plumes = Plumes(),
   pub readonly inherited: u32 = 0,
   pub readonly seconds: F64 = 0.0,
+  pub readonly settled: u32 = 0,
   unbent: Wood,
   sunbeam: Sunbeam = Sunbeam(),
   dice: Dice,
@@ -78,6 +81,11 @@ fn first_place(id: GoatId, goal: Perch, tree: Tree, edit dice: Dice) -> Place {
   for _ in 0..dice.below(50) { limb = tree.limbs[limb].parent else break }
   :climbing(limb, dice.roll())
 }
+
+// After going back, the sky may have plumes that the tree has yet to tip for again.
+pub fn World.plume_count(self) -> u32 { max(@tipping.count, @settled) }
+
+pub fn World.finished_plumes(self) -> u32 { max(@tipping.finished(), @settled) }
 
 pub fn World.stance_of(self, id: GoatId) -> Stance {
   claim never panics
@@ -240,7 +248,9 @@ fn World.shed_goats(edit self) {
     spin = i16((velocity.x * -6).to_int_clamped(-700, 700))
     thrown = Flight.new(id, Arc { from, velocity }, spin)
     @herd.launch(id, thrown)
-    if @tipping.phase == :whipping { @plumes.trace(@tipping.count, id, thrown, F32(@seconds)) }
+    if @tipping.phase == :whipping and @tipping.count > @settled {
+      @plumes.trace(@tipping.count, id, thrown, F32(@seconds))
+    }
   }
 }
 

@@ -526,3 +526,45 @@ test "under two kept plumes, a fresh herd makes a third with a third plume's col
     expect returned.plumes.plume(number) == stayed.plumes.plume(number)
   }
 }
+
+test "from any part of a tipping that isn't over, the world goes back whole, and plays on the same" {
+  set_time_limit(4m)
+  var world = about_to_tip(1, 1)
+  run_until(edit world, each(tipping.Phase.standing, :resting, :whipping))
+  for _ in 0..6 { world.step(Temper {}, 33_333) }
+  (earlier, instant) = (copy world, world.record())
+
+  run_until(edit world, :whipping)
+  for _ in 0..8 { world.step(Temper {}, 33_333) }
+  later = copy world
+  expect later.tipping.phase == :whipping
+    and later.plumes.threads.size > earlier.plumes.threads.size
+
+  world.brush_edge(-1)
+  world.return_to(instant)
+  expect world.plumes.threads == earlier.plumes.threads
+  expect world == World { ..earlier, plumes: world.plumes }
+
+  while world.seconds < later.seconds { world.step(Temper {}, 33_333) }
+  expect world == later
+}
+
+test "a finished tipping that's played again, at another pace, leaves its plume as it was" {
+  set_time_limit(4m)
+  var world = about_to_tip(1, 1)
+  run_until(edit world, each(tipping.Phase.standing, :resting, :whipping))
+  for _ in 0..6 { world.step(Temper {}, 33_333) }
+  instant = world.record()
+  _ = tip_once(edit world)
+  threads = copy world.plumes.threads
+
+  world.return_to(instant)
+  expect world.tipping.finished() == 0 and threads.size > 300
+  while world.tipping.finished() == 0 {
+    expect world.plume_count() == 1 and world.finished_plumes() == 1
+    world.step(Temper {}, 16_667)
+    expect world.plumes.threads == threads and world.seconds < instant.seconds + 5.0
+  }
+
+  expect tip_once(edit world).strands.size > 200 and world.plume_count() == 2
+}
