@@ -28,15 +28,19 @@ main:has(canvas:focus-visible) .for-pointer, main:not(:has(canvas:focus-visible)
 .tally dd { margin: 0; font-size: 1.05rem; font-variant-numeric: tabular-nums; }
 .tally dt { font-size: 0.75rem; font-weight: 400; color: inherit; opacity: 0.75; }
 
-footer { inset: auto 0.6rem 0.6rem; width: fit-content; margin-inline: auto; display: flex; flex-wrap: wrap; justify-content: center; align-items: center; gap: 0.5rem 0.7rem; }
-footer { padding: 0.45rem 1.2rem; border-radius: 1.1rem; background: #34101ac8; pointer-events: auto; }
-footer label { width: 10.5rem; margin: 0; gap: 0; font-size: 0.8rem; font-weight: 400; color: inherit; }
+footer { inset: auto 0.6rem 0.6rem; width: fit-content; margin-inline: auto; display: flex; flex-wrap: wrap; justify-content: center; align-items: center; gap: 0.5rem; }
+footer { padding: 0.45rem 0.9rem; border-radius: 1.1rem; background: #34101ac8; pointer-events: auto; }
+footer label { width: 9.6rem; margin: 0; gap: 0; font-size: 0.8rem; font-weight: 400; color: inherit; }
 footer .seed { display: flex; align-items: center; gap: 0.5rem; width: auto; }
 .seed input { width: 5.6rem; text-align: center; }
 .seed input, footer button { border: 1px solid #fff0d850; border-radius: 2rem; background: #2a0c1460; color: inherit; }
 .camera { min-width: 10.6rem; }
-.pause { min-width: 5.8rem; }
-footer button:hover { background: #2a0c14b0; }
+.pause { min-width: 6.4rem; }
+footer button:enabled:hover { background: #2a0c14b0; }
+
+/* Quick taps on Back mustn't zoom the page. */
+.back { touch-action: manipulation; }
+.back:disabled { opacity: 0.4; }
 
 .skies h2 { margin: 0; font: italic 400 1.5rem var(--font-heading); }
 .skies .plain { flex: 1; align-self: stretch; text-align: left; }
@@ -44,9 +48,9 @@ footer button:hover { background: #2a0c14b0; }
 .skies [aria-current="true"] strong { color: #ffc860; }
 
 /* Buttons lose their icons before the controls take another row. */
-@media (max-width: 74rem) {
+@media (max-width: 79rem) {
   footer label { width: 9rem; }
-  footer button { padding-inline: 0.75rem; font-size: 0.85rem; }
+  footer button { padding-inline: 0.6rem; font-size: 0.85rem; }
   footer svg { display: none; }
   .camera { min-width: 8.8rem; }
   .pause { min-width: 4.2rem; }
@@ -68,6 +72,14 @@ footer button:hover { background: #2a0c14b0; }
   .pause { min-width: 3.8rem; }
 }
 
+/* On a narrow phone the buttons close up, to keep to three rows. */
+@media (width < 24.25rem) {
+  footer { column-gap: 0.25rem; padding-inline: 0.3rem; }
+  footer button { padding-inline: 0.4rem; font-size: 0.75rem; }
+  .camera { min-width: 7.4rem; }
+  .pause { min-width: 3.3rem; }
+}
+
 /* On a phone that's held sideways, the words keep to the corners and the controls to one row. */
 @media (orientation: landscape) and (width <= 74rem) and (height <= 36rem) {
   header { inset: 0.5rem 17rem auto 0.8rem; text-align: left; }
@@ -80,18 +92,19 @@ footer button:hover { background: #2a0c14b0; }
   .tally dt { font-size: 0.65rem; }
   .troubles { position: static; max-width: 26vw; }
   .troubles p { margin-inline: 0; font-size: 0.7rem; }
-  footer { bottom: 0.3rem; max-width: calc(100% - 1.2rem); flex-wrap: nowrap; gap: 0.35rem; padding: 0.2rem 0.7rem; white-space: nowrap; }
+  footer { bottom: 0.3rem; max-width: calc(100% - 1.2rem); flex-wrap: nowrap; gap: 0.25rem; padding: 0.2rem 0.4rem; white-space: nowrap; }
   footer label { width: 10.5rem; min-width: 0; font-size: 0.7rem; }
   footer .seed { flex: none; }
   .seed input { width: 4.6rem; }
-  .seed input, footer button { padding-inline: 0.5rem; font-size: 0.75rem; }
+  .seed input, footer button { padding-inline: 0.4rem; font-size: 0.75rem; }
   footer button { flex: none; }
-  .camera { min-width: 7.6rem; }
+  .camera { min-width: 7.4rem; }
+  .pause { min-width: 3.3rem; }
 }
 
 /* Where there's no room for the buttons' words, they're left to screen readers. */
 @media (orientation: landscape) and (width <= 48rem) and (height <= 36rem), (width < 22rem) {
-  footer button, .camera, .pause { min-width: 2.2rem; }
+  footer button, .camera, .pause { min-width: 2rem; }
   footer svg { display: block; }
   footer button span { position: absolute; width: 1px; height: 1px; overflow: hidden; clip-path: inset(50%); }
 }

@@ -6,8 +6,10 @@ import widgets/dialog
 import ./art/picture
 import ./flight
 import ./hand
+import ./history { History }
 import ./news { Reporter }
 import ./panel { Controls, Heading }
+import ./requests
 import ./settings
 import ./skies
 import ./snapshot
@@ -41,33 +43,42 @@ task play {
   restart on panel.openings
 
   seed = panel.seed
-  var world = World.under(seed, await skies.open(seed))
+  var history = History(World.under(seed, await skies.open(seed)))
   var temper = panel.temper, reporter = Reporter(), next_report = 0.0
   var last_frame = await Window.next_frame()
-  hand.reset(world, fit(canvas))
+  hand.reset(history.world, fit(canvas))
   loop {
     now = await Window.next_frame()
 
     // A hidden tab gets no frames, so the gap is limited.
     seconds = F32(min(now - last_frame, 100.0) / 1000.0)
     last_frame = now
-    for stroke in hand.take_strokes() { world.brush(stroke) }
-    for side in hand.take_sides() { world.brush_edge(side) }
+    if @has_gpu == true {
+      for request in requests.take_all() {
+        match request {
+          :back => {
+            history.back()
+            next_report = now
+          }
+          :save => snapshot.save_picture(seed, history.world)
+        }
+      }
+    }
+
+    for stroke in hand.take_strokes() { history.brush(stroke) }
+    for side in hand.take_sides() { history.brush_edge(side) }
 
     // The world waits while there's no GPU. None of it is kept there, so nothing is lost.
     if @has_gpu != true { continue }
 
-    snapshot.save_if_wanted(seed, world)
     if not hand.is_paused {
       temper = panel.temper
       step = (seconds * hand.lens.time_scale() * 1e6).to_int_clamped(1, flight.longest_step)
-      finished = world.tipping.finished()
-      world.step(temper, step)
-      if world.tipping.finished() > finished {
-        skies.keep(seed, world.plumes.plume(world.tipping.count))
-      }
+      if history.step(temper, step) is some(plume) { skies.keep(seed, plume) }
     }
 
+    world = history.world
+    requests.report(history.steps_back())
     hand.track(world, fit(canvas), seconds)
     picture.draw(canvas, world, hand.lens.view(), hand.brush(), hand.followed_goat())
     panel.report(reporter.news_of(world, temper.spring))

@@ -315,12 +315,35 @@ test "on a touch screen, every control is in reach, and none covers another or t
       expect not tab.overflows_horizontally(css("footer, footer label"))
 
       controls = tab.bounding_boxes(css("footer label, footer button"))
-      expect controls.size == 8
+      expect controls.size == 9
       for k, control in controls {
         expect 0 <= control.x and control.x + control.width <= F64(width)
         expect control.width >= 32 and control.height >= 32
         expect not controls[..k].any(other => other.overlaps(control))
       }
+    }
+  }
+}
+
+test "on a phone, Pause, Back and Go on leave the tree in view and stay where they are" {
+  set_time_limit(20m)
+  tab = open_blank_tab()
+  tab.add_gpu()
+  tab.add_touch_screen()
+  tab.set_frame_rate(30)
+  tab.set_gpu_drawing(false)
+  tab.visit("/")
+  for (width, height) in [(390, 800), (800, 360), (360, 640), (568, 320), (1280, 800)] {
+    tab.resize(width, height)
+    wait(600ms)
+    boxes = tab.bounding_boxes(css("footer, footer button"))
+    for button in ["Pause", "Back", "Go on"] {
+      before = tally(tab)
+      tab.tap(button)
+      wait(300ms)
+      if button == "Back" { expect tally(tab) != before }
+      expect tab.bounding_boxes(css("footer, footer button")) == boxes
+      expect_clear_picture(tab, width, height)
     }
   }
 }

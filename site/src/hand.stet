@@ -16,6 +16,9 @@ pub var lens = Camera(1.6)
 pub var subject = Subject.scene
 var brushwork = Painter()
 
+// The camera stands back for the first plume, and stays there even if Back undoes that tipping.
+var has_seen_tipping = false
+
 // A pause stops the world and the brush, but not the camera.
 pub live is_paused = @brushwork.is_paused
 
@@ -82,6 +85,12 @@ pub fn take_strokes() -> List<Stroke> {
   })
 }
 
+// Back undoes even what the world hasn't been given yet.
+pub fn drop_strokes() {
+  _ = @brushwork.take_marks()
+  @keyed_sides.clear()
+}
+
 pub fn turn_wheel(event: PointerEvent) {
   event.prevent_default()
   steer(gestures.wheel(event, always_zooms: true), event.width, event.height)
@@ -100,24 +109,26 @@ pub fn followed_goat() -> GoatId? {
 }
 
 pub fn reset(world: World, aspect: F32) {
-  @lens = Camera { shot: scene_shot(world, aspect), aspect, reach: world.plumes.reach() }
+  @has_seen_tipping = has_tipped(world)
+  @lens = Camera { shot: scene_shot(aspect), aspect, reach: world.plumes.reach() }
   @subject = :scene
 }
 
-// The camera stands back for the first plume.
-fn scene_shot(world: World, aspect: F32) -> Shot {
-  has_tipped = world.tipping.count > 0 or world.tipping.phase != :standing
-  if has_tipped { camera.sky_shot(aspect) } else { camera.tree_shot(aspect) }
+fn has_tipped(world: World) -> Bool { world.tipping.count > 0 or world.tipping.phase != :standing }
+
+fn scene_shot(aspect: F32) -> Shot {
+  if @has_seen_tipping { camera.sky_shot(aspect) } else { camera.tree_shot(aspect) }
 }
 
 // Moves the camera on by one frame.
 pub fn track(world: World, aspect: F32, seconds: F32) {
   @lens.aspect = aspect
+  if has_tipped(world) { @has_seen_tipping = true }
 
-  // Only a whip changes the threads.
+  // Only a whip adds threads.
   if world.tipping.phase == :whipping { @lens.reach = world.plumes.reach() }
   match @subject {
-    :scene => @lens.glide(scene_shot(world, aspect), seconds)
+    :scene => @lens.glide(scene_shot(aspect), seconds)
     :free => {}
     :top_goat => {
       id = world.top_goat()

@@ -3,6 +3,7 @@ import icons { Icon }
 import widgets/dialog
 import ./hand
 import ./news { News }
+import ./requests
 import ./settings
 import ./skies
 import ./sky_list { SkyList }
@@ -45,12 +46,18 @@ pub fn open_tree(wanted: u32) {
   @openings += 1
   (@latest, @current) = (none, none)
   hand.set_paused(false)
+  requests.forget_past()
 }
 
 // The figures catch up at once, so that they don't change in the pause.
 fn toggle_pause() {
   hand.set_paused(not hand.is_paused)
   show_report()
+}
+
+fn go_back() {
+  hand.drop_strokes()
+  requests.ask_to_go_back()
 }
 
 pub view Heading() {
@@ -111,6 +118,13 @@ pub view Controls() {
         <span>"Stand back"</span>
       }
     </button>
+    <button
+      class="back"
+      disabled={not (hand.is_paused and requests.can_go_back)}
+      on.click={go_back()}
+    >
+      <Icon name={icons.step_back}/><span>"Back"</span>
+    </button>
     <button class="pause" on.click={toggle_pause()}>
       if hand.is_paused {
         <Icon name={icons.play}/>
@@ -120,7 +134,7 @@ pub view Controls() {
         <span>"Pause"</span>
       }
     </button>
-    <button on.click={snapshot.ask()}>
+    <button on.click={requests.ask_to_save()}>
       <Icon name={icons.image_down}/><span>"Save picture"</span>
     </button>
   </footer>

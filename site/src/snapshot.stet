@@ -10,14 +10,7 @@ const height = 1200
 
 pub var has_failed = false
 
-// The world belongs to the task that plays it, which looks here before each step.
-var is_wanted = false
-
-pub fn ask() { @is_wanted = true }
-
-pub fn save_if_wanted(seed: u32, world: World) {
-  if not @is_wanted { return }
-  @is_wanted = false
+pub fn save_picture(seed: u32, world: World) {
   download(picture.still(world, camera_on(world).view(), width, height), "goats-{seed}.png")
 }
 

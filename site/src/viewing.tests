@@ -40,6 +40,12 @@ pub fn enter_seed(tab: BrowserTab, seed: u32) {
   wait(100ms)
 }
 
+// The wait is a whole number of frames at 25 a second, so that later ones keep their length.
+pub fn press_back(tab: BrowserTab, times: Int) {
+  for _ in 0..times { tab.click("Back") }
+  wait(80ms)
+}
+
 // Ripens the right edge, and returns within a quarter of a second of the next whip's start.
 pub fn start_whip(tab: BrowserTab) {
   before = plume_count(tab)

@@ -1,0 +1,179 @@
+import test_tabs { BrowserTab, css, wait }
+import ./viewing { enter_seed, is_fruit, open_undrawn, paint, patch, press_back, tally, watch }
+import ./world { World }
+
+with test_tabs
+
+fn opening_counts(seed: u32) -> List<Int> {
+  census = World(seed).herd.census()
+  [census.in_tree, census.on_ground, census.in_air, 0]
+}
+
+// At this rate every frame moves the world on by its longest step, which is 34 ms.
+fn open_steady() -> BrowserTab {
+  tab = open_undrawn()
+  tab.set_frame_rate(25)
+  tab.reload()
+  tab
+}
+
+fn play_for(seconds: F64) { wait(40ms * (seconds / 0.034).to_int_clamped()) }
+
+// Plays on and then pauses, and returns the counts of each frame, the latest first. They're read
+// from the page, since a world that's played outside the browser rounds differently and soon
+// drifts.
+fn note_frames(tab: BrowserTab, frames: Int) -> List<List<Int>> {
+  var counts = List<List<Int>>()
+  tab.click("Pause")
+  for _ in 0..frames {
+    tab.press("enter")
+    wait(40ms)
+    tab.press("enter")
+    counts.push(tally(tab))
+  }
+
+  counts.reversed()
+}
+
+fn seconds_back(tab: BrowserTab, counts: [List<Int>]) -> F64 {
+  F64(counts.find(tally(tab)) else panic("that never happened")) * 0.034
+}
+
+// Returns how many presses it took.
+fn go_right_back(tab: BrowserTab) -> Int {
+  var presses = 0
+  while tab.is_enabled("Back") {
+    tab.click("Back")
+    presses += 1
+  }
+
+  wait(100ms)
+  presses
+}
+
+test "two presses of Back show the world up to a second earlier, and leave it paused" {
+  set_time_limit(20m)
+  tab = open_steady()
+  play_for(6.8)
+  counts = note_frames(tab, 35)
+  press_back(tab, 2)
+  (earlier, gone_back) = (tally(tab), seconds_back(tab, counts))
+  expect 0.5 <= gone_back <= 1.05
+  expect earlier[1] > counts[0][1] and earlier[..3].sum() == 20_000
+
+  wait(1s)
+  expect tab.is_visible("Go on") and tally(tab) == earlier
+
+  tab.click("Go on")
+  wait(400ms)
+  tab.click("Pause")
+  expect (gone_back - seconds_back(tab, counts)).is_near(0.34, 0.001)
+}
+
+test "Back is greyed out in play, and again after ten presses and five seconds" {
+  set_time_limit(20m)
+  tab = open_steady()
+  play_for(14.9)
+  expect tab.is_disabled("Back")
+  counts = note_frames(tab, 150)
+  expect go_right_back(tab) == 10 and tab.is_disabled("Back")
+  expect 4.5 <= seconds_back(tab, counts) <= 5.0
+}
+
+test "Back goes as far as a new seed's opening, and never to the tree before" {
+  set_time_limit(20m)
+  tab = open_steady()
+  play_for(10.0)
+  enter_seed(tab, 2)
+  play_for(1.9)
+  tab.click("Pause")
+  expect go_right_back(tab) == 4
+  expect tally(tab) == opening_counts(2)
+
+  // With no GPU, the next tree's first frame is late.
+  tab.click("Go on")
+  play_for(2.0)
+  tab.lose_gpu(1s)
+  enter_seed(tab, 3)
+  tab.click("Pause")
+  expect tab.is_disabled("Back")
+  wait(3s)
+  expect tab.is_disabled("Back") and tally(tab) == opening_counts(3)
+}
+
+fn ripe_places(tab: BrowserTab) -> Int {
+  watch(tab, 50ms)
+  [40.0, 48.0, 56.0].sum(y => patch(tab, 38.0, y, 14.0).count(is_fruit))
+}
+
+test "Back undoes a stroke, and the fruit stays green when the world goes on" {
+  set_time_limit(20m)
+  tab = open_undrawn()
+  wait(10s)
+  tab.press_in(css("canvas"), "right")
+  wait(1s)
+  tab.click("Pause")
+  expect ripe_places(tab) >= 4
+
+  press_back(tab, 4)
+  expect ripe_places(tab) == 0
+  tab.click("Go on")
+  wait(5s)
+  expect ripe_places(tab) == 0
+  expect tab.is_visible("Brush one side of the crown to ripen its fruit.")
+}
+
+test "between two frames, a stroke before Back is undone and one after Go on is kept" {
+  set_time_limit(20m)
+  tab = open_undrawn()
+  wait(1s)
+  tab.press_in(css("canvas"), "right")
+  paint(tab, (34.0, 62.0), (44.0, 32.0))
+  for button in ["Pause", "Back", "Go on"] { tab.click(button) }
+  wait(600ms)
+  expect tab.is_visible("Brush one side of the crown to ripen its fruit.")
+
+  for button in ["Pause", "Back", "Go on"] { tab.click(button) }
+  tab.press_in(css("canvas"), "right")
+  wait(600ms)
+  expect tab.is_visible("They've smelled the fruit. Hold on.")
+}
+
+// The followed goat's flank, which is one coat from end to end.
+fn flank(tab: BrowserTab) -> List<Int> {
+  watch(tab, 0s)
+  [505.0, 520.0, 535.0].map(column => tab.color_at(css("canvas"), column, 302.0).r)
+}
+
+test "Back keeps the camera on the same goat, and leaves the sliders" {
+  set_time_limit(20m)
+  tab = open_undrawn()
+  wait(8s)
+  tab.click("Meet the top goat")
+  wait(2s)
+  tab.type("Stubbornness", "70")
+  tab.click("Pause")
+  wait(3s)
+  (coat, counts) = (flank(tab), tally(tab))
+  press_back(tab, 2)
+  expect tally(tab) != counts
+  expect flank(tab) == coat and coat[0] == coat[1] == coat[2]
+  expect tab.color_at(css("canvas"), 200.0, 5.0).r != coat[0]
+  expect tab.is_visible("Stand back") and tab.value("Stubbornness") == "70"
+}
+
+test "the keyboard can go right back, and then on" {
+  set_time_limit(20m)
+  tab = open_undrawn()
+  wait(800ms)
+  tab.press_in("Pause", "enter")
+  tab.press("shift+tab")
+  for key in ["enter", "space", "enter"] {
+    tab.press(key)
+    wait(100ms)
+  }
+
+  expect tab.is_disabled("Back") and tally(tab) == opening_counts(1)
+  tab.press("tab")
+  expect tab.is_focused("Go on")
+}
