@@ -1,5 +1,7 @@
 import test_tabs { BrowserTab, css, wait }
-import ./viewing { enter_seed, is_fruit, open_undrawn, paint, patch, press_back, tally, watch }
+import ./viewing {
+  enter_seed, is_fruit, open_undrawn, paint, patch, press_back, start_whip, tally, watch,
+}
 import ./world { World }
 
 with test_tabs
@@ -160,6 +162,29 @@ test "Back keeps the camera on the same goat, and leaves the sliders" {
   expect flank(tab) == coat and coat[0] == coat[1] == coat[2]
   expect tab.color_at(css("canvas"), 200.0, 5.0).r != coat[0]
   expect tab.is_visible("Stand back") and tab.value("Stubbornness") == "70"
+}
+
+// Where the sun is on one line down the window, which only the camera can change.
+fn sun_rows(tab: BrowserTab) -> List<Bool> {
+  watch(tab, 0s)
+  List.filled_by(40, k => tab.color_at(css("canvas"), 200.0, 200.0 + F64(k) * 6.0).g > 235)
+}
+
+test "the camera that stood back for a first tipping stays there when Back undoes it" {
+  set_time_limit(20m)
+  tab = open_undrawn()
+  wait(100ms)
+  near = sun_rows(tab)
+  start_whip(tab)
+  tab.click("Pause")
+  tab.set_frame_rate(10)
+  wait(6s)
+  far = sun_rows(tab)
+  expect far.has(true) and far != near and tally(tab)[3] == 1
+
+  _ = go_right_back(tab)
+  wait(2s)
+  expect sun_rows(tab) == far and tally(tab)[3] == 0
 }
 
 test "the keyboard can go right back, and then on" {

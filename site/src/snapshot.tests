@@ -2,7 +2,8 @@ import shading { Vec2, vec2 }
 import test_tabs { BrowserTab, TestColor, TestFile, becomes_true, css, wait }
 import ./png { Png }
 import ./viewing {
-  enter_seed, is_leaf, is_white_goat, open_undrawn, patch, sample_plume, store_sky, tally, watch,
+  enter_seed, is_leaf, is_white_goat, open_undrawn, patch, press_back, sample_plume, start_whip,
+  store_sky, tally, watch,
 }
 import ./world { Temper }
 import ./ground
@@ -71,6 +72,51 @@ test "a picture has the whole tree and both plumes, whatever the window and the 
   tab.click("Go on")
   wait(200ms)
   expect save(tab).body != file.body
+}
+
+// How many places on the nearest trail show a white goat, from 70 to 120 meters out on the left,
+// where the last of the herd is coming in. By then all of it fits in the camera's usual sky shot.
+fn stragglers_in(file: TestFile) -> Int {
+  (png, view) = (Png.of(file.body), Camera { shot: camera.sky_shot(1.6), aspect: 1.6 }.view())
+  colors = List.filled_by(500, k => {
+    x = -70 - F32(k) / 10
+    at = (vec2(x, ground.trail_y(6, x) + 0.4) - view.top_left) / view.size * vec2(1920, 1200)
+    png.color_at(at.x.to_int_clamped(), at.y.to_int_clamped())
+  })
+
+  colors.count(is_white_goat)
+}
+
+test "after Back, the picture is of the earlier moment, with more goats on the ground"
+    with test_tabs {
+  set_time_limit(20m)
+  tab = open_undrawn()
+  wait(8s)
+  tab.click("Pause")
+  at_pause = save(tab)
+  for _ in 0..4 { tab.click("Back") }
+  expect stragglers_in(save(tab)) > stragglers_in(at_pause) * 3 / 2 > 0
+}
+
+test "a moment in a whip gives the very same picture when Back returns to it from after the tipping"
+    with test_tabs {
+  set_time_limit(20m)
+  tab = open_undrawn()
+  store_sky(tab, 1, 2)
+  tab.reload()
+  wait(100ms)
+  start_whip(tab)
+  wait(600ms)
+  tab.click("Pause")
+  press_back(tab, 1)
+  (counts, in_whip) = (tally(tab), save(tab))
+  expect counts[2] > 5000
+
+  tab.click("Go on")
+  wait(2.4s)
+  tab.click("Pause")
+  press_back(tab, 5)
+  expect tally(tab) == counts and save(tab).body == in_whip.body
 }
 
 test "all through a tipping, the picture has room for all the wood, goats and threads" {
