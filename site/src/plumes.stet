@@ -121,8 +121,17 @@ pub fn Plumes.trace(edit self, plume: u32, id: GoatId, thrown: Flight, now: F32)
 
 // Leaves the first `finished` plumes alone, and takes any later one from `earlier`.
 pub fn Plumes.replace_after(edit self, finished: u32, earlier: [Thread]) {
+  claim never panics
+  claim identical(@up_to(finished), (old self).up_to(finished))
+  claim every thread in @threads { thread.plume <= finished or thread.is_among(earlier) }
+
   @threads.retain(thread => thread.plume <= finished)
   @threads.extend(earlier.filter(thread => thread.plume > finished))
+}
+
+// The threads of the first `count` plumes.
+pub spec fn Plumes.up_to(self, count: u32) -> [Thread] {
+  @threads.filter(thread => thread.plume <= count)
 }
 
 // Whether each plume still has a dozen threads, or all that it had.

@@ -182,6 +182,10 @@ pub fn World.step(edit self, temper: Temper, step: Step) {
 
   claim @tipping.phase != :whipping or @tipping.count > @tipping.finished()
 
+  // A tipping that's played again draws nothing on the plume that it has already left.
+  claim @settled == old @settled
+  claim if @tipping.count <= @settled { identical(@plumes, old @plumes) }
+
   seconds = flight.to_seconds(step)
   @seconds += seconds
   @ambition.find_top(@tree, @wood, temper.stubbornness, seconds)
@@ -234,6 +238,8 @@ fn World.shed_goats(edit self) {
     thread.is_among(old @plumes.threads)
       or (@tipping.phase == :whipping and thread.plume == @tipping.count)
   }
+
+  claim if @tipping.count <= @settled { identical(@plumes, old @plumes) }
 
   // Finding a goat's feet is slow, so whole limbs are ruled out first.
   is_shedding = List.filled_by(

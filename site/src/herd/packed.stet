@@ -8,11 +8,38 @@ const real_count = 4
 
 // `original` is the herd that was packed, which only proofs can see.
 pub type PackedHerd { wholes: List<Int>, reals: List<F32>, pub readonly original: ProofOnly<Herd> }
+  claim @wholes.size == head_count * whole_count and @reals.size == head_count * real_count
+  claim every id in 0..head_count { is_packed(@original.goats[id], id, @wholes, @reals) }
+
+spec fn is_packed(goat: Goat, id: Int, wholes: [Int], reals: [F32]) -> Bool {
+  (whole, real) = (id * whole_count, id * real_count)
+  (kind, first, second) = (wholes[whole + 4], wholes[whole + 5], wholes[whole + 6])
+  wholes[whole] == goat.goal.limb
+    and wholes[whole + 1] == goat.goal.spot
+    and wholes[whole + 2] == goat.weight
+    and wholes[whole + 3] == goat.pace
+    and match goat.place {
+      :trotting(x) => kind == 0 and first == x
+      :climbing(limb, along) => kind == 1 and first == limb and identical(reals[real], along)
+      :perched(limb, level) => kind == 2 and first == limb and second == level
+      :flying(flight) => kind == 3
+        and first == flight.duration
+        and second == flight.left
+        and wholes[whole + 7] == flight.spin
+        and identical(vec2(reals[real], reals[real + 1]), flight.arc.from)
+        and identical(vec2(reals[real + 2], reals[real + 3]), flight.arc.velocity)
+    }
+}
 
 pub fn Herd.pack(self) -> PackedHerd {
+  claim never panics
+  claim identical(result.original, self)
+
   var wholes = List.filled(head_count * whole_count, 0)
   var reals = List.filled(head_count * real_count, F32(0))
   for id, goat in @goats {
+    invariant every done in 0..id { is_packed(@goats[done], done, wholes, reals) }
+
     (whole, real) = (id * whole_count, id * real_count)
     (wholes[whole], wholes[whole + 1]) = (goat.goal.limb, goat.goal.spot)
     (wholes[whole + 2], wholes[whole + 3]) = (goat.weight, goat.pace)
@@ -37,18 +64,17 @@ pub fn Herd.pack(self) -> PackedHerd {
 }
 
 pub fn PackedHerd.unpack(self) -> Herd {
-  Herd {
-    goats: List.filled_by(
-      head_count,
-      id => goat_of(
-        @wholes[id * whole_count..][..whole_count],
-        @reals[id * real_count..][..real_count],
-      ),
-    ),
-  }
+  claim never panics
+  claim identical(result, @original)
+
+  Herd { goats: List.filled_by(head_count, id => @goat(id)) }
 }
 
-fn goat_of(wholes: [Int], reals: [F32]) -> Goat {
+fn PackedHerd.goat(self, id: GoatId) -> Goat {
+  claim never panics
+  claim identical(result, @original.goats[id])
+
+  (wholes, reals) = (@wholes[id * whole_count..], @reals[id * real_count..])
   place: Place = match wholes[4] {
     0 => :trotting(wholes[5])
     1 => :climbing(wholes[5], reals[0])

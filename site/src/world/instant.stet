@@ -2,7 +2,8 @@
 part of world
 
 // All that changes as the world plays, except for the finished plumes, which Back leaves alone.
-// `threads` are those of a tipping that was under way.
+// `threads` are those of a tipping that was under way. `original` is the world that was recorded,
+// which only proofs can see.
 pub type Instant {
   pub readonly seconds: F64,
   herd: PackedHerd,
@@ -13,9 +14,31 @@ pub type Instant {
   sunbeam: Sunbeam,
   dice: Dice,
   threads: List<Thread>,
+  pub readonly original: ProofOnly<World>,
+}
+  claim identical(@seconds, @original.seconds)
+  claim identical(@herd.original, @original.herd) and identical(@wood.original, @original.wood)
+  claim identical(@fruit, @original.fruit) and identical(@ambition, @original.ambition)
+  claim identical(@tipping, @original.tipping) and identical(@sunbeam, @original.sunbeam)
+  claim identical(@dice, @original.dice)
+
+// Whether this is that world at that very moment, apart from its plumes.
+pub spec fn World.repeats(self, other: World) -> Bool {
+  identical(@tree, other.tree)
+    and identical(@seconds, other.seconds)
+    and identical(@herd, other.herd)
+    and identical(@wood, other.wood)
+    and identical(@fruit, other.fruit)
+    and identical(@ambition, other.ambition)
+    and identical(@tipping, other.tipping)
+    and identical(@sunbeam, other.sunbeam)
+    and identical(@dice, other.dice)
 }
 
 pub fn World.record(self) -> Instant {
+  claim never panics
+  claim identical(result.original, self)
+
   finished = @finished_plumes()
   Instant {
     seconds: @seconds,
@@ -27,12 +50,20 @@ pub fn World.record(self) -> Instant {
     sunbeam: @sunbeam,
     dice: @dice,
     threads: @plumes.threads.filter(thread => thread.plume > finished),
+    original: proof_only(self),
   }
 }
 
 // A finished plume may already be in the browser's storage, so it stays as it is, and its tipping
 // is played again without drawing another.
 pub fn World.return_to(edit self, instant: Instant) {
+  proved require identical(instant.original.tree, @tree)
+  proved require instant.original.finished_plumes() <= @finished_plumes()
+  claim never panics
+  claim @repeats(instant.original)
+  claim @finished_plumes() == old @finished_plumes()
+  claim identical(@plumes.up_to(@finished_plumes()), (old @plumes).up_to(@finished_plumes()))
+
   @settled = @finished_plumes()
   @plumes.replace_after(@settled, instant.threads)
   (@herd, @wood) = (instant.herd.unpack(), instant.wood.unpack())
@@ -43,6 +74,12 @@ pub fn World.return_to(edit self, instant: Instant) {
 // Stops waiting for the tippings that were gone back before, so that the next draws a new plume.
 // It does nothing unless the tree is standing.
 pub fn World.catch_up(edit self) {
+  claim never panics
+  claim identical(self, World { ..old self, tipping: @tipping })
+  claim @plume_count() == old @plume_count() and @finished_plumes() == old @finished_plumes()
+  claim if @settled == 0 or old @tipping.phase != :standing { identical(self, old self) }
+  claim if old @tipping.phase == :standing { @tipping.finished() == @finished_plumes() }
+
   if @tipping.phase == :standing and @tipping.count < @settled {
     @tipping = Tipping(count: @settled)
   }
