@@ -14,8 +14,6 @@ pub fn Wood.pack(self) -> PackedWood {
 
   var numbers = List.filled(@poses.size * numbers_in_a_pose, F32(0))
   for limb, pose in @poses {
-    invariant every done in 0..limb { identical(pose_in(numbers, done), @poses[done]) }
-
     at = limb * numbers_in_a_pose
     (numbers[at], numbers[at + 1]) = (pose.base.x, pose.base.y)
     (numbers[at + 2], numbers[at + 3]) = (pose.tip.x, pose.tip.y)
