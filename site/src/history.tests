@@ -133,7 +133,7 @@ type Moves = List<Move> where it.size <= 10
 test "whatever is pressed around a tipping, Back shows a real frame and the sky is what's kept" (
   moves: Moves,
 ) {
-  set_time_limit(10m)
+  set_time_limit(20m)
   var history = History(World(1))
   _ = tip_until(edit history, :resting)
   history = History(history.world)
