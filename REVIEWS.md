@@ -36,3 +36,39 @@ The first three are what README.md's "Choices about Back" come to when the sprin
 - A sky of 3,000 plumes, with a tipping, Back and a reload under it.
 - Seeds that are empty, negative, too large, padded or in other digits, and one that's typed just before a button is pressed.
 - About 125 window sizes, by mouse and by touch. Go on was always where Pause had been.
+
+## 2027-01-08, a second review, of 42f4d8c
+The code is the same as in the review above, so its findings stand. This one looked at play without Back, at the browser's own mouse, touch and key events, and at long visits. I drove the built page in Chromium, on a software GPU at 30 frames to a second of the world's time. The trials over many seeds stepped the world outside the browser. It still hasn't been tried on a real GPU, a real phone or another browser.
+
+### Bugs, worst first
+**1. Waggling the spring at a touchdown can count and keep a plume that has no threads.** Back isn't used. Begin on seed 1, with a clear sky and both sliders at 50.
+1. After 8 seconds press the left arrow.
+2. 7.8 seconds later the remark says that the crown touches the earth. At once drag the spring to 20, then to 100, and so on to and fro, changing every sixth of a second.
+3. After eleven moves, which is just under 2 seconds, put it back to 50.
+
+The right answer is a whip that leaves a plume in the sky. SPEC.md says that each tipping adds a plume to the picture. README.md says that a whip which is stopped by more spring is finished later, and that its tests of this move the sliders in mid-tipping.
+
+The tipping ends with the tree still leaning and over 17,000 goats in it, and the fruit is gone. The page says 1 plume, but the sky has no thread. A reload shows 1 plume over an empty sky, and Skies lists "Seed 1, 1 plume".
+
+It takes a quick hand and some luck. In the page, the plume was empty when step 2 began 234 to 237 frames after the arrow, and nearly empty a frame or two to either side. Outside the browser, 3 of 800 steady waggles on seed 1 left under a dozen threads. With the spring lowered whenever the crown rested and raised whenever it whipped, 52 of 175 tippings left none, on many seeds. Some 8,000 tippings with two to four slower moves, or a smooth wave, all left 45 or more.
+
+**2. After the clock is put back, Skies can list an older tipping first.** This is a small one. With the computer's clock an hour fast, tip seed 1. Correct the clock, enter seed 2, reload, and tip that.
+
+Seed 2 should be first, since README.md says that the most recently tipped is.
+
+Skies lists seed 1 and then seed 2.
+
+### For the owner to decide
+- **"All on their feet" is said while thousands are still falling.** After an ordinary tipping it stood beside a count of 5,094 in the air. The count catches up within a second, but a pause holds the two together.
+- **If the GPU is lost and stays away, the notice is hard to read on an upright phone.** At 390 by 800, "This page needs WebGPU." is printed over the counts of goats. Play went on when the GPU came back.
+
+### Tried, with no fault found
+- Every seed that New tree can choose, from 0 to 999,999. Each passed the check on a new tree, and had its lowest twig over 30 meters up.
+- One arrow on each of 150 seeds, with the sliders at 50. Each touched down within 11 seconds, and left one plume.
+- 782 tippings with the sliders held still, at stubbornness 0 to 100 and spring 50 to 100, under low, two-sided, random and endless strokes. Each whipped within 3 seconds, and left at least 89 threads.
+- Back to before a finished tipping on 24 seeds, and then a stroke on either side or another stubbornness. Each touched down within 0.1 seconds of its first time, and left one plume.
+- A drag that's let go over the controls or outside the window, a pinch whose second finger is a little late, quick clicks and taps on Back and Pause, and a seed that's typed slowly during play.
+- A double click or double tap on Forget. The question's own Forget can come up under the same finger, but a second tap within half a second didn't answer it.
+- Storage that's blocked, site data that's cleared during play, and leaving the page and returning by the browser's history.
+- Following the top goat through a whip, its flight and its landing.
+- Eight minutes of the sun's tipping, and then 40 new trees. The JavaScript heap stayed at 16 MB or less.
