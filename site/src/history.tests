@@ -162,3 +162,63 @@ test "whatever is pressed around a tipping, Back shows a real frame and the sky 
     for index, plume in kept { expect history.world.plumes.plume(u32(index + 1)) == plume }
   }
 }
+
+fn play_at(edit history: History, spring: F32, frames: Int) {
+  for _ in 0..frames { _ = history.step(Temper { spring }, 33_333) }
+}
+
+fn play_to_plume(edit history: History, count: u32) {
+  deadline = history.world.seconds + 30.0
+  while history.world.plume_count() < count {
+    play_at(edit history, 0.5, 1)
+    expect history.world.seconds < deadline
+  }
+}
+
+// A tipping is just over, and the world has gone as far back before it as it can.
+fn before_a_finished_tipping() -> History {
+  var history = History(World(1))
+  play_at(edit history, 0.5, 240)
+  history.brush_edge(1)
+  play_to_plume(edit history, 1)
+  play_at(edit history, 0.5, 42)
+  expect history.world.finished_plumes() == 1
+  go_right_back(edit history)
+  history
+}
+
+test "a second tipping that's undone in its whip leaves its plume when it happens again" {
+  set_time_limit(4m)
+  var history = before_a_finished_tipping()
+  play_at(edit history, 0, each(120, 240))
+  history.brush_edge(1)
+  play_to_plume(edit history, 2)
+  play_at(edit history, 0.5, 5)
+  go_right_back(edit history)
+
+  kept = play(edit history, 8.0)
+  expect kept.size == 1 and kept[0].strands.size > 200 and history.world.plume_count() == 2
+}
+
+// Whether each thread that's growing has a goat at its end.
+fn are_threads_flown(world: World) -> Bool {
+  world.plumes.threads.all(thread => {
+    age = F32(world.seconds) - thread.thrown_at
+    place = world.herd.goats[Int(thread.strand.rank) * 41].place
+    not (0 <= age < thread.strand.seconds - 0.1)
+      or (place is :flying(flight) and (flight.place() - thread.strand.arc.at(age)).length() < 0.05)
+  })
+}
+
+test "whatever the spring after Back, the goats of a finished tipping fly along its threads" {
+  set_time_limit(4m)
+  spring = each(F32(0.3), 0.4, 0.8)
+  var history = before_a_finished_tipping()
+  threads = copy history.world.plumes.threads
+  for _ in 0..240 {
+    expect history.step(Temper { spring }, 33_333) is none
+    expect are_threads_flown(history.world)
+  }
+
+  expect history.world.plume_count() == 1 and history.world.plumes.threads == threads
+}
