@@ -222,3 +222,48 @@ test "whatever the spring after Back, the goats of a finished tipping fly along 
 
   expect history.world.plume_count() == 1 and history.world.plumes.threads == threads
 }
+
+// Each slider is at a tenth of this.
+type Notch = Int where 0 <= it <= 10
+data Meddling { presses: Presses, is_left: Bool?, stubbornness: Notch, spring: Notch, step: Step }
+
+// The model is the frames as they first played, from the touchdown until the tree stood again.
+test "whatever is done after Back, a tipping that's over plays again as it first did" (
+  meddlings: [Meddling; 3],
+) {
+  set_time_limit(20m)
+  var history = History(World(1))
+  _ = tip_until(edit history, :resting)
+  history = History(history.world)
+  var frames: List<World> = [history.world]
+  while history.world.tipping.phase != :standing {
+    if frames.size == 10 { history.brush_edge(-1) }
+    temper = Temper { stubbornness: F32(frames.size % 3) / 2, spring: F32(frames.size % 2 + 4) / 9 }
+    _ = history.step(temper, 34_000 - frames.size % 5 * 1000)
+    frames.push(history.world)
+  }
+
+  last = frames[frames.size - 1]
+  for round, meddling in meddlings {
+    for _ in 0..meddling.presses { history.back() }
+    temper = Temper {
+      stubbornness: F32(meddling.stubbornness) / 10,
+      spring: F32(meddling.spring) / 10,
+    }
+
+    // The first round is cut short by the next Back.
+    to_come = frames.filter(frame => frame.seconds > history.world.seconds)
+    for first in to_come[..if round == 0 { to_come.size / 2 } else { to_come.size }] {
+      if meddling.is_left is some(is_left) {
+        history.brush_edge(if is_left { -1 } else { 1 })
+        history.brush(Stroke.down_edge(if is_left { -1 } else { 1 }))
+      }
+
+      expect history.step(temper, meddling.step) is none
+      again = history.world
+      expect again.seconds == first.seconds and again.tipping == first.tipping
+      expect again.herd == first.herd and again.wood == first.wood and again.fruit == first.fruit
+      expect again.plumes == last.plumes and again.plume_count() == 1
+    }
+  }
+}
