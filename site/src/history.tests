@@ -81,16 +81,18 @@ test "a tipping that's played again isn't kept again, and the next one is" {
   expect second.size == 1 and second[0].strands.size > 200 and history.world.plume_count() == 2
 }
 
-test "if stiffer wood averts a finished tipping, its plume stays, and the next adds its own" {
+test "stiffer wood can't avert a finished tipping, and the next adds its own plume" {
   set_time_limit(4m)
   var history = History(World(1))
   first = tip_until(edit history, :standing)
+  ended = copy history.world
   go_right_back(edit history)
-  for _ in 0..180 {
-    expect history.step(Temper { spring: 0 }, 33_333) is none
-    expect history.world.tipping.phase == :standing
+  while history.world.seconds < ended.seconds {
+    expect history.world.is_replaying() and history.step(Temper { spring: 0 }, 33_333) is none
   }
 
+  expect history.world.herd == ended.herd and history.world.wood == ended.wood
+  expect not history.world.is_replaying()
   expect history.world.plume_count() == 1 and [history.world.plumes.plume(1)] == first
 
   second = tip_until(edit history, :standing)
@@ -108,6 +110,36 @@ test "a tipping that's undone in its whip is kept once, with no thread drawn twi
   kept = tip_until(edit history, :standing)
   expect kept.size == 1 and history.world.plume_count() == 1
   expect Set.of(kept[0].strands.map(strand => strand.rank)).size == kept[0].strands.size > 200
+}
+
+test "with no tipping to replay, the world plays on from Back with the new spring at once" {
+  set_time_limit(2m)
+  var history = History(World(1))
+  _ = play(edit history, 3.0)
+  for _ in 0..4 { history.back() }
+  var plain = copy history.world
+  for _ in 0..30 {
+    _ = history.step(Temper { spring: 0.8 }, 20_000)
+    plain.step(Temper { spring: 0.8 }, 20_000)
+    expect history.world == plain
+  }
+}
+
+test "a replay keeps the stroke that led to its tipping, and undoes one that came after" {
+  set_time_limit(4m)
+  var history = History(World(1))
+  history.brush_edge(1)
+  play_to_plume(edit history, 1)
+  expect play(edit history, 2.0).size == 1
+  history.brush_edge(-1)
+  _ = play(edit history, 0.5)
+  go_right_back(edit history)
+  expect play(edit history, 6.0).is_empty()
+  expect history.world.tipping.finished() == 1 and history.world.fruit.ripe.is_empty()
+
+  history.brush_edge(-1)
+  _ = play(edit history, 0.1)
+  expect not history.world.fruit.ripe.is_empty()
 }
 
 test "for someone who never goes back, the world plays as it does with no history" {
@@ -191,6 +223,7 @@ test "a second tipping that's undone in its whip leaves its plume when it happen
   set_time_limit(4m)
   var history = before_a_finished_tipping()
   play_at(edit history, 0, each(120, 240))
+  while history.world.is_replaying() { play_at(edit history, 0.5, 1) }
   history.brush_edge(1)
   play_to_plume(edit history, 2)
   play_at(edit history, 0.5, 5)

@@ -12,6 +12,7 @@ pub table Remark | words: Str {
   touchdown      | "The crown touches the earth, and the nearest step off."
   airborne       | "For a moment, every goat is the highest."
   returning      | "All on their feet, and none the wiser."
+  replay         | "Replaying that tipping. The sliders and brush wait."
 }
 
 pub data News { census: Census, plumes: Size, remark: Remark }
@@ -37,6 +38,7 @@ pub fn Reporter.news_of(edit self, world: World, spring: F32) -> News {
 }
 
 fn remark_on(world: World, census: Census, spring: F32) -> Remark {
+  if world.is_replaying() { return :replay }
   if world.tipping.phase == :resting { return :touchdown }
   if world.tipping.phase == :whipping or census.in_air > 6000 { return :airborne }
   if not world.fruit.ripe.is_empty() { return remark_on_fruit(world, spring) }

@@ -1,6 +1,6 @@
 import test_tabs { BrowserTab, css, wait }
 import ./viewing {
-  enter_seed, is_fruit, open_undrawn, paint, patch, press_back, start_whip, tally, watch,
+  enter_seed, is_fruit, open_undrawn, paint, patch, press_back, reload, start_whip, tally, watch,
 }
 import ./world { World }
 
@@ -201,4 +201,62 @@ test "the keyboard can go right back, and then on" {
   expect tab.is_disabled("Back") and tally(tab) == opening_counts(1)
   tab.press("tab")
   expect tab.is_focused("Go on")
+}
+
+const replay_words = "Replaying that tipping. The sliders and brush wait."
+
+// A tipping is just over, and Back has gone as far before it as it can.
+fn open_before_a_finished_tipping() -> BrowserTab {
+  tab = open_undrawn()
+  wait(8s)
+  start_whip(tab)
+  wait(1.4s)
+  tab.click("Pause")
+  expect not tab.is_visible(replay_words)
+  _ = go_right_back(tab)
+  tab
+}
+
+test "the page says that a finished tipping is replayed, and the spring and the brush wait for it" {
+  set_time_limit(20m)
+  spring = each("30", "40", "80")
+  tab = open_before_a_finished_tipping()
+  expect tab.is_visible(replay_words) and tally(tab)[2] < 2000
+  tab.type("Spring of the wood", spring)
+  tab.click("Go on")
+  wait(4s)
+  tab.press_in(css("canvas"), "left")
+  expect tab.is_visible(replay_words)
+  wait(1s)
+  expect tally(tab)[2] > 12_000
+
+  wait(7s)
+  expect tab.is_visible("All on their feet, and none the wiser.")
+  expect tally(tab)[3] == 1 and tab.value("Spring of the wood") == spring
+
+  tab.press_in(css("canvas"), "left")
+  wait(500ms)
+  expect tab.is_visible("They're coming, but this wood needs more spring to tip.")
+    == (spring == "30")
+  reload(tab)
+  expect tally(tab)[3] == 1
+}
+
+test "after a replay, a second tipping that Back undoes happens again and is kept" {
+  set_time_limit(20m)
+  tab = open_before_a_finished_tipping()
+  tab.type("Spring of the wood", "0")
+  tab.click("Go on")
+  wait(8s)
+  tab.type("Spring of the wood", "50")
+  start_whip(tab)
+  tab.click("Pause")
+  _ = go_right_back(tab)
+  expect tally(tab)[3] == 1 and not tab.is_visible(replay_words)
+
+  tab.click("Go on")
+  wait(7s)
+  expect tally(tab)[2] > 10_000 and tally(tab)[3] == 2
+  reload(tab)
+  expect tally(tab)[3] == 2
 }

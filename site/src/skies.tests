@@ -71,11 +71,11 @@ test "Back to before a kept plume neither loses nor doubles it, whatever comes n
   press_back(tab, 9)
   expect tally(tab)[2] < 2000 and plume_count(tab) == 1
 
-  // Stiff wood doesn't tip again.
+  // The tipping has happened, so even stiff wood throws the goats again.
   tab.type("Spring of the wood", spring)
   tab.click("Go on")
   wait(5s)
-  expect (tally(tab)[2] > 10_000) == (spring == "50") and plume_count(tab) == 1
+  expect tally(tab)[2] > 10_000 and plume_count(tab) == 1
   reload(tab)
   expect plume_count(tab) == 1
 }

@@ -87,6 +87,9 @@ pub fn World.plume_count(self) -> u32 { max(@tipping.count, @settled) }
 
 pub fn World.finished_plumes(self) -> u32 { max(@tipping.finished(), @settled) }
 
+// Whether it has gone back to before the end of a tipping that's over, and has yet to get there.
+pub fn World.is_replaying(self) -> Bool { @tipping.finished() < @settled }
+
 pub fn World.stance_of(self, id: GoatId) -> Stance {
   claim never panics
 

@@ -70,17 +70,3 @@ pub fn World.return_to(edit self, instant: Instant) {
   (@seconds, @fruit, @ambition) = (instant.seconds, instant.fruit, instant.ambition)
   (@tipping, @sunbeam, @dice) = (instant.tipping, instant.sunbeam, instant.dice)
 }
-
-// Stops waiting for the tippings that were gone back before, so that the next draws a new plume.
-// It does nothing unless the tree is standing.
-pub fn World.catch_up(edit self) {
-  claim never panics
-  claim identical(self, World { ..old self, tipping: @tipping })
-  claim @plume_count() == old @plume_count() and @finished_plumes() == old @finished_plumes()
-  claim if @settled == 0 or old @tipping.phase != :standing { identical(self, old self) }
-  claim if old @tipping.phase == :standing { @tipping.finished() == @finished_plumes() }
-
-  if @tipping.phase == :standing and @tipping.count < @settled {
-    @tipping = Tipping(count: @settled)
-  }
-}
