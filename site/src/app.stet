@@ -8,6 +8,7 @@ import ./flight
 import ./hand
 import ./history { History }
 import ./news { Reporter }
+import ./pacer { Pacer }
 import ./panel { Controls, Heading }
 import ./requests
 import ./settings
@@ -44,7 +45,7 @@ task play {
 
   seed = panel.seed
   var history = History(World.under(seed, await skies.open(seed)))
-  var temper = panel.temper, reporter = Reporter(), next_report = 0.0
+  var temper = panel.temper, pacer = Pacer(), reporter = Reporter(), next_report = 0.0
   var last_frame = await Window.next_frame()
   hand.reset(history.world, fit(canvas))
   loop {
@@ -58,9 +59,10 @@ task play {
         match request {
           :back => {
             history.back()
+            pacer = Pacer()
             next_report = now
           }
-          :save => snapshot.save_picture(seed, history.world)
+          :save => snapshot.save_picture(seed, pacer.sight_of(history.world))
         }
       }
     }
@@ -74,14 +76,14 @@ task play {
     if not hand.is_paused {
       temper = panel.temper
       step = (seconds * hand.lens.time_scale() * 1e6).to_int_clamped(1, flight.longest_step)
-      if history.step(temper, step) is some(plume) { skies.keep(seed, plume) }
+      if pacer.advance(edit history, temper, step) is some(plume) { skies.keep(seed, plume) }
     }
 
-    world = history.world
+    seen = pacer.sight_of(history.world)
     requests.report(history.steps_back())
-    hand.track(world, fit(canvas), seconds)
-    picture.draw(canvas, world, hand.lens.view(), hand.brush(), hand.followed_goat())
-    panel.report(reporter.news_of(world, temper.spring))
+    hand.track(seen, fit(canvas), seconds)
+    picture.draw(canvas, seen, hand.lens.view(), hand.brush(), hand.followed_goat())
+    panel.report(reporter.news_of(seen.world, temper.spring))
     if now >= next_report {
       panel.show_report()
       next_report = now + report_gap

@@ -6,6 +6,7 @@ import ./camera { Camera, Shot }
 import ./fruit { Stroke }
 import ./herd { GoatId }
 import ./painter { Mark, Painter }
+import ./sight { Sight }
 import ./world { World }
 
 // What the camera keeps to. It's `free` once a person has moved it. A `top_goat` becomes a `goat`
@@ -121,7 +122,8 @@ fn scene_shot(aspect: F32) -> Shot {
 }
 
 // Moves the camera on by one frame.
-pub fn track(world: World, aspect: F32, seconds: F32) {
+pub fn track(seen: Sight, aspect: F32, seconds: F32) {
+  world = seen.world
   @lens.aspect = aspect
   if has_tipped(world) { @has_seen_tipping = true }
 
@@ -132,11 +134,11 @@ pub fn track(world: World, aspect: F32, seconds: F32) {
     :free => {}
     :top_goat => {
       id = world.top_goat()
-      @subject = :goat(id, world.stance_of(id).feet)
+      @subject = :goat(id, seen.stance_of(id).feet)
     }
     :goat(id, last_seen) => {
       // The camera rides along as well as gliding, or a thrown goat would leave it behind.
-      feet = world.stance_of(id).feet
+      feet = seen.stance_of(id).feet
       @lens.shot.center += feet - last_seen
       @lens.glide(camera.close_up(feet), seconds)
       @subject = :goat(id, feet)

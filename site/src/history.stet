@@ -104,6 +104,18 @@ pub fn History.step(edit self, temper: Temper, step: Step) -> Plume? {
   @world.plumes.plume(@world.finished_plumes())
 }
 
+// The length of the next step, if it's part of a replay.
+pub fn History.step_to_replay(self) -> Step? {
+  claim result is none or @world.is_replaying()
+
+  if not @world.is_replaying() { return none }
+  for cue in @script[@played..] {
+    if cue is :step(_, step) { return step }
+  }
+
+  none
+}
+
 fn History.replay_step(edit self) {
   loop {
     cue = @script[@played]

@@ -3,6 +3,7 @@ import browser
 import graphics { Texture }
 import ./art/picture
 import ./camera { Camera }
+import ./sight { Sight }
 import ./world { World }
 
 const width = 1920
@@ -10,8 +11,8 @@ const height = 1200
 
 pub var has_failed = false
 
-pub fn save_picture(seed: u32, world: World) {
-  download(picture.still(world, camera_on(world).view(), width, height), "goats-{seed}.png")
+pub fn save_picture(seed: u32, seen: Sight) {
+  download(picture.still(seen, camera_on(seen.world).view(), width, height), "goats-{seed}.png")
 }
 
 fn camera_on(world: World) -> Camera {

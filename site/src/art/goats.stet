@@ -1,7 +1,7 @@
 // The herd as it's drawn. From far off each goat is a bead, and from nearer it gets its portrait.
 import shading { Quad, Rgba, Vec2, fract, mix, smoothstep, vec2 }
+import ../sight { Sight }
 import ../stance
-import ../world { World }
 import ./portrait { Look }
 import ./stage { Stage, coverage, to_oval }
 
@@ -12,10 +12,10 @@ const center_height: F32 = 0.58
 // `stride` is 0 for a goat that stands, 1 for one that runs, and 2 for one in the air.
 pub data Sprite { feet: Vec2, forward: Vec2, facing: F32, stride: F32, luck: F32 }
 
-pub fn sprites(world: World) -> List<Sprite> {
-  List.filled_by(world.herd.goats.size, id => {
-    pose = world.stance_of(id)
-    stride: F32 = match world.herd.goats[id].place {
+pub fn sprites(seen: Sight) -> List<Sprite> {
+  List.filled_by(seen.world.herd.goats.size, id => {
+    pose = seen.stance_of(id)
+    stride: F32 = match seen.world.herd.goats[id].place {
       :perched(_, _) => 0
       :trotting(_) | :climbing(_, _) => 1
       :flying(_) => 2

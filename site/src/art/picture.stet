@@ -4,6 +4,7 @@ import gpu
 import graphics { Extent, Frame, RenderPass, Sampler, Texture }
 import shading { Camera2d, black, vec2 }
 import ../herd { GoatId }
+import ../sight { Sight }
 import ../world { World }
 import ./berries
 import ./foliage
@@ -17,47 +18,47 @@ import ./timber
 
 pub fn draw(
   canvas: HTMLCanvasElement,
-  world: World,
+  seen: Sight,
   view: Camera2d,
   brush: Circle?,
   followed: GoatId?,
 ) {
   frame = Frame.new(canvas)
-  stage = stage_for(world, view, frame.width)
+  stage = stage_for(seen, view, frame.width)
   frame.render_to_screen(black, (edit pass) => {
-    draw_scene(edit pass, world, followed, stage)
-    draw_markers(edit pass, world, brush, stage)
+    draw_scene(edit pass, seen, followed, stage)
+    draw_markers(edit pass, seen.world, brush, stage)
   })
 }
 
 // The world alone, with no star and no brush, off the screen.
-pub fn still(world: World, view: Camera2d, width: Extent, height: Extent) -> Texture {
+pub fn still(seen: Sight, view: Camera2d, width: Extent, height: Extent) -> Texture {
   graphics.create_texture_by_drawing(
     width,
     height,
     black.opaque(),
-    (edit pass) => draw_scene(edit pass, world, none, stage_for(world, view, width)),
+    (edit pass) => draw_scene(edit pass, seen, none, stage_for(seen, view, width)),
     format: :rgba8,
     sampler: Sampler { mipmaps: false },
   )
 }
 
-fn stage_for(world: World, view: Camera2d, width: Extent) -> Stage {
+fn stage_for(seen: Sight, view: Camera2d, width: Extent) -> Stage {
   pixel_size = view.size.x / F32(width)
   hairline = max(pixel_size, view.size.y.abs() / 1100)
-  Stage { view, pixel: pixel_size, hairline, time: F32(world.seconds) }
+  Stage { view, pixel: pixel_size, hairline, time: seen.seconds() }
 }
 
-fn draw_scene(edit pass: RenderPass, world: World, followed: GoatId?, stage: Stage) {
+fn draw_scene(edit pass: RenderPass, seen: Sight, followed: GoatId?, stage: Stage) {
   pass.camera = stage.view
   pass.fill(pixel => landscape.color_at(pixel.position_2d(), stage))
-  threads.draw(edit pass, world.plumes.threads, stage)
-  draw_tree(edit pass, world, stage)
-  draw_goats(edit pass, world, followed, stage)
+  threads.draw(edit pass, seen.world.plumes.threads, stage)
+  draw_tree(edit pass, seen, stage)
+  draw_goats(edit pass, seen, followed, stage)
 }
 
-fn draw_tree(edit pass: RenderPass, world: World, stage: Stage) {
-  limbs = timber.sticks(world)
+fn draw_tree(edit pass: RenderPass, seen: Sight, stage: Stage) {
+  limbs = timber.sticks(seen)
   wood = gpu.Buffer.of(limbs)
   twigs = gpu.Buffer.of(limbs.filter(limb => limb.is_twig))
   pass.draw_quads(
@@ -98,8 +99,8 @@ fn draw_tree(edit pass: RenderPass, world: World, stage: Stage) {
 }
 
 // A goat that the camera follows is drawn last, so that the crowd can't hide it.
-fn draw_goats(edit pass: RenderPass, world: World, followed: GoatId?, stage: Stage) {
-  var sprites = goats.sprites(world)
+fn draw_goats(edit pass: RenderPass, seen: Sight, followed: GoatId?, stage: Stage) {
+  var sprites = goats.sprites(seen)
   if followed is some(id) { sprites.swap(id, sprites.size - 1) }
   pass.draw_quads(
     gpu.Buffer.of(sprites),

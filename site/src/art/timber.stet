@@ -1,6 +1,6 @@
 // The tree's wood, and the long shadow that it casts.
 import shading { Quad, Rgb, Rgba, Vec2, noise, rgb, saturate, smoothstep, srgb, vec2 }
-import ../world { World }
+import ../sight { Sight }
 import ./stage { Stage, coverage, sunlight, to_stroke, toward_sun }
 
 const dark_bark = srgb(0x2e1c22)
@@ -20,10 +20,11 @@ pub data Stick {
   is_twig: Bool = false,
 }
 
-pub fn sticks(world: World) -> List<Stick> {
+pub fn sticks(seen: Sight) -> List<Stick> {
+  world = seen.world
   var all = List<Stick>()
   for index, limb in world.tree.limbs {
-    pose = world.wood.poses[index]
+    (base, tip) = seen.ends_of(index)
     run = if limb.parent is some(below) {
       all[below].run + world.tree.limbs[below].length
     } else {
@@ -31,8 +32,8 @@ pub fn sticks(world: World) -> List<Stick> {
     }
 
     all.push(Stick {
-      base: pose.base,
-      tip: pose.tip,
+      base,
+      tip,
       base_radius: limb.base_radius,
       tip_radius: limb.tip_radius,
       run,
