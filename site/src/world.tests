@@ -568,3 +568,48 @@ test "a finished tipping that's played again, at another pace, leaves its plume 
 
   expect tip_once(edit world).strands.size > 200 and world.plume_count() == 2
 }
+
+fn after_the_left_arrow(seed: u32) -> World {
+  var world = World(seed)
+  run_for(edit world, 8)
+  world.brush_edge(-1)
+  world
+}
+
+// Plays for ten seconds. `spring` is told the frame and the phase.
+fn expect_no_thin_plume(take world: World, spring: fn(Int, tipping.Phase) -> F32) -> World {
+  for frame in 0..300 {
+    world.step(Temper { spring: spring(frame, world.tipping.phase) }, 33_333)
+    for number in 1..=world.finished_plumes() {
+      expect world.plumes.plume(number).strands.size >= 12
+    }
+  }
+
+  expect world.tipping.phase == :standing and crown_height(world.wood, world.tree) > 15
+  world
+}
+
+test "waggling the spring at a touchdown leaves no plume of under a dozen threads" {
+  set_time_limit(10m)
+  var world = after_the_left_arrow(1)
+  for since_arrow in 0..=240 {
+    if since_arrow >= 230 {
+      _ = expect_no_thin_plume(world, (frame, _) => {
+        if frame >= 55 { 0.5 } else if frame / 5 % 2 == 0 { 0.2 } else { 1 }
+      })
+    }
+
+    world.step(Temper {}, 33_333)
+  }
+}
+
+test "a spring that fights every whip leaves no plume of under a dozen threads" {
+  set_time_limit(10m)
+  var world = after_the_left_arrow(each(1, 3, 5))
+  run_until(edit world, :resting)
+  _ = expect_no_thin_plume(world, (_, phase) => match phase {
+    :resting => 0.2
+    :whipping => 1
+    :standing => 0.5
+  })
+}
