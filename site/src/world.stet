@@ -43,6 +43,12 @@ pub type World {
   // Nothing refers to a limb that isn't there.
   claim @herd.fits(@tree) and @fruit.fits(@tree) and @tree.has_twig(@ambition.summit)
   claim @unbent.poses.size == @tree.limbs.size
+  // Every plume that this herd has added to the count has a dozen threads or more.
+  claim every plume: u32 {
+    if @inherited < plume <= max(@tipping.count, @settled) {
+      plumes.size_of(plume, @plumes.threads) >= 12
+    }
+  }
 
 pub fn World.new(seed: u32) -> World {
   tree = growth.grow(seed)
