@@ -1,5 +1,5 @@
 import ./flight { Arc, Flight }
-import ./plumes { Plumes }
+import ./plumes { Plumes, Thread }
 
 test "zooming keeps the place under the pointer where it is, and slows time" {
   var camera = Camera(1.6)
@@ -38,7 +38,7 @@ test "in any window, zooming out brings all of every thread into view" (
   var plumes = Plumes()
   for (x, y, across, up) in throws {
     arc = Arc { from: vec2(F32(x), F32(y)) / 2, velocity: vec2(F32(across), F32(up)) * 2 }
-    plumes.trace(1, 0, Flight.new(0, arc, 0), 0)
+    plumes.add(1, [Thread.of(1, 0, Flight.new(0, arc, 0), 0) else panic("goat 0 leaves a thread")])
   }
 
   aspect = (F32(width) + 30) / (F32(height) + 30)

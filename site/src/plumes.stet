@@ -7,7 +7,7 @@ import ./tipping
 // If every goat left a thread, a plume would be a solid wash, so one in this many does.
 const goats_to_a_thread = 41
 const threads_in_a_plume = head_count.ceil_div(goats_to_a_thread)
-const fewest_threads = 12
+pub const fewest_threads = 12
 
 // A kept thread is shown as if it were thrown at this time, so its goat has long since landed.
 const long_ago: F32 = -60
@@ -93,20 +93,14 @@ pub fn Plumes.reach(self) -> Vec2 {
   reach
 }
 
-// Records a goat's flight in the tipping whose number is `plume`.
-pub fn Plumes.trace(edit self, plume: u32, id: GoatId, thrown: Flight, now: F32) {
-  claim @keeps_all_of(old self)
-  claim every thread in @threads { thread.plume == plume or thread.is_among(old @threads) }
-  claim every other: u32 {
-    other == plume or size_of(other, @threads) <= size_of(other, old @threads)
+// The thread of a goat's flight in the tipping whose number is `plume`, if that goat leaves one.
+pub fn Thread.of(plume: u32, id: GoatId, thrown: Flight, now: F32) -> Thread? {
+  claim (result is none) == (id % 41 != 0)
+  claim if result is some(thread) {
+    thread.plume == plume and identical(thread.strand.arc, thrown.arc)
   }
 
-  claim if id % 41 == 0 {
-    @threads.last() is some(last) and last.plume == plume and identical(last.strand.arc, thrown.arc)
-  }
-
-  if id % goats_to_a_thread != 0 { return }
-  if plume > @newest { @make_room_for(plume) }
+  if id % goats_to_a_thread != 0 { return none }
 
   strand = Strand {
     arc: thrown.arc,
@@ -116,7 +110,21 @@ pub fn Plumes.trace(edit self, plume: u32, id: GoatId, thrown: Flight, now: F32)
     rank: u32(id / goats_to_a_thread),
   }
 
-  @threads.push(Thread { strand, thrown_at: now, plume })
+  Thread { strand, thrown_at: now, plume }
+}
+
+// Adds threads to the plume whose number is `plume`.
+pub fn Plumes.add(edit self, plume: u32, fresh: [Thread]) {
+  proved require every thread in fresh { thread.plume == plume }
+  claim @keeps_all_of(old self) and size_of(plume, @threads) >= fresh.size
+  claim every thread in fresh { thread.is_among(@threads) }
+  claim every thread in @threads { thread.plume == plume or thread.is_among(old @threads) }
+  claim every other: u32 {
+    other == plume or size_of(other, @threads) <= size_of(other, old @threads)
+  }
+
+  if plume > @newest and not fresh.is_empty() { @make_room_for(plume) }
+  @threads.extend(fresh)
 }
 
 // Leaves the first `finished` plumes alone, and takes any later one from `earlier`.

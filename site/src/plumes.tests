@@ -1,10 +1,15 @@
 import shading { vec2 }
 
+// Records one goat's flight.
+fn trace_flight(edit plumes: Plumes, plume: u32, id: GoatId, thrown: Flight, now: F32) {
+  if Thread.of(plume, id, thrown, now) is some(thread) { plumes.add(plume, [thread]) }
+}
+
 fn after_tippings(count: u32) -> List<Thread> {
   thrown = Flight.new(0, Arc { from: vec2(40, 30), velocity: vec2(-50, 60) }, 0)
   var plumes = Plumes()
   for plume in 1..=count {
-    for id in 0..head_count { plumes.trace(plume, id, thrown, 0) }
+    for id in 0..head_count { trace_flight(edit plumes, plume, id, thrown, 0) }
   }
 
   plumes.threads
@@ -25,7 +30,7 @@ test "a thin plume stays in the sky, even if all its threads are among the first
   thrown = Flight.new(0, Arc { from: vec2(40, 30), velocity: vec2(-50, 60) }, 0)
   var plumes = Plumes()
   for plume in 1..=u32(40) {
-    for id in 17_000..head_count { plumes.trace(plume, id, thrown, 0) }
+    for id in 17_000..head_count { trace_flight(edit plumes, plume, id, thrown, 0) }
   }
 
   for plume in 1..40 {
@@ -41,7 +46,7 @@ fn tip(edit plumes: Plumes, number: u32, gap: u8) {
   for rank in reverse 0..488 {
     if (rank + number) % gap != 0 { continue }
     arc = Arc { from: vec2(F32(number), 30), velocity: vec2(F32(rank) / -5, 60) }
-    plumes.trace(number, rank * 41, Flight.new(rank * 41, arc, 0), F32(number))
+    trace_flight(edit plumes, number, rank * 41, Flight.new(rank * 41, arc, 0), F32(number))
   }
 }
 

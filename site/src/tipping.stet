@@ -4,6 +4,7 @@ import shading { Vec2, direction, floor, fract, mix, vec2 }
 import ./dice { Dice }
 import ./ground
 import ./herd { GoatId }
+import ./plumes { Thread }
 import ./tree { Limb, Tree }
 import ./wood { Pose, Wood }
 
@@ -18,20 +19,24 @@ const grip: F32 = 14
 
 pub type Phase = standing | resting | whipping
 
-// `count` is the number of tippings that have whipped. `side` is 1 if the crown came down on the
-// right, and -1 for the left. `height` is that of its lowest twig, and `now` is in seconds since
-// the phase began.
+// `count` is the number of tippings that have a plume, which takes a dozen threads. Until then the
+// threads are `waiting`, and if the tree stands again first, its touchdown is forgotten. `side` is
+// 1 if the crown came down on the right, and -1 for the left. `height` is that of its lowest twig,
+// and `now` is in seconds since the phase began.
 pub type Tipping {
   pub readonly phase: Phase = :standing,
   pub readonly touchdowns: u32 = 0,
   pub readonly count: u32 = 0,
+  pub readonly waiting: List<Thread> = [],
   side: F32 = 1,
   height: F32 = 0,
   now: F32 = 0,
 }
-  // Each touchdown is counted once, and the tree can't stand again until it has been.
-  claim @count == @touchdowns or (@phase == :resting and @count == @touchdowns - 1)
+  // Only the touchdown that's under way can be without its plume.
+  claim @count == @touchdowns or (@phase != :standing and @count == @touchdowns - 1)
   claim @phase == :standing or @touchdowns > 0
+  claim @waiting.size < 12 and (@count < @touchdowns or @waiting.is_empty())
+  claim every thread in @waiting { thread.plume == @touchdowns }
 
 // A standing tree that has already tipped `count` times.
 pub fn Tipping.new(count: u32 = 0) -> Tipping { Tipping { touchdowns: count, count } }
@@ -44,7 +49,7 @@ pub fn Tipping.finished(self) -> u32 {
 pub fn Tipping.advance(edit self, tree: Tree, wood: Wood, seconds: F32) {
   proved require wood.poses.size == tree.limbs.size
   claim never panics except [run_out_of_numbers]
-  claim @follows(old self, wood)
+  claim @follows(old self, wood) and @count == old @count
 
   lowest = wood.poses[wood.lowest_of(tree.twigs)].tip
   righting = wood.top_of_trunk(tree).turn_speed * @side
@@ -63,20 +68,40 @@ pub fn Tipping.advance(edit self, tree: Tree, wood: Wood, seconds: F32) {
     @touchdowns = @touchdowns.checked_add(1) else run_out_of_numbers()
   }
 
-  if next == :whipping { @count = @touchdowns }
+  if next == :standing { (@touchdowns, @waiting) = (@count, []) }
   @height = lowest.y
   @now = if next == @phase { @now + seconds } else { seconds }
   @phase = next
 }
 
+// Whether this is a real whip, which has thrown enough goats for a plume.
+pub fn Tipping.is_drawing(self) -> Bool { @phase == :whipping and @count == @touchdowns }
+
+// Takes the threads that a whip has just thrown, and returns those that can now go into the sky.
+pub fn Tipping.gather(edit self, threads: [Thread]) -> List<Thread> {
+  proved require @phase == :whipping and every thread in threads { thread.plume == @touchdowns }
+  claim never panics
+  claim identical(self, Tipping { ..old self, count: @count, waiting: @waiting })
+
+  // The plume is counted just when it has a dozen threads, and none of them is lost.
+  claim @is_drawing() == (old @is_drawing() or old @waiting.size + threads.size >= 12)
+  claim identical(if @is_drawing() { result } else { @waiting }, old @waiting + threads)
+  claim @is_drawing() or result.is_empty()
+
+  @waiting.extend(threads)
+  if @waiting.size >= plumes.fewest_threads { @count = @touchdowns }
+  if @is_drawing() { replace(edit @waiting, []) } else { [] }
+}
+
 pub fn run_out_of_numbers() -> never { panic("the tree has tipped four billion times") }
 
 // Whether a step could lead here from `before`. A tipping begins just when a standing tree's wood
-// is on the earth, and only a whip can end it.
+// is on the earth. Only a whip can count its plume or end it, and it's forgotten if it ends with
+// none.
 pub spec fn Tipping.follows(self, before: Tipping, wood: Wood) -> Bool {
   is_touchdown = before.phase == :standing and wood.touches_earth()
-  @touchdowns == before.touchdowns + (if is_touchdown { 1 } else { 0 })
-    and @count == (if @phase == :whipping { @touchdowns } else { before.count })
+  (@phase == :standing or @touchdowns == before.touchdowns + (if is_touchdown { 1 } else { 0 }))
+    and (@count == before.count or (@is_drawing() and @count == before.count + 1))
     and match before.phase {
       :standing => @phase == if is_touchdown { :resting } else { :standing }
       :resting => @phase != :standing
@@ -144,6 +169,6 @@ fn Tipping.leap_of(self, id: GoatId, feet: Vec2) -> Vec2 {
   mirror = vec2(@side, 1)
 
   // No two tippings have the same aim, so that their plumes don't hide each other.
-  aim = mix(1.5, 2.15, fract(F32(@count) * 0.382 + 0.45)) + (volley - 0.5) * 0.85
+  aim = mix(1.5, 2.15, fract(F32(@touchdowns) * 0.382 + 0.45)) + (volley - 0.5) * 0.85
   direction(aim) * mirror * vec2(92, mix(79, 74, volley)) + (vec2(30, 40) * mirror - feet) * 0.55
 }

@@ -17,7 +17,7 @@ test "while the crown rests, a low goat hops down onto its trail and a high one 
 
 test "the whip throws a goat up and away from the side that came down, unless its wood is slow" {
   side = each(F32(-1), F32(1))
-  whipping = Tipping { phase: :whipping, count: 1, side }
+  whipping = Tipping { phase: :whipping, touchdowns: 1, count: 1, side }
   var dice = Dice(1)
   feet = vec2(45 * side, 30)
   expect whipping.departure(8, feet, vec2(0, 5), edit dice) is none
@@ -34,4 +34,13 @@ test "goats that step off the very foot of the trunk scatter to both sides" {
     id => resting.departure(id, Vec2.zero(), Vec2.zero(), edit dice) else panic("it stayed on"),
   )
   expect hops.count(hop => hop.x < -1) > 30 and hops.count(hop => hop.x > 1) > 30
+}
+
+test "a whip's threads wait until there are a dozen, and then all go into its plume" {
+  thrown = Flight.new(0, Arc { from: vec2(40, 30), velocity: vec2(-50, 60) }, 0)
+  thread = Thread.of(1, 0, thrown, 0) else panic("goat 0 leaves a thread")
+  var whip = Tipping { phase: :whipping, touchdowns: 1 }
+  expect whip.gather(List.filled(11, thread)).is_empty() and whip.count == 0
+  expect whip.gather([thread]).size == 12 and whip.count == 1
+  expect whip.gather([thread]).size == 1 and whip.count == 1
 }

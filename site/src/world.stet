@@ -7,7 +7,7 @@ import ./fruit { Fruit, Stroke }
 import ./goat { Goat, Perch, Place }
 import ./ground
 import ./growth
-import ./herd { GoatId, Herd, PackedHerd }
+import ./herd { GoatId, Herd, PackedHerd, head_count }
 import ./plumes { Plume, Plumes, Thread }
 import ./stance { Stance }
 import ./sunbeam { Sunbeam }
@@ -55,7 +55,7 @@ pub fn World.new(seed: u32) -> World {
   (wood, fruit) = (Wood(tree), Fruit(tree))
   var dice = Dice(seed +% 1), ambition = Ambition(tree, wood, Dice(seed +% 2))
   var goats = List<Goat>()
-  for id in 0..herd.head_count {
+  for id in 0..head_count {
     goal = ambition.choose(id, Outlook { tree, wood, fruit })
     place = first_place(id, goal, tree, edit dice)
     goats.push(Goat { place, goal, weight: 30 + dice.below(21), pace: 9 + dice.below(7) })
@@ -104,7 +104,7 @@ pub fn World.stance_of(self, id: GoatId) -> Stance {
 
 pub fn World.top_goat(self) -> GoatId {
   var top: GoatId = 0
-  for id in 1..herd.head_count {
+  for id in 1..head_count {
     if @stance_of(id).feet.y > @stance_of(top).feet.y { top = id }
   }
 
@@ -115,7 +115,7 @@ pub fn World.top_goat(self) -> GoatId {
 pub fn World.reach(self) -> Vec2 {
   var reach = @plumes.reach()
   for pose in @wood.poses { reach = reach.max(pose.tip.abs()) }
-  for id in 0..herd.head_count { reach = reach.max(@stance_of(id).feet.abs()) }
+  for id in 0..head_count { reach = reach.max(@stance_of(id).feet.abs()) }
   reach
 }
 
@@ -181,15 +181,18 @@ pub fn World.step(edit self, temper: Temper, step: Step) {
       or (@tipping.phase == :whipping and thread.plume == @tipping.count)
   }
 
-  // Each tipping is over just once, when the tree stands again. Then its plume is the newest, and
-  // no later whip draws on it or on any before it.
-  claim if old @tipping.phase != :standing and @tipping.phase == :standing {
+  // Each tipping is over just once, when the tree stands again. Then its plume, if it has one, is
+  // the newest, and no later whip draws on it or on any before it.
+  claim if old @tipping.is_drawing() and @tipping.phase == :standing {
     @tipping.finished() == old @tipping.finished() + 1 and @tipping.finished() == @tipping.count
   } else {
     @tipping.finished() == old @tipping.finished()
   }
 
-  claim @tipping.phase != :whipping or @tipping.count > @tipping.finished()
+  claim not @tipping.is_drawing() or @tipping.count > @tipping.finished()
+
+  // The sky doesn't change at all, even by thinning, for a whip that's too gentle to be counted.
+  claim @tipping.is_drawing() or identical(@plumes, old @plumes)
 
   // A tipping that's played again draws nothing on the plume that it has already left.
   claim @settled == old @settled
@@ -203,7 +206,12 @@ pub fn World.step(edit self, temper: Temper, step: Step) {
   @herd.walk(@tree, step)
   spec walked = @herd
   @tipping.advance(@tree, @wood, seconds)
-  if @tipping.phase != :standing { @shed_goats() }
+  threads = shed_goats(edit @herd, @tipping, outlook, F32(@seconds), edit @dice)
+  if @tipping.phase == :whipping {
+    drawn = @tipping.gather(threads)
+    if @tipping.is_drawing() and @tipping.count > @settled { @plumes.add(@tipping.count, drawn) }
+  }
+
   for id in towers.stack(edit @herd, @tree) {
     invariant @herd.only_climbers_differ_from(walked)
 
@@ -233,40 +241,41 @@ fn World.tend_fruit(edit self, loads: [Int], seconds: F32) {
   @fruit.graze(loads, seconds)
 }
 
-fn World.shed_goats(edit self) {
+// Returns the threads of the goats that a whip has thrown.
+fn shed_goats(
+  edit herd: Herd,
+  tipping: Tipping,
+  outlook: Outlook,
+  now: F32,
+  edit dice: Dice,
+) -> List<Thread> {
+  proved require herd.fits(outlook.tree) and outlook.wood.poses.size == outlook.tree.limbs.size
   claim never panics
-  claim @herd.only_climbers_differ_from(old @herd)
-  claim @plumes.keeps_all_of(old @plumes)
-  claim every plume: u32 {
-    if plumes.size_of(plume, @plumes.threads) > plumes.size_of(plume, old @plumes.threads) {
-      @tipping.phase == :whipping and plume == @tipping.count
-    }
-  }
+  claim herd.fits(outlook.tree) and herd.only_climbers_differ_from(old herd)
+  claim every thread in result { thread.plume == tipping.touchdowns }
 
-  claim every thread in @plumes.threads {
-    thread.is_among(old @plumes.threads)
-      or (@tipping.phase == :whipping and thread.plume == @tipping.count)
-  }
-
-  claim if @tipping.count <= @settled { identical(@plumes, old @plumes) }
+  var threads = List<Thread>()
+  if tipping.phase == :standing { return threads }
 
   // Finding a goat's feet is slow, so whole limbs are ruled out first.
-  is_shedding = List.filled_by(
-    @tree.limbs.size,
-    limb => @tipping.may_shed(@tree.limbs[limb], @wood.poses[limb]),
-  )
-  for id in 0..herd.head_count {
-    limb = @herd.goats[id].limb() else continue
-    if not is_shedding[limb] or @tipping.is_holding_on(id) { continue }
-    from = @stance_of(id).feet
-    velocity = @tipping.departure(id, from, @wood.poses[limb].velocity, edit @dice) else continue
+  (tree, wood) = (outlook.tree, outlook.wood)
+  is_shedding =
+    List.filled_by(tree.limbs.size, limb => tipping.may_shed(tree.limbs[limb], wood.poses[limb]))
+  for id in 0..head_count {
+    limb = herd.goats[id].limb() else continue
+    if not is_shedding[limb] or tipping.is_holding_on(id) { continue }
+    from = stance.of(id, herd.goats[id], tree, wood).feet
+    velocity = tipping.departure(id, from, wood.poses[limb].velocity, edit dice) else continue
     spin = i16((velocity.x * -6).to_int_clamped(-700, 700))
     thrown = Flight.new(id, Arc { from, velocity }, spin)
-    @herd.launch(id, thrown)
-    if @tipping.phase == :whipping and @tipping.count > @settled {
-      @plumes.trace(@tipping.count, id, thrown, F32(@seconds))
+    herd.launch(id, thrown)
+    if tipping.phase == :whipping
+        and Thread.of(tipping.touchdowns, id, thrown, now) is some(thread) {
+      threads.push(thread)
     }
   }
+
+  threads
 }
 
 // A goat that finds its perch full tries another, unless it loses its footing in the scuffle.

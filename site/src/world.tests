@@ -1,4 +1,5 @@
 import ./kept
+import ./viewing
 
 fn run_for(edit world: World, seconds: Int, temper: Temper = Temper {}) {
   for _ in 0..seconds * 30 { world.step(temper, 33_333) }
@@ -162,7 +163,8 @@ test "each goat that steps off is nearer to the earth than all that stay" {
   for _ in 0..20 {
     aboard = ids_aboard(world)
     world.tipping.advance(world.tree, world.wood, 0.1)
-    world.shed_goats()
+    outlook = Outlook { tree: down.tree, wood: down.wood, fruit: down.fruit }
+    _ = shed_goats(edit world.herd, world.tipping, outlook, 0, edit world.dice)
     gone = aboard.filter(id => world.herd.goats[id].limb() is none)
     highest = gone.map(id => down.stance_of(id).feet.y).max() else panic("none stepped off")
     expect ids_aboard(world).all(id => down.stance_of(id).feet.y > highest)
@@ -580,9 +582,7 @@ fn after_the_left_arrow(seed: u32) -> World {
 fn expect_no_thin_plume(take world: World, spring: fn(Int, tipping.Phase) -> F32) -> World {
   for frame in 0..300 {
     world.step(Temper { spring: spring(frame, world.tipping.phase) }, 33_333)
-    for number in 1..=world.finished_plumes() {
-      expect world.plumes.plume(number).strands.size >= 12
-    }
+    for number in 1..=world.plume_count() { expect world.plumes.plume(number).strands.size >= 12 }
   }
 
   expect world.tipping.phase == :standing and crown_height(world.wood, world.tree) > 15
@@ -603,13 +603,29 @@ test "waggling the spring at a touchdown leaves no plume of under a dozen thread
   }
 }
 
+table fighting_spring(phase: tipping.Phase) -> F32 {
+  :resting  => 0.2
+  :whipping => 1
+  :standing => 0.5
+}
+
 test "a spring that fights every whip leaves no plume of under a dozen threads" {
   set_time_limit(10m)
   var world = after_the_left_arrow(each(1, 3, 5))
   run_until(edit world, :resting)
-  _ = expect_no_thin_plume(world, (_, phase) => match phase {
-    :resting => 0.2
-    :whipping => 1
-    :standing => 0.5
-  })
+  _ = expect_no_thin_plume(world, (_, phase) => fighting_spring(phase))
+}
+
+test "a crown that's lifted too gently counts nothing and thins nothing, and can tip again" {
+  set_time_limit(10m)
+  var world = World.under(3, [viewing.sample_plume(1), viewing.sample_plume(2)])
+  run_for(edit world, 8)
+  world.brush_edge(-1)
+  run_until(edit world, :resting)
+  sky = copy world.plumes
+  world = expect_no_thin_plume(world, (_, phase) => fighting_spring(phase))
+  expect world.plume_count() == 2 and world.finished_plumes() == 2 and world.plumes == sky
+
+  third = tip_once(edit world)
+  expect third.strands.size > 200 and third.strands.all(strand => strand.palette == 3)
 }
