@@ -1,10 +1,12 @@
-import test_tabs { BoundingBox, BrowserTab, becomes_true, css, open_blank_tab, open_tab, wait }
+import test_tabs {
+  BoundingBox, BrowserTab, TestColor, becomes_true, css, open_blank_tab, open_tab, wait,
+}
 import ./camera
 import ./ground
 import ./world { Temper }
 import ./viewing {
-  color_of, is_bark, is_fruit, is_leaf, is_white_goat, open_world, paint, patch, pixel_of, tally,
-  watch,
+  color_of, is_bark, is_fruit, is_leaf, is_white_goat, open_world, paint, patch, pixel_of,
+  store_sky, tally, watch,
 }
 
 with test_tabs
@@ -346,4 +348,54 @@ test "on a phone, Pause, Back and Go on leave the tree in view and stay where th
       expect_clear_picture(tab, width, height)
     }
   }
+}
+
+fn open_upright(width: Int, height: Int, plumes: u32) -> BrowserTab {
+  tab = open_blank_tab()
+  tab.add_gpu()
+  tab.add_touch_screen()
+  tab.resize(width, height)
+  tab.set_frame_rate(10)
+  tab.set_gpu_drawing(false)
+  tab.visit("/")
+  store_sky(tab, 1, plumes)
+  tab.reload()
+  wait(300ms)
+  tab
+}
+
+// The colors along the middle of one row of the canvas, across this share of its width.
+fn row_of(tab: BrowserTab, row: F64, share: F64) -> List<TestColor> {
+  width = tab.bounding_box(css("canvas")).width
+  List.filled_by(
+    40,
+    k => tab.color_at(css("canvas"), width * (0.5 + share * F64(k - 20) / 40.0), row),
+  )
+}
+
+// This goes by the picture. The crown starts below the words, and there's bare earth in front of
+// the roots before the controls begin, which is lower than the crown ever comes.
+fn expect_whole_tree(tab: BrowserTab) {
+  tab.set_gpu_drawing(true)
+  wait(100ms)
+  tab.set_gpu_drawing(false)
+  words = tab.bounding_boxes(css("header, .tally, .troubles p")).map(box => box.y + box.height)
+  (top, bottom) = (words.max() else panic("there's a title"), tab.bounding_box(css("footer")).y)
+  rows = List.filled_by(((bottom - top) / 2.0).to_int_clamped(), k => bottom - 1.0 - F64(k) * 2.0)
+  expect rows.any(
+    row => row_of(tab, row, 0.1).all(color => color.r > 115 and color.r > 2 * color.g)
+  )
+  expect rows.any(row => row_of(tab, row, 0.5).count(is_leaf) > 5)
+  expect not row_of(tab, top, 0.6).any(is_leaf) and not row_of(tab, top - 5.0, 0.6).any(is_leaf)
+}
+
+test "on a short upright phone, the whole tree shows between the words and the controls" {
+  set_time_limit(20m)
+  (width, height) = each((360, 512), (320, 454))
+  tab = open_upright(width, height, each(0, 1))
+  expect_whole_tree(tab)
+
+  pause = tab.bounding_box("Pause")
+  tab.tap("Pause")
+  expect tab.bounding_box("Go on") == pause
 }
