@@ -399,3 +399,18 @@ test "on a short upright phone, the whole tree shows between the words and the c
   tab.tap("Pause")
   expect tab.bounding_box("Go on") == pause
 }
+
+// A tall window, and then the shortest or the squarest for each of the layouts.
+test "in upright windows of every shape, the whole tree shows, and every control is in reach" {
+  set_time_limit(20m)
+  tab = open_upright(390, 800, each(0, 1))
+  for (width, height) in [(390, 800), (320, 700), (350, 454), (453, 454), (640, 641), (900, 901)] {
+    tab.resize(width, height)
+    wait(3s)
+    expect_whole_tree(tab)
+    for control in tab.bounding_boxes(css("footer input, footer button")) {
+      expect 0 <= control.x and control.x + control.width <= F64(width)
+      expect control.y + control.height <= F64(height)
+    }
+  }
+}
