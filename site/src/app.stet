@@ -4,6 +4,7 @@ import gpu
 import graphics
 import widgets/dialog
 import ./art/picture
+import ./camera { Clearing }
 import ./flight
 import ./hand
 import ./history { History }
@@ -47,7 +48,7 @@ task play {
   var history = History(World.under(seed, await skies.open(seed)))
   var temper = panel.temper, pacer = Pacer(), reporter = Reporter(), next_report = 0.0
   var last_frame = await Window.next_frame()
-  hand.reset(history.world, fit(canvas))
+  hand.reset(history.world, fit(canvas), clearing_of(canvas))
   loop {
     now = await Window.next_frame()
 
@@ -81,7 +82,7 @@ task play {
 
     seen = pacer.sight_of(history.world)
     requests.report(history.steps_back())
-    hand.track(seen, fit(canvas), seconds)
+    hand.track(seen, fit(canvas), clearing_of(canvas), seconds)
     picture.draw(canvas, seen, hand.lens.view(), hand.brush(), hand.followed_goat())
     panel.report(reporter.news_of(seen.world, temper.spring))
     if now >= next_report {
@@ -95,6 +96,21 @@ task play {
 fn fit(canvas: HTMLCanvasElement) -> F32 {
   graphics.resize_to_display(canvas)
   F32(max(canvas.width, 1)) / F32(max(canvas.height, 1))
+}
+
+// In an upright window the words are above the tree, and the place for troubles is the last of
+// them. Sideways, they keep to the corners and the controls to one row, so the camera can ignore
+// them.
+fn clearing_of(canvas: HTMLCanvasElement) -> Clearing {
+  if canvas.width > canvas.height { return Clearing {} }
+
+  words = document.query_selector(".troubles") else return Clearing {}
+  controls = document.query_selector("footer") else return Clearing {}
+  height = max(canvas.get_bounding_client_rect().height, 1.0)
+  Clearing {
+    top: F32(words.get_bounding_client_rect().bottom / height),
+    bottom: F32(controls.get_bounding_client_rect().top / height),
+  }
 }
 
 view Page() {

@@ -397,6 +397,7 @@ test "on a short upright phone, the whole tree shows between the words and the c
 
   pause = tab.bounding_box("Pause")
   tab.tap("Pause")
+  wait(300ms)
   expect tab.bounding_box("Go on") == pause
 }
 

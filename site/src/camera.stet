@@ -10,9 +10,17 @@ const margin: F32 = 4
 // `height` is how many meters the window shows from top to bottom.
 pub data Shot { center: Vec2, height: F32 }
 
+// The part of the window that's between the words and the controls, as a `uv`'s y.
+pub data Clearing { top: F32 = 0, bottom: F32 = 1 }
+
 // `aspect` is the window's width over its height. `reach` is how far to either side of the trunk,
 // and how high, a person has to be able to see at once.
-pub data Camera { shot: Shot, aspect: F32, reach: Vec2 = vec2(0, 0) }
+pub data Camera {
+  shot: Shot,
+  aspect: F32,
+  reach: Vec2 = vec2(0, 0),
+  clearing: Clearing = Clearing {},
+}
 
 pub fn Camera.new(aspect: F32) -> Camera { Camera { shot: tree_shot(aspect), aspect } }
 
@@ -38,6 +46,36 @@ fn standing_shot(height: F32) -> Shot {
   Shot { center: vec2(0, min(height * eye_share, highest_eye)), height }
 }
 
+// No leaf is higher than this, and no root is lower, with a little to spare.
+const over_crown: F32 = 85
+const under_roots: F32 = -10
+
+// A clearing that's smaller than this would leave too little of the tree to play with.
+const least_clearing: F32 = 0.2
+
+// Moves and widens a shot, no more than it takes to have the whole tree in the clearing.
+pub fn Shot.within(self, clearing: Clearing) -> Shot {
+  Clearing { top, bottom } = clearing
+  if bottom - top < least_clearing { return self }
+
+  height = max(@height, (over_crown - under_roots) / (bottom - top))
+  (lowest, highest) = (over_crown - (0.5 - top) * height, under_roots + (bottom - 0.5) * height)
+  Shot { center: vec2(@center.x, min(max(@center.y, lowest), highest)), height }
+}
+
+fn Shot.top(self) -> F32 { @center.y + @height / 2 }
+
+// The widest shot, with more earth below it if that keeps the tree in the clearing.
+fn Camera.widest(self) -> Shot {
+  usual = widest_shot(@aspect, @reach)
+  clear = usual.within(@clearing)
+  if clear == usual { return usual }
+
+  top = max(usual.top(), clear.top())
+  height = max(clear.height, (top - under_roots) / @clearing.bottom)
+  Shot { center: vec2(0, top - height / 2), height }
+}
+
 // The view's height is negative, since the world's y runs up.
 pub fn Camera.view(self) -> Camera2d {
   size = vec2(@aspect, -1) * @shot.height
@@ -49,7 +87,7 @@ pub fn Camera.place_at(self, uv: Vec2) -> Vec2 { @view().top_left + uv * @view()
 // Magnifies the picture by `scale`, and moves what was at `from` in the window to `to`. It stops at
 // the edges of the widest shot.
 pub fn Camera.drag(edit self, from: Vec2, to: Vec2, scale: F32) {
-  (held, widest) = (@place_at(from), widest_shot(@aspect, @reach))
+  (held, widest) = (@place_at(from), @widest())
   @shot.height = clamp(@shot.height / max(scale, 0.001), closest, widest.height)
   wanted = @shot.center + held - @place_at(to)
   slack = vec2(@aspect, 1) * ((widest.height - @shot.height) / 2)

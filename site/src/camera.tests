@@ -53,3 +53,42 @@ test "in any window, zooming out brings all of every thread into view" (
     }
   }
 }
+
+fn expect_tree_in_clearing(camera: Camera) {
+  Clearing { top, bottom } = camera.clearing
+  expect camera.place_at(vec2(0, top)).y > 84 and camera.place_at(vec2(0, bottom)).y < -9
+  expect camera.place_at(vec2(0, top)).x < -65 and camera.place_at(vec2(1, top)).x > 65
+}
+
+test "in any upright window, the tree is clear of the words and controls, even zoomed right out" (
+  wider: u8,
+  taller: u8,
+  words: u8,
+  controls: u8,
+  reach: (u8, u8),
+) {
+  width = 320 + F32(wider) * 4
+  height = max(width, 454) + F32(taller) * 4
+  clearing = Clearing { top: F32(words % 180) / height, bottom: 1 - F32(controls % 180) / height }
+  aspect = width / height
+  for usual in [tree_shot(aspect), sky_shot(aspect)] {
+    shot = usual.within(clearing)
+    var camera = Camera { shot, aspect, reach: vec2(F32(reach.0), F32(reach.1)), clearing }
+    expect_tree_in_clearing(camera)
+
+    // Taking hold of the camera doesn't jolt it.
+    camera.drag(vec2(0.5, 0.5), vec2(0.5, 0.5), 1)
+    expect (camera.shot.center - shot.center).length() < 0.01
+
+    for _ in 0..40 { camera.drag(vec2(0.9, 0.1), vec2(0.9, 0.1), 0.8) }
+    expect_tree_in_clearing(camera)
+    expect camera.place_at(vec2(1, 0)).x > camera.reach.x
+    expect camera.place_at(vec2(1, 0)).y > camera.reach.y
+  }
+}
+
+test "a window with room to spare keeps its usual shots" {
+  clearing = Clearing { top: 125.0 / 800, bottom: 668.0 / 800 }
+  shot = each(tree_shot(390.0 / 800), sky_shot(390.0 / 800))
+  expect shot.within(clearing) == shot
+}

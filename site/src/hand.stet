@@ -2,7 +2,7 @@
 import shading { Vec2, vec2 }
 import extra/gestures
 import ./art/markers { Circle }
-import ./camera { Camera, Shot }
+import ./camera { Camera, Clearing, Shot }
 import ./fruit { Stroke }
 import ./herd { GoatId }
 import ./painter { Mark, Painter }
@@ -109,28 +109,35 @@ pub fn followed_goat() -> GoatId? {
   if @subject is :goat(id, _) { id } else { none }
 }
 
-pub fn reset(world: World, aspect: F32) {
+pub fn reset(world: World, aspect: F32, clearing: Clearing) {
   @has_seen_tipping = has_tipped(world)
-  @lens = Camera { shot: scene_shot(aspect), aspect, reach: world.plumes.reach() }
+  @lens = Camera {
+    shot: scene_shot(aspect, clearing),
+    aspect,
+    reach: world.plumes.reach(),
+    clearing,
+  }
+
   @subject = :scene
 }
 
 fn has_tipped(world: World) -> Bool { world.tipping.count > 0 or world.tipping.phase != :standing }
 
-fn scene_shot(aspect: F32) -> Shot {
-  if @has_seen_tipping { camera.sky_shot(aspect) } else { camera.tree_shot(aspect) }
+fn scene_shot(aspect: F32, clearing: Clearing) -> Shot {
+  usual = if @has_seen_tipping { camera.sky_shot(aspect) } else { camera.tree_shot(aspect) }
+  usual.within(clearing)
 }
 
 // Moves the camera on by one frame.
-pub fn track(seen: Sight, aspect: F32, seconds: F32) {
+pub fn track(seen: Sight, aspect: F32, clearing: Clearing, seconds: F32) {
   world = seen.world
-  @lens.aspect = aspect
+  (@lens.aspect, @lens.clearing) = (aspect, clearing)
   if has_tipped(world) { @has_seen_tipping = true }
 
   // Only a whip adds threads.
   if world.tipping.phase == :whipping { @lens.reach = world.plumes.reach() }
   match @subject {
-    :scene => @lens.glide(scene_shot(aspect), seconds)
+    :scene => @lens.glide(scene_shot(aspect, clearing), seconds)
     :free => {}
     :top_goat => {
       id = world.top_goat()
