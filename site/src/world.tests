@@ -629,3 +629,25 @@ test "a crown that's lifted too gently counts nothing and thins nothing, and can
   third = tip_once(edit world)
   expect third.strands.size > 200 and third.strands.all(strand => strand.palette == 3)
 }
+
+// Takes one of a close-up's steps, and returns the farthest that any of these goats moved.
+fn longest_move(edit world: World, watched: [GoatId], temper: Temper = Temper {}) -> F32 {
+  before = watched.map(id => world.stance_of(id).feet)
+  world.step(temper, 3_333)
+  var longest: F32 = 0
+  for k, id in watched {
+    longest = max(longest, (world.stance_of(id).feet - before[k]).length())
+  }
+
+  longest
+}
+
+test "close up, no goat moves over 0.6 meters in a frame, in 30 seconds with a tipping" {
+  set_time_limit(20m)
+  var world = World(1)
+  run_for(edit world, 15)
+  world.brush_edge(1)
+  watched = List.filled_by(200, k => GoatId(k * 100))
+  for _ in 0..9000 { expect longest_move(edit world, watched) <= 0.6 }
+  expect world.finished_plumes() == 1
+}
