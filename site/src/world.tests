@@ -651,3 +651,21 @@ test "close up, no goat moves over 0.6 meters in a frame, in 30 seconds with a t
   for _ in 0..9000 { expect longest_move(edit world, watched) <= 0.6 }
   expect world.finished_plumes() == 1
 }
+
+// Between the looks it plays in long steps, so that they fall on every part of a tipping.
+test "on any tree and with any sliders, no goat of the whole herd jumps in a close-up" (
+  seed: u32,
+  is_left: Bool,
+  stubbornness: u8,
+  spring: u8,
+) {
+  set_time_limit(20m)
+  temper = Temper { stubbornness: F32(stubbornness % 11) / 10, spring: 1 - F32(spring % 6) / 10 }
+  var world = World(seed)
+  everyone = List.filled_by(head_count, id => GoatId(id))
+  while world.finished_plumes() == 0 and world.seconds < 20.0 {
+    world.brush_edge(if is_left { -1 } else { 1 })
+    for _ in 0..if world.tipping.phase == :standing { 10 } else { 2 } { world.step(temper, 33_333) }
+    expect longest_move(edit world, everyone, temper: temper) <= 0.6
+  }
+}
