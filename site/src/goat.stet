@@ -22,6 +22,13 @@ pub spec fn Place.is_in_tree_or_leaving(self) -> Bool {
 pub const tallest_tower = 4
 pub type Level = Int where 0 <= it < tallest_tower
 
+// A tower is climbed like a ladder. The first rung is the top of the twig, and each other is a
+// goat's back. These are in micrometers.
+pub const rung = 450_000
+pub type Height = Int where 0 <= it <= tallest_tower * rung
+
+pub fn height_at(level: Level) -> Height { (level + 1) * rung }
+
 pub const spots_on_a_limb = 3
 pub type Spot = Int where 0 <= it < spots_on_a_limb
 
@@ -35,7 +42,8 @@ pub type Kilograms = Int where 30 <= it <= 50
 // In meters a second.
 pub type Pace = Int where 9 <= it <= 15
 
-pub data Goat { place: Place, goal: Perch, weight: Kilograms, pace: Pace }
+// `height` is how far up a tower it has got.
+pub data Goat { place: Place, goal: Perch, weight: Kilograms, pace: Pace, height: Height = 0 }
 
 // The limb that bears this goat, whether it stands on the wood or on other goats.
 pub fn Goat.limb(self) -> Size? {
@@ -71,6 +79,9 @@ pub fn Goat.next_place(self, tree: Tree, step: Step) -> Place {
   // A goat in the tree stays in it, unless it's thrown.
   claim if @limb() is not none { result is :climbing(_, _) | :perched(_, _) }
 
+  // It's down from its tower before it walks off, so it's never weighed on a limb that it isn't on.
+  claim if @limb() is not none and @height > 0 { identical(result, @place) }
+
   // A flight runs down with the clock, and ends where its arc does with the goat's feet under it.
   claim if @place is :flying(flight) {
     if flight.left > step {
@@ -91,10 +102,32 @@ pub fn Goat.next_place(self, tree: Tree, step: Step) -> Place {
 
   match @place {
     :trotting(x) => trot(x, @pace * step)
+    :climbing(_, _) if @height > 0 => @place
     :climbing(limb, along) => climb(tree, limb, along, @goal, flight.to_seconds(@pace * step))
     :perched(_, _) => @place
     :flying(flight) if flight.left > step => :flying(Flight { ..flight, left: flight.left - step })
     :flying(flight) => :trotting(flight.landing())
+  }
+}
+
+// How far up a tower the goat is after one more step.
+pub fn Goat.next_height(self, step: Step) -> Height {
+  claim never panics
+
+  // In the tree it scrambles up or down at its own pace, until it's where it belongs.
+  spec wanted = if @place is :perched(_, level) { (level + 1) * 450_000 } else { 0 }
+  claim if @limb() is none {
+    result == 0
+  } else {
+    (result - @height).abs() <= @pace * step
+      and (result - wanted).abs() == max((@height - wanted).abs() - @pace * step, 0)
+  }
+
+  stride = @pace * step
+  match @place {
+    :perched(_, level) => height_at(level).clamp(@height - stride, @height + stride)
+    :climbing(_, _) => max(@height - stride, 0)
+    :trotting(_) | :flying(_) => 0
   }
 }
 

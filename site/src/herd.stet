@@ -37,13 +37,19 @@ pub fn Herd.walk(edit self, tree: Tree, step: Step) {
   proved require @fits(tree)
   claim @fits(tree)
   claim every id, before in old @goats {
-    identical(@goats[id], Goat { ..before, place: before.next_place(tree, step) })
+    identical(@goats[id], Goat {
+      ..before,
+      place: before.next_place(tree, step),
+      height: before.next_height(step),
+    })
   }
 
-  for edit goat in @goats { goat.place = goat.next_place(tree, step) }
+  for edit goat in @goats {
+    (goat.place, goat.height) = (goat.next_place(tree, step), goat.next_height(step))
+  }
 }
 
-// Gives a goat a new goal. If it was perched, it steps down onto its limb.
+// Gives a goat a new goal. If it was perched, it starts down to its limb.
 pub fn Herd.send(edit self, id: GoatId, goal: Perch) {
   claim only_disturbs_climber(old @goats, @goats, id)
   claim @goats[id].goal == goal and @goats[id].limb() == (old @goats)[id].limb()

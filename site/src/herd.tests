@@ -42,5 +42,22 @@ test "a packed herd unpacks as itself, wherever its goats are" {
     herd_with([:climbing(5, 0.25), :perched(6, 3), :trotting(-9_000_000_000), :perched(1, 0)])
   herd.launch(3, Flight.new(3, arc, -700))
   herd.send(0, Perch { limb: 9, spot: 1 })
+  herd.goats[1].height = 1_234_567
   expect herd.pack().unpack() == herd
+}
+
+test "a goat scrambles up its tower, and is down again before it walks off" {
+  tree = growth.grow(1)
+  var herd = herd_with([:perched(2, 3)]), heights = List<Int>()
+  for step in 0..14 {
+    if step == 7 { herd.send(0, Perch { limb: 4, spot: 2 }) }
+    herd.walk(tree, 30_000)
+    heights.push(herd.goats[0].height / 10_000)
+    if 7 <= step < 13 {
+      expect herd.goats[0].place == :climbing(2, Perch { limb: 2, spot: 0 }.along())
+    }
+  }
+
+  expect heights == [30, 60, 90, 120, 150, 180, 180, 150, 120, 90, 60, 30, 0, 0]
+  expect herd.goats[0].place is :climbing(2, along) and along > 0.3
 }

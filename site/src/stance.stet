@@ -7,7 +7,7 @@ import ./tree { Tree }
 import ./wood { Wood }
 
 // From a goat's hooves to its back, in meters.
-pub const back_height: F32 = 0.45
+pub const back_height = ground.to_meters(goat.rung)
 
 // `forward` is 1 long, and points from tail to nose. `facing` is 1 for a goat that would face right
 // if it stood level, and -1 for left.
@@ -20,10 +20,8 @@ pub fn of(id: GoatId, goat: Goat, tree: Tree, wood: Wood) -> Stance {
       level(vec2(x, ground.trail_y(id, x)), -x)
     }
     :climbing(limb, along) => climbing(id, goat, limb, along, tree, wood)
-    :perched(limb, goats_below) => {
-      pose = wood.poses[limb]
-      lift = tree.limbs[limb].tip_radius * 0.7 + F32(goats_below) * back_height
-      level(pose.base.mix(pose.tip, goat.goal.along()) + vec2(0, lift), ground.side_of(id))
+    :perched(limb, _) => {
+      level(feet_on(id, goat, limb, goat.goal.along(), tree, wood), ground.side_of(id))
     }
     :flying(flight) => {
       upright = level(flight.place(), flight.arc.velocity.x)
@@ -37,13 +35,27 @@ fn level(feet: Vec2, toward: F32) -> Stance {
   Stance { feet, forward: vec2(facing, 0), facing }
 }
 
-// Goats spread across thick wood, and close up into single file as it narrows.
-fn climbing(id: GoatId, climber: Goat, index: Size, along: F32, tree: Tree, wood: Wood) -> Stance {
-  limb = tree.limbs[index]
-  pose = wood.poses[index]
-  width_below = if limb.parent is some(parent) { tree.limbs[parent].tip_radius } else { 0 }
+fn feet_on(id: GoatId, climber: Goat, index: Size, along: F32, tree: Tree, wood: Wood) -> Vec2 {
+  (limb, pose) = (tree.limbs[index], wood.poses[index])
+  middle = pose.base.mix(pose.tip, along)
+  on_top = vec2(0, limb.tip_radius * 0.7)
+  height = ground.to_meters(climber.height)
+  if climber.height >= goat.rung { return middle + on_top + vec2(0, height - back_height) }
+
+  // Goats spread across thick wood, and close up into single file as it narrows. Each one's lane
+  // starts where its trail ends.
   lane = vec2(fract(F32(id) * 0.754878) * 2 - 1, ground.side_of(id)) * 0.72
-  feet = pose.base.mix(pose.tip, along) + lane * mix(width_below, limb.tip_radius, along)
+  at_base = match limb.parent {
+    some(parent) => lane * tree.limbs[parent].tip_radius
+    none => vec2(0, ground.trail_y(id, 0))
+  }
+
+  middle + at_base.mix(lane * limb.tip_radius, along).mix(on_top, height / back_height)
+}
+
+fn climbing(id: GoatId, climber: Goat, index: Size, along: F32, tree: Tree, wood: Wood) -> Stance {
+  (limb, pose) = (tree.limbs[index], wood.poses[index])
+  feet = feet_on(id, climber, index, along, tree, wood)
 
   // On upright wood it favors one side, so that it doesn't spin round at every kink.
   way: F32 = if goat.exit_from(tree, index, climber.goal) < along { -1 } else { 1 }

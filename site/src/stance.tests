@@ -2,7 +2,13 @@ import ./goat { Perch, Place }
 import ./growth
 
 fn stance_at(place: Place, goal: Size, tree: Tree) -> Stance {
-  of(5, Goat { place, goal: Perch { limb: goal, spot: 2 }, weight: 40, pace: 10 }, tree, Wood(tree))
+  height = if place is :perched(_, level) { goat.height_at(level) } else { 0 }
+  of(
+    5,
+    Goat { place, goal: Perch { limb: goal, spot: 2 }, weight: 40, pace: 10, height },
+    tree,
+    Wood(tree),
+  )
 }
 
 test "a goat in the tree is shown on the limb that bears its weight" (choice: u16) {

@@ -475,14 +475,14 @@ test "through a tipping, no goat is seen to vanish and reappear, and each lands 
   set_time_limit(5m)
   var world = about_to_tip(2, -1), landings = 0
   watched = List.filled_by(herd.head_count / 13, k => GoatId(k * 13))
-  for _ in 0..900 {
+  for _ in 0..1000 {
     before = watched.map(id => (world.herd.goats[id].place, world.stance_of(id)))
     world.step(Temper {}, 10_000)
     for k, (place, was) in before {
       id = watched[k]
 
-      // The longest hop is the one off the top of a tower.
-      expect (world.stance_of(id).feet - was.feet).length() < 2.5
+      // That's 0.6 meters in a close-up's frame.
+      expect (world.stance_of(id).feet - was.feet).length() < 1.8
       if place is :flying(_) and world.herd.goats[id].place is :trotting(_) {
         expect was.forward == vec2(was.facing, 0)
         landings += 1

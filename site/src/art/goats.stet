@@ -1,5 +1,6 @@
 // The herd as it's drawn. From far off each goat is a bead, and from nearer it gets its portrait.
 import shading { Quad, Rgba, Vec2, fract, mix, smoothstep, vec2 }
+import ../goat { height_at }
 import ../sight { Sight }
 import ../stance
 import ./portrait { Look }
@@ -15,9 +16,10 @@ pub data Sprite { feet: Vec2, forward: Vec2, facing: F32, stride: F32, luck: F32
 pub fn sprites(seen: Sight) -> List<Sprite> {
   List.filled_by(seen.world.herd.goats.size, id => {
     pose = seen.stance_of(id)
-    stride: F32 = match seen.world.herd.goats[id].place {
-      :perched(_, _) => 0
-      :trotting(_) | :climbing(_, _) => 1
+    goat = seen.world.herd.goats[id]
+    stride: F32 = match goat.place {
+      :perched(_, level) if goat.height == height_at(level) => 0
+      :trotting(_) | :climbing(_, _) | :perched(_, _) => 1
       :flying(_) => 2
     }
 

@@ -3,7 +3,7 @@
 part of herd
 
 // Each goat takes this many numbers in each list.
-const whole_count = 8
+const whole_count = 9
 const real_count = 4
 
 // `original` is the herd that was packed, which only proofs can see.
@@ -18,6 +18,7 @@ spec fn is_packed(goat: Goat, id: Int, wholes: [Int], reals: [F32]) -> Bool {
     and wholes[whole + 1] == goat.goal.spot
     and wholes[whole + 2] == goat.weight
     and wholes[whole + 3] == goat.pace
+    and wholes[whole + 8] == goat.height
     and match goat.place {
       :trotting(x) => kind == 0 and first == x
       :climbing(limb, along) => kind == 1 and first == limb and identical(reals[real], along)
@@ -43,6 +44,7 @@ pub fn Herd.pack(self) -> PackedHerd {
     (whole, real) = (id * whole_count, id * real_count)
     (wholes[whole], wholes[whole + 1]) = (goat.goal.limb, goat.goal.spot)
     (wholes[whole + 2], wholes[whole + 3]) = (goat.weight, goat.pace)
+    wholes[whole + 8] = goat.height
     match goat.place {
       :trotting(x) => (wholes[whole + 4], wholes[whole + 5]) = (0, x)
       :climbing(limb, along) => {
@@ -86,5 +88,5 @@ fn PackedHerd.goat(self, id: GoatId) -> Goat {
   }
 
   goal = Perch { limb: wholes[0], spot: wholes[1] }
-  Goat { place, goal, weight: wholes[2], pace: wholes[3] }
+  Goat { place, goal, weight: wholes[2], pace: wholes[3], height: wholes[8] }
 }
