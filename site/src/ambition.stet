@@ -23,7 +23,7 @@ pub type Ambition {
 }
 
 // Whether the summit, the wood and the fruit all belong to this tree.
-spec fn Ambition.fits(self, outlook: Outlook) -> Bool {
+pub spec fn Ambition.fits(self, outlook: Outlook) -> Bool {
   outlook.tree.has_twig(@summit)
     and outlook.wood.poses.size == outlook.tree.limbs.size
     and outlook.fruit.fits(outlook.tree)

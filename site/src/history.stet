@@ -14,6 +14,15 @@ const span = 5.0
 type Cue = stroke(Stroke) | edge(side: F32) | step(Temper, Step) | mark(Instant)
 
 fn Cue.act_on(self, edit world: World) {
+  claim terminates
+  claim never panics except [tipping.run_out_of_numbers]
+  claim world.shares_tree_with(old world) and world.settled == old world.settled
+  claim if old world.is_replaying() { identical(world.plumes, old world.plumes) }
+  claim 0 <= world.tipping.finished() - old world.tipping.finished() <= 1
+  claim if self is not :step(_, _) {
+    identical(world.tipping, old world.tipping) and identical(world.seconds, old world.seconds)
+  }
+
   match self {
     :stroke(stroke) => world.brush(stroke)
     :edge(side) => world.brush_edge(side)
@@ -22,29 +31,54 @@ fn Cue.act_on(self, edit world: World) {
   }
 }
 
-fn Cue.is_mark_before(self, seconds: F64) -> Bool {
-  self is :mark(instant) and instant.seconds < seconds
+fn Cue.after(self, before: World) -> World {
+  var world = before
+  @act_on(edit world)
+  world
+}
+
+// Whether doing this to one world gives the other, apart from their plumes.
+spec fn Cue.leads(self, from: World, to: World) -> Bool {
+  opaque
+
+  @after(from) returns _ and @after(from).repeats(to)
+}
+
+proof fn acts_alike(cue: Cue, again: World, first: World) {
+  require again.repeats(first)
+  claim if cue.after(again) returns a and cue.after(first) returns b { a.repeats(b) }
+
+  if cue is :step(temper, step) { world.steps_alike(again, first, temper, step) }
 }
 
 // `script` is oldest first, and the world has `played` that many of its cues. The rest are those
 // that Back has gone past. `furthest` is the latest that the world's clock has ever read.
-// `happened` has the world as it opened and as each step left it, which only proofs can see.
+// Only proofs can see `firsts`, which has the world as each cue first left it, and `happened`,
+// which has it as it opened and as every step has left it.
 pub type History {
   pub readonly world: World,
   script: List<Cue>,
   played: Size,
   furthest: F64,
+  firsts: ProofOnly<List<World>>,
   happened: ProofOnly<List<World>>,
 }
   claim every cue in @script {
     if cue is :mark(instant) {
-      identical(instant.original.tree, @world.tree)
+      @world.shares_tree_with(instant.original)
         and instant.original.finished_plumes() <= @world.finished_plumes()
-        and not (instant.seconds < @furthest - 5.0)
         and any world in @happened { identical(world, instant.original) }
     }
   }
-  claim not (@world.seconds > @furthest)
+  // The world is always just as it first was at this point of the script, apart from its plumes.
+  claim 1 <= @played <= @script.size == @firsts.size and @world.repeats(@firsts[@played - 1])
+  claim every k in 1..@script.size { @script[k].leads(@firsts[k - 1], @firsts[k]) }
+  claim every k, cue in @script {
+    if cue is :mark(instant) { instant.original.repeats(@firsts[k]) }
+  }
+  // So a replay always gets to the end of the last tipping that's over.
+  claim @firsts[@firsts.size - 1].tipping.finished() == @world.finished_plumes()
+  claim every first in @firsts { not (first.seconds > @furthest) }
 
 pub fn History.new(take world: World) -> History {
   require world.seconds >= 0.0 and not world.is_replaying()
@@ -54,6 +88,7 @@ pub fn History.new(take world: World) -> History {
     script: [:mark(world.record())],
     played: 1,
     furthest: world.seconds,
+    firsts: proof_only([world]),
     happened: proof_only([world]),
     world,
   }
@@ -61,14 +96,33 @@ pub fn History.new(take world: World) -> History {
 
 // Does something new, in place of all that Back has gone past.
 fn History.add(edit self, take cue: Cue) {
+  proved require not @world.is_replaying()
+  proved require if cue is :mark(instant) {
+    identical(instant.original, @world) and any world in @happened { identical(world, @world) }
+  }
+
+  claim identical(@world, cue.after(old @world)) and not @world.is_replaying()
+  claim identical(
+    @happened,
+    if cue is :step(_, _) { old @happened + [@world] } else { old @happened },
+  )
+
+  spec before = @world
   cue.act_on(edit @world)
+  prove cue.after(before) returns _
+  prove cue.leads(before, @world)
+  if @world.seconds > @furthest { @furthest = @world.seconds }
+  if cue is :step(_, _) { @happened = proof_only(@happened + [@world]) }
+  @firsts = proof_only(@firsts[..@played - 1] + [before, @world])
   @script.truncate(@played)
   @script.push(cue)
-  @played += 1
+  @played = @script.size
 }
 
 pub fn History.brush(edit self, stroke: Stroke) {
   claim never panics
+  claim identical(@happened, old @happened)
+    and @world.finished_plumes() == old @world.finished_plumes()
   claim if old @world.is_replaying() { identical(self, old self) }
 
   if not @world.is_replaying() { @add(:stroke(stroke)) }
@@ -76,6 +130,8 @@ pub fn History.brush(edit self, stroke: Stroke) {
 
 pub fn History.brush_edge(edit self, side: F32) {
   claim never panics
+  claim identical(@happened, old @happened)
+    and @world.finished_plumes() == old @world.finished_plumes()
   claim if old @world.is_replaying() { identical(self, old self) }
 
   if not @world.is_replaying() { @add(:edge(side)) }
@@ -88,20 +144,38 @@ pub fn History.step(edit self, temper: Temper, step: Step) -> Plume? {
   claim never panics except [tipping.run_out_of_numbers]
   claim identical(@happened, old @happened + [@world])
 
-  // Outside a replay, this is just a step of the world.
-  claim old @world.is_replaying() or identical(@world, stepped(old @world, temper, step))
+  // A replay goes on to the moment that first came next, and leaves the sky as it is. Otherwise
+  // this is just a step of the world, and a tipping that ends in a real whip gives out its plume.
+  claim if old @world.is_replaying() {
+    @is_one_step_on_from(old self)
+      and identical(@world.plumes, old @world.plumes)
+      and result is none
+  } else {
+    identical(@world, (old @world).stepped(temper, step))
+      and (result is not none)
+        == (old @world.tipping.is_drawing() and @world.tipping.phase == :standing)
+  }
 
   // Each plume is given out once, as the count of finished ones goes up to it.
   claim @world.finished_plumes()
     == old @world.finished_plumes() + (if result is none { 0 } else { 1 })
   claim if result is some(plume) {
-    identical(plume, @world.plumes.plume(@world.finished_plumes()))
+    identical(plume, @world.plumes.plume(@world.finished_plumes())) and plume.strands.size >= 12
   }
 
   finished = @world.finished_plumes()
   if @world.is_replaying() { @replay_step() } else { @take_step(temper, step) }
   if @world.finished_plumes() == finished { return none }
   @world.plumes.plume(@world.finished_plumes())
+}
+
+// Whether it has played the same script as far as its next step, and so come to the same moment.
+spec fn History.is_one_step_on_from(self, before: History) -> Bool {
+  identical(@script, before.script)
+    and identical(@firsts, before.firsts)
+    and before.played < @played
+    and (every k in before.played..@played { (@script[k] is :step(_, _)) == (k == @played - 1) })
+    and @world.repeats(before.firsts[@played - 1])
 }
 
 // The length of the next step, if it's part of a replay.
@@ -117,41 +191,78 @@ pub fn History.step_to_replay(self) -> Step? {
 }
 
 fn History.replay_step(edit self) {
-  loop {
-    cue = @script[@played]
-    cue.act_on(edit @world)
-    @played += 1
-    if cue is :step(_, _) { break }
+  proved require @world.is_replaying()
+  claim terminates
+  claim never panics except [tipping.run_out_of_numbers]
+  claim @is_one_step_on_from(old self) and identical(@happened, old @happened + [@world])
+  claim identical(@world.plumes, old @world.plumes)
+  claim @world.finished_plumes() == old @world.finished_plumes()
+
+  while not @replay_cue() {
+    invariant @world.is_replaying() and old @played <= @played
+    invariant every k in old @played..@played { @script[k] is not :step(_, _) }
+    decreases @script.size - @played
   }
 
   @happened = proof_only(@happened + [@world])
 }
 
+// Returns whether it was a step.
+fn History.replay_cue(edit self) -> Bool {
+  proved require @world.is_replaying()
+  claim terminates
+  claim never panics except [tipping.run_out_of_numbers]
+  claim identical(self, History { ..old self, world: @world, played: old @played + 1 })
+  claim result == (@script[@played - 1] is :step(_, _)) and (result or @world.is_replaying())
+  claim identical(@world.plumes, old @world.plumes)
+  claim @world.finished_plumes() == old @world.finished_plumes()
+
+  cue = @script[@played]
+  spec before = @world
+  cue.act_on(edit @world)
+  prove cue.leads(@firsts[@played - 1], @firsts[@played])
+  prove cue.after(before) returns _
+  proof acts_alike(cue, before, @firsts[@played - 1])
+  @played += 1
+  cue is :step(_, _)
+}
+
 fn History.take_step(edit self, temper: Temper, step: Step) {
+  proved require not @world.is_replaying()
+  claim terminates
+  claim never panics except [tipping.run_out_of_numbers]
+  claim identical(@world, (old @world).stepped(temper, step))
+  claim identical(@happened, old @happened + [@world])
+
   @add(:step(temper, step))
-  @happened = proof_only(@happened + [@world])
-  if @world.seconds > @furthest { @furthest = @world.seconds }
+  @forget_oldest()
 
   // It's recorded as it will be drawn, before the next frame's strokes.
   now = @world.seconds
   is_due = not @script.any(cue => cue is :mark(instant) and now < instant.seconds + gap)
   if is_due { @add(:mark(@world.record())) }
-  if @script.find_last_where(cue => cue.is_mark_before(@furthest - span)) is some(expired) {
-    @script.remove_range(0, expired + 1)
-    @played = @script.size
-  }
 }
 
-fn stepped(before: World, temper: Temper, step: Step) -> World {
-  var world = before
-  world.step(temper, step)
-  world
+// Drops the marks that Back can no longer reach, and all that came before them.
+fn History.forget_oldest(edit self) {
+  claim never panics
+  claim identical(@world, old @world) and identical(@happened, old @happened)
+
+  oldest = @furthest - span
+  expired = @script[..@played - 1].find_last_where(
+    cue => cue is :mark(instant) and instant.seconds < oldest
+  ) else return
+  @script.remove_range(0, expired + 1)
+  @firsts = proof_only(@firsts[expired + 1..])
+  @played -= expired + 1
+}
+
+fn History.can_return_to(self, cue: Cue) -> Bool {
+  cue is :mark(instant) and @furthest - span <= instant.seconds < @world.seconds
 }
 
 // How many times in a row it can go back.
-pub fn History.steps_back(self) -> Size {
-  @script[..@played].count(cue => cue.is_mark_before(@world.seconds))
-}
+pub fn History.steps_back(self) -> Size { @script[..@played].count(cue => @can_return_to(cue)) }
 
 // Returns to the latest mark before this moment, if there is one.
 pub fn History.back(edit self) {
@@ -172,8 +283,7 @@ pub fn History.back(edit self) {
   claim @world.finished_plumes() == finished
   claim identical(@world.plumes.up_to(finished), (old @world).plumes.up_to(finished))
 
-  now = @world.seconds
-  index = @script[..@played].find_last_where(cue => cue.is_mark_before(now)) else return
+  index = @script[..@played].find_last_where(cue => @can_return_to(cue)) else return
   :mark(instant) = @script[index] else panic("that cue is a mark")
   @world.return_to(instant)
   @played = index + 1

@@ -5,6 +5,7 @@ import ./flight { Step }
 import ./history { History }
 import ./plumes { Plume }
 import ./sight { Lag, Sight }
+import ./tipping
 import ./world { Temper, World }
 
 // Enough to replay a close-up from afar. With no limit, a slow frame would make the next slower.
@@ -18,6 +19,8 @@ pub fn Pacer.sight_of(self, world: World) -> Sight { Sight { world, lag: @lag } 
 
 // Moves on by one frame. Returns the plume that has now been finished, if there's one.
 pub fn Pacer.advance(edit self, edit history: History, temper: Temper, frame: Step) -> Plume? {
+  claim terminates
+  claim never panics except [tipping.run_out_of_numbers]
   claim history.world.finished_plumes()
     == old history.world.finished_plumes() + (if result is none { 0 } else { 1 })
 
@@ -26,7 +29,8 @@ pub fn Pacer.advance(edit self, edit history: History, temper: Temper, frame: St
     return none
   }
 
-  var due = frame - (@lag.take()?.unseen else 0)
+  // The microseconds of this frame that no step has covered yet.
+  var due: Int = frame - (@lag.take()?.unseen else 0)
   for _ in 0..most_steps {
     step = history.step_to_replay() else return history.step(temper, due)
     due -= step

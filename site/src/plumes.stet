@@ -132,6 +132,10 @@ pub fn Plumes.replace_after(edit self, finished: u32, earlier: [Thread]) {
   claim never panics
   claim identical(@up_to(finished), (old self).up_to(finished))
   claim every thread in @threads { thread.plume <= finished or thread.is_among(earlier) }
+  claim every plume: u32 {
+    size_of(plume, @threads)
+      == size_of(plume, if plume <= finished { old @threads } else { earlier })
+  }
 
   @threads.retain(thread => thread.plume <= finished)
   @threads.extend(earlier.filter(thread => thread.plume > finished))

@@ -8,9 +8,9 @@ import ./wood { Pose }
 import ./world { World }
 
 // Where the goats and the wood were before a step, of which `unseen` microseconds are yet to show.
-pub type Lag { feet: List<Vec2>, poses: List<Pose>, step: Step, pub unseen: Int }
+pub type Lag { feet: List<Vec2>, poses: List<Pose>, step: Step, pub unseen: Size }
 
-pub fn Lag.new(before: World, step: Step, unseen: Int) -> Lag {
+pub fn Lag.new(before: World, step: Step, unseen: Size) -> Lag {
   feet = List.filled_by(head_count, id => before.stance_of(id).feet)
   Lag { feet, poses: before.wood.poses, step, unseen }
 }

@@ -89,8 +89,9 @@ pub fn Tipping.gather(edit self, threads: [Thread]) -> List<Thread> {
   claim @is_drawing() or result.is_empty()
 
   @waiting.extend(threads)
-  if @waiting.size >= plumes.fewest_threads { @count = @touchdowns }
-  if @is_drawing() { replace(edit @waiting, []) } else { [] }
+  if @count < @touchdowns and @waiting.size < plumes.fewest_threads { return [] }
+  @count = @touchdowns
+  replace(edit @waiting, [])
 }
 
 pub fn run_out_of_numbers() -> never { panic("the tree has tipped four billion times") }

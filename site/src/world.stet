@@ -43,6 +43,7 @@ pub type World {
   // Nothing refers to a limb that isn't there.
   claim @herd.fits(@tree) and @fruit.fits(@tree) and @tree.has_twig(@ambition.summit)
   claim @unbent.poses.size == @tree.limbs.size
+  claim @inherited <= @tipping.finished()
   // Every plume that this herd has added to the count has a dozen threads or more.
   claim every plume: u32 {
     if @inherited < plume <= max(@tipping.count, @settled) {
@@ -140,7 +141,7 @@ pub fn World.brush_edge(edit self, side: F32) {
 pub fn World.step(edit self, temper: Temper, step: Step) {
   claim terminates
   claim never panics except [tipping.run_out_of_numbers]
-  claim identical(@tree, old @tree)
+  claim @shares_tree_with(old self)
 
   // Whatever else is going on, all that the wood does is bear the goats that now stand on it.
   claim identical(@wood, borne(old @wood, @tree, @herd, temper, step))
@@ -189,7 +190,7 @@ pub fn World.step(edit self, temper: Temper, step: Step) {
     @tipping.finished() == old @tipping.finished()
   }
 
-  claim not @tipping.is_drawing() or @tipping.count > @tipping.finished()
+  claim identical(@plumes, old @plumes) or @tipping.count > @tipping.finished()
 
   // The sky doesn't change at all, even by thinning, for a whip that's too gentle to be counted.
   claim @tipping.is_drawing() or identical(@plumes, old @plumes)
@@ -204,7 +205,6 @@ pub fn World.step(edit self, temper: Temper, step: Step) {
   outlook = Outlook { tree: @tree, wood: @wood, fruit: @fruit }
   @ambition.stir(edit @herd, outlook, temper.stubbornness, seconds)
   @herd.walk(@tree, step)
-  spec walked = @herd
   @tipping.advance(@tree, @wood, seconds)
   threads = shed_goats(edit @herd, @tipping, outlook, F32(@seconds), edit @dice)
   if @tipping.phase == :whipping {
@@ -212,12 +212,7 @@ pub fn World.step(edit self, temper: Temper, step: Step) {
     if @tipping.is_drawing() and @tipping.count > @settled { @plumes.add(@tipping.count, drawn) }
   }
 
-  for id in towers.stack(edit @herd, @tree) {
-    invariant @herd.only_climbers_differ_from(walked)
-
-    @turn_away(id)
-  }
-
+  seat_goats(edit @herd, edit @ambition, outlook, edit @dice)
   loads = @herd.loads(@tree.limbs.size)
   @tend_fruit(loads, seconds)
   @wood.bear(@tree, loads, temper.spring, seconds)
@@ -279,15 +274,21 @@ fn shed_goats(
 }
 
 // A goat that finds its perch full tries another, unless it loses its footing in the scuffle.
-fn World.turn_away(edit self, id: GoatId) {
+fn seat_goats(edit herd: Herd, edit ambition: Ambition, outlook: Outlook, edit dice: Dice) {
+  proved require herd.fits(outlook.tree) and ambition.fits(outlook)
   claim never panics
-  claim @herd.only_climbers_differ_from(old @herd)
+  claim herd.fits(outlook.tree) and herd.only_climbers_differ_from(old herd)
+  claim ambition.summit == old ambition.summit
 
-  if @dice.roll() < 0.15 {
-    from = @stance_of(id).feet
-    velocity = vec2(from.x * 0.3 + @dice.between(-8, 8), @dice.between(4, 14))
-    @herd.launch(id, Flight.new(id, Arc { from, velocity }, 300))
+  for id in towers.stack(edit herd, outlook.tree) {
+    invariant herd.fits(outlook.tree) and herd.only_climbers_differ_from(old herd)
+
+    if dice.roll() < 0.15 {
+      from = stance.of(id, herd.goats[id], outlook.tree, outlook.wood).feet
+      velocity = vec2(from.x * 0.3 + dice.between(-8, 8), dice.between(4, 14))
+      herd.launch(id, Flight.new(id, Arc { from, velocity }, 300))
+    }
+
+    herd.send(id, ambition.choose(id, outlook))
   }
-
-  @herd.send(id, @ambition.choose(id, Outlook { tree: @tree, wood: @wood, fruit: @fruit }))
 }

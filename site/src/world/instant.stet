@@ -21,10 +21,19 @@ pub type Instant {
   claim identical(@fruit, @original.fruit) and identical(@ambition, @original.ambition)
   claim identical(@tipping, @original.tipping) and identical(@sunbeam, @original.sunbeam)
   claim identical(@dice, @original.dice)
+  claim if @original.plume_count() > @original.finished_plumes() {
+    plumes.size_of(@original.plume_count(), @threads) >= 12
+  }
+
+pub spec fn World.shares_tree_with(self, other: World) -> Bool {
+  identical(@tree, other.tree)
+    and identical(@unbent, other.unbent)
+    and @inherited == other.inherited
+}
 
 // Whether this is that world at that very moment, apart from its plumes.
 pub spec fn World.repeats(self, other: World) -> Bool {
-  identical(@tree, other.tree)
+  @shares_tree_with(other)
     and identical(@seconds, other.seconds)
     and identical(@herd, other.herd)
     and identical(@wood, other.wood)
@@ -33,6 +42,21 @@ pub spec fn World.repeats(self, other: World) -> Bool {
     and identical(@tipping, other.tipping)
     and identical(@sunbeam, other.sunbeam)
     and identical(@dice, other.dice)
+}
+
+pub fn World.stepped(self, temper: Temper, step: Step) -> World {
+  var world = self
+  world.step(temper, step)
+  world
+}
+
+// The plumes have no say in what happens next, so a moment that's repeated plays on as it first
+// did.
+pub proof fn steps_alike(again: World, first: World, temper: Temper, step: Step) {
+  require again.repeats(first)
+  claim if again.stepped(temper, step) returns a and first.stepped(temper, step) returns b {
+    a.repeats(b)
+  }
 }
 
 pub fn World.record(self) -> Instant {
@@ -57,7 +81,7 @@ pub fn World.record(self) -> Instant {
 // A finished plume may already be in the browser's storage, so it stays as it is, and its tipping
 // is played again without drawing another.
 pub fn World.return_to(edit self, instant: Instant) {
-  proved require identical(instant.original.tree, @tree)
+  proved require @shares_tree_with(instant.original)
   proved require instant.original.finished_plumes() <= @finished_plumes()
   claim never panics
   claim @repeats(instant.original)
