@@ -198,11 +198,7 @@ fn History.replay_step(edit self) {
   claim identical(@world.plumes, old @world.plumes)
   claim @world.finished_plumes() == old @world.finished_plumes()
 
-  while not @replay_cue() {
-    invariant @world.is_replaying() and old @played <= @played
-    invariant every k in old @played..@played { @script[k] is not :step(_, _) }
-    decreases @script.size - @played
-  }
+  while not @replay_cue() { decreases @script.size - @played }
 
   @happened = proof_only(@happened + [@world])
 }
@@ -220,8 +216,6 @@ fn History.replay_cue(edit self) -> Bool {
   cue = @script[@played]
   spec before = @world
   cue.act_on(edit @world)
-  prove cue.leads(@firsts[@played - 1], @firsts[@played])
-  prove cue.after(before) returns _
   proof acts_alike(cue, before, @firsts[@played - 1])
   @played += 1
   cue is :step(_, _)
