@@ -121,8 +121,8 @@ fn History.add(edit self, take cue: Cue) {
 
 pub fn History.brush(edit self, stroke: Stroke) {
   claim never panics
-  claim identical(@happened, old @happened)
-    and @world.finished_plumes() == old @world.finished_plumes()
+  claim identical(@happened, old @happened) and identical(@furthest, old @furthest)
+  claim @world.finished_plumes() == old @world.finished_plumes()
   claim if old @world.is_replaying() { identical(self, old self) }
 
   if not @world.is_replaying() { @add(:stroke(stroke)) }
@@ -130,8 +130,8 @@ pub fn History.brush(edit self, stroke: Stroke) {
 
 pub fn History.brush_edge(edit self, side: F32) {
   claim never panics
-  claim identical(@happened, old @happened)
-    and @world.finished_plumes() == old @world.finished_plumes()
+  claim identical(@happened, old @happened) and identical(@furthest, old @furthest)
+  claim @world.finished_plumes() == old @world.finished_plumes()
   claim if old @world.is_replaying() { identical(self, old self) }
 
   if not @world.is_replaying() { @add(:edge(side)) }

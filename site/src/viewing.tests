@@ -46,7 +46,7 @@ pub fn press_back(tab: BrowserTab, times: Int) {
   wait(80ms)
 }
 
-// Ripens the right edge, and returns within a quarter of a second of the next whip's start.
+// Ripens the right edge, and returns within a quarter of a second of the next plume being counted.
 pub fn start_whip(tab: BrowserTab) {
   before = plume_count(tab)
   tab.press_in(css("canvas"), "right")
