@@ -130,11 +130,15 @@ test "a sky that can't be read opens clear, harms no other, and can gather new p
   expect tab.stored_file(key_of(1, 1))?.text() == "scribble"
 }
 
-// The most that the sky's red changes between two places that are 2 pixels apart, down one edge of
-// an upright phone. The bare sky is smooth.
-fn sharpest_line(tab: BrowserTab, column: F64) -> Int {
-  reds = List.filled_by(60, k => tab.color_at(css("canvas"), column, 270.0 + F64(k) * 2.0).r)
-  List.filled_by(59, k => (reds[k + 1] - reds[k]).abs()).max() else 0
+// The most that any pixel is redder than the sky both above and below it, down the left edge of an
+// upright phone. A thread stands out so, and the edge of a cloud doesn't.
+fn sharpest_line(tab: BrowserTab) -> Int {
+  ridges = [2.0, 4.0, 6.0].flat_map(column => {
+    reds = List.filled_by(120, k => tab.color_at(css("canvas"), column, 270.0 + F64(k)).r)
+    List.filled_by(116, k => reds[k + 2] - max(reds[k], reds[k + 4]))
+  })
+
+  ridges.max() else 0
 }
 
 test "on an upright phone, a pinch brings a new plume in from the side, and a kept one too" {
@@ -145,7 +149,7 @@ test "on an upright phone, a pinch brings a new plume in from the side, and a ke
   wait(4s)
   for _ in 0..2 {
     watch(tab, 1s)
-    expect sharpest_line(tab, 2.0) > 20
+    expect sharpest_line(tab) > 15
     for (finger, from) in [(1, 200.0), (2, 600.0)] {
       tab.finger_down(css("canvas"), 195.0, from, finger: finger)
     }
@@ -153,7 +157,7 @@ test "on an upright phone, a pinch brings a new plume in from the side, and a ke
     tab.finger_move(css("canvas"), 195.0, 550.0, finger: 1)
     tab.cancel_touch()
     watch(tab, 100ms)
-    expect sharpest_line(tab, 2.0) < 10
+    expect sharpest_line(tab) < 6
     reload(tab)
   }
 }
