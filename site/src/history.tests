@@ -300,3 +300,23 @@ test "whatever is done after Back, a tipping that's over plays again as it first
     }
   }
 }
+
+test "Back undoes a crown that was lifted too gently, and then it tips and leaves one full plume" {
+  set_time_limit(4m)
+  var history = History(World(1))
+  play_at(edit history, 0.5, 240)
+  history.brush_edge(-1)
+  play_at(edit history, 0.5, 235)
+  for turn in 0..11 {
+    play_at(edit history, if turn % 2 == 0 { 0.2 } else { 1 }, 5)
+  }
+
+  play_at(edit history, 0.5, 30)
+  expect history.world.tipping.phase == :standing and history.world.plume_count() == 0
+  expect history.world.fruit.ripe.is_empty()
+
+  go_right_back(edit history)
+  expect not history.world.is_replaying() and not history.world.fruit.ripe.is_empty()
+  kept = play(edit history, 10.0)
+  expect kept.size == 1 and kept[0].strands.size > 200
+}

@@ -1,6 +1,7 @@
 import test_tabs { BrowserTab, css, wait }
 import ./viewing {
-  enter_seed, is_fruit, open_undrawn, paint, patch, press_back, reload, start_whip, tally, watch,
+  enter_seed, is_fruit, open_undrawn, paint, patch, plume_count, press_back, reload, start_whip,
+  tally, watch,
 }
 import ./world { World }
 
@@ -259,4 +260,82 @@ test "after a replay, a second tipping that Back undoes happens again and is kep
   expect tally(tab)[2] > 10_000 and tally(tab)[3] == 2
   reload(tab)
   expect tally(tab)[3] == 2
+}
+
+test "Back from the middle of a replay returns to the same moment, and its plume is kept once" {
+  set_time_limit(20m)
+  tab = open_before_a_finished_tipping()
+  counts = tally(tab)
+  tab.click("Go on")
+  wait(2s)
+  tab.click("Pause")
+  expect tab.is_visible(replay_words) and tally(tab) != counts
+  _ = go_right_back(tab)
+  expect tally(tab) == counts
+
+  tab.click("Go on")
+  wait(8s)
+  expect plume_count(tab) == 1
+  reload(tab)
+  expect plume_count(tab) == 1
+}
+
+test "another seed ends a replay, and takes the spring that was waiting" {
+  set_time_limit(20m)
+  tab = open_before_a_finished_tipping()
+  tab.type("Spring of the wood", "0")
+  tab.click("Go on")
+  wait(1s)
+  enter_seed(tab, 2)
+  expect plume_count(tab) == 0 and tab.is_visible("Brush one side of the crown to ripen its fruit.")
+
+  tab.press_in(css("canvas"), "right")
+  wait(1s)
+  expect tab.is_visible("They're coming, but this wood needs more spring to tip.")
+
+  enter_seed(tab, 1)
+  expect plume_count(tab) == 1 and not tab.is_visible(replay_words)
+}
+
+test "forgetting the sky on show ends its replay, and the plume doesn't come back" {
+  set_time_limit(20m)
+  tab = open_before_a_finished_tipping()
+  tab.click("Go on")
+  wait(1s)
+  tab.click("Skies")
+  tab.click("Forget seed 1")
+  tab.click(css("dialog.confirm button", text: "Forget"))
+  wait(100ms)
+  expect plume_count(tab) == 0 and not tab.is_visible(replay_words)
+
+  wait(8s)
+  expect plume_count(tab) == 0
+  reload(tab)
+  expect plume_count(tab) == 0
+}
+
+fn wait_frames(count: Int) { wait(1s * count / 30) }
+
+test "Back undoes a crown that was lifted too gently, and then it tips and keeps one plume" {
+  set_time_limit(20m)
+  tab = open_undrawn()
+  wait_frames(240)
+  tab.press_in(css("canvas"), "left")
+  wait_frames(235)
+  for turn in 0..11 {
+    tab.type("Spring of the wood", if turn % 2 == 0 { "20" } else { "100" })
+    wait_frames(5)
+  }
+
+  tab.type("Spring of the wood", "50")
+  wait_frames(30)
+  tab.click("Pause")
+  expect plume_count(tab) == 0 and tab.is_visible("Brush one side of the crown to ripen its fruit.")
+
+  _ = go_right_back(tab)
+  expect tab.is_visible("They've smelled the fruit. Hold on.")
+  tab.click("Go on")
+  wait(10s)
+  reload(tab)
+  expect plume_count(tab) == 1
 }
