@@ -38,7 +38,7 @@ test "in any window, zooming out brings all of every thread into view" (
   var plumes = Plumes()
   for (x, y, across, up) in throws {
     arc = Arc { from: vec2(F32(x), F32(y)) / 2, velocity: vec2(F32(across), F32(up)) * 2 }
-    plumes.add(1, [Thread.of(1, 0, Flight.new(0, arc, 0), 0) else panic("goat 0 leaves a thread")])
+    plumes.add([Thread.of(1, 0, Flight.new(0, arc, 0), 0) else panic("goat 0 leaves a thread")])
   }
 
   aspect = (F32(width) + 30) / (F32(height) + 30)

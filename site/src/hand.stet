@@ -121,7 +121,9 @@ pub fn reset(world: World, aspect: F32, clearing: Clearing) {
   @subject = :scene
 }
 
-fn has_tipped(world: World) -> Bool { world.tipping.count > 0 or world.tipping.phase != :standing }
+fn has_tipped(world: World) -> Bool {
+  world.tipping.finished > 0 or world.tipping.phase != :standing
+}
 
 fn scene_shot(aspect: F32, clearing: Clearing) -> Shot {
   usual = if @has_seen_tipping { camera.sky_shot(aspect) } else { camera.tree_shot(aspect) }

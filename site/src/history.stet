@@ -16,9 +16,10 @@ type Cue = stroke(Stroke) | edge(side: F32) | step(Temper, Step) | mark(Instant)
 fn Cue.act_on(self, edit world: World) {
   claim terminates
   claim never panics except [tipping.run_out_of_numbers]
-  claim world.shares_tree_with(old world) and world.settled == old world.settled
+  claim world.shares_tree_with(old world)
+  claim world.plumes.finished == max(old world.plumes.finished, world.tipping.finished)
   claim if old world.is_replaying() { identical(world.plumes, old world.plumes) }
-  claim 0 <= world.tipping.finished() - old world.tipping.finished() <= 1
+  claim 0 <= world.tipping.finished - old world.tipping.finished <= 1
   claim if self is not :step(_, _) {
     identical(world.tipping, old world.tipping) and identical(world.seconds, old world.seconds)
   }
@@ -66,7 +67,7 @@ pub type History {
   claim every cue in @script {
     if cue is :mark(instant) {
       @world.shares_tree_with(instant.original)
-        and instant.original.finished_plumes() <= @world.finished_plumes()
+        and instant.original.plumes.finished <= @world.plumes.finished
         and any world in @happened { identical(world, instant.original) }
     }
   }
@@ -77,7 +78,7 @@ pub type History {
     if cue is :mark(instant) { instant.original.repeats(@firsts[k]) }
   }
   // So a replay always gets to the end of the last tipping that's over.
-  claim @firsts[@firsts.size - 1].tipping.finished() == @world.finished_plumes()
+  claim @firsts[@firsts.size - 1].tipping.finished == @world.plumes.finished
   claim every first in @firsts { not (first.seconds > @furthest) }
 
 pub fn History.new(take world: World) -> History {
@@ -122,7 +123,7 @@ fn History.add(edit self, take cue: Cue) {
 pub fn History.brush(edit self, stroke: Stroke) {
   claim never panics
   claim identical(@happened, old @happened) and identical(@furthest, old @furthest)
-  claim @world.finished_plumes() == old @world.finished_plumes()
+  claim @world.plumes.finished == old @world.plumes.finished
   claim if old @world.is_replaying() { identical(self, old self) }
 
   if not @world.is_replaying() { @add(:stroke(stroke)) }
@@ -131,7 +132,7 @@ pub fn History.brush(edit self, stroke: Stroke) {
 pub fn History.brush_edge(edit self, side: F32) {
   claim never panics
   claim identical(@happened, old @happened) and identical(@furthest, old @furthest)
-  claim @world.finished_plumes() == old @world.finished_plumes()
+  claim @world.plumes.finished == old @world.plumes.finished
   claim if old @world.is_replaying() { identical(self, old self) }
 
   if not @world.is_replaying() { @add(:edge(side)) }
@@ -153,20 +154,19 @@ pub fn History.step(edit self, temper: Temper, step: Step) -> Plume? {
   } else {
     identical(@world, (old @world).stepped(temper, step))
       and (result is not none)
-        == (old @world.tipping.is_drawing() and @world.tipping.phase == :standing)
+        == (old @world.tipping.has_plume() and @world.tipping.phase == :standing)
   }
 
   // Each plume is given out once, as the count of finished ones goes up to it.
-  claim @world.finished_plumes()
-    == old @world.finished_plumes() + (if result is none { 0 } else { 1 })
+  claim @world.plumes.finished == old @world.plumes.finished + (if result is none { 0 } else { 1 })
   claim if result is some(plume) {
-    identical(plume, @world.plumes.plume(@world.finished_plumes())) and plume.strands.size >= 12
+    identical(plume, @world.plumes.plume(@world.plumes.finished)) and plume.strands.size >= 12
   }
 
-  finished = @world.finished_plumes()
+  finished = @world.plumes.finished
   if @world.is_replaying() { @replay_step() } else { @take_step(temper, step) }
-  if @world.finished_plumes() == finished { return none }
-  @world.plumes.plume(@world.finished_plumes())
+  if @world.plumes.finished == finished { return none }
+  @world.plumes.plume(@world.plumes.finished)
 }
 
 // Whether it has played the same script as far as its next step, and so come to the same moment.
@@ -196,7 +196,7 @@ fn History.replay_step(edit self) {
   claim never panics except [tipping.run_out_of_numbers]
   claim @is_one_step_on_from(old self) and identical(@happened, old @happened + [@world])
   claim identical(@world.plumes, old @world.plumes)
-  claim @world.finished_plumes() == old @world.finished_plumes()
+  claim @world.plumes.finished == old @world.plumes.finished
 
   while not @replay_cue() { decreases @script.size - @played }
 
@@ -211,7 +211,7 @@ fn History.replay_cue(edit self) -> Bool {
   claim identical(self, History { ..old self, world: @world, played: old @played + 1 })
   claim result == (@script[@played - 1] is :step(_, _)) and (result or @world.is_replaying())
   claim identical(@world.plumes, old @world.plumes)
-  claim @world.finished_plumes() == old @world.finished_plumes()
+  claim @world.plumes.finished == old @world.plumes.finished
 
   cue = @script[@played]
   spec before = @world
@@ -273,9 +273,8 @@ pub fn History.back(edit self) {
   claim if can_go { @furthest - 5.0 <= @world.seconds < old @world.seconds }
 
   // No finished plume is lost or changed, or is left to be finished a second time.
-  spec finished = old @world.finished_plumes()
-  claim @world.finished_plumes() == finished
-  claim identical(@world.plumes.up_to(finished), (old @world).plumes.up_to(finished))
+  claim @world.plumes.finished == old @world.plumes.finished
+  claim identical(@world.plumes.finished_threads(), old @world.plumes.finished_threads())
 
   index = @script[..@played].find_last_where(cue => @can_return_to(cue)) else return
   :mark(instant) = @script[index] else panic("that cue is a mark")

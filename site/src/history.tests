@@ -72,7 +72,8 @@ test "a tipping that's played again isn't kept again, and the next one is" {
   first = tip_until(edit history, :standing)
   for _ in 0..2 {
     go_right_back(edit history)
-    expect history.world.tipping.touchdowns == 0 and history.world.plume_count() == 1
+    expect history.world.tipping.finished == 0 and history.world.tipping.phase == :standing
+    expect history.world.plume_count() == 1
     expect tip_until(edit history, :standing).is_empty()
     expect history.world.plume_count() == 1 and [history.world.plumes.plume(1)] == first
   }
@@ -135,7 +136,7 @@ test "a replay keeps the stroke that led to its tipping, and undoes one that cam
   _ = play(edit history, 0.5)
   go_right_back(edit history)
   expect play(edit history, 6.0).is_empty()
-  expect history.world.tipping.finished() == 1 and history.world.fruit.ripe.is_empty()
+  expect history.world.tipping.finished == 1 and history.world.fruit.ripe.is_empty()
 
   history.brush_edge(-1)
   _ = play(edit history, 0.1)
@@ -150,7 +151,7 @@ test "for someone who never goes back, the world plays as it does with no histor
   for _ in 0..600 {
     if history.step(Temper {}, 33_333) is some(plume) { kept.push(plume) }
     plain.step(Temper {}, 33_333)
-    expect kept.size == plain.tipping.finished()
+    expect kept.size == plain.tipping.finished
   }
 
   expect history.world == plain and kept == [plain.plumes.plume(1)]
@@ -190,7 +191,7 @@ test "whatever is pressed around a tipping, Back shows a real frame and the sky 
       }
     }
 
-    expect history.world.finished_plumes() == kept.size
+    expect history.world.plumes.finished == kept.size
     for index, plume in kept { expect history.world.plumes.plume(u32(index + 1)) == plume }
   }
 }
@@ -214,7 +215,7 @@ fn before_a_finished_tipping() -> History {
   history.brush_edge(1)
   play_to_plume(edit history, 1)
   play_at(edit history, 0.5, 42)
-  expect history.world.finished_plumes() == 1
+  expect history.world.plumes.finished == 1
   go_right_back(edit history)
   history
 }

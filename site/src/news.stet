@@ -43,7 +43,7 @@ fn remark_on(world: World, census: Census, spring: F32) -> Remark {
   if world.tipping.phase == :whipping or census.in_air > 6000 { return :airborne }
   if not world.fruit.ripe.is_empty() { return remark_on_fruit(world, spring) }
 
-  has_tipped = world.tipping.count > world.inherited
+  has_tipped = world.tipping.finished > world.inherited
   if has_tipped and census.on_ground > 4000 { :returning } else { :how_to_play }
 }
 

@@ -21,8 +21,8 @@ pub fn Pacer.sight_of(self, world: World) -> Sight { Sight { world, lag: @lag } 
 pub fn Pacer.advance(edit self, edit history: History, temper: Temper, frame: Step) -> Plume? {
   claim terminates
   claim never panics except [tipping.run_out_of_numbers]
-  claim history.world.finished_plumes()
-    == old history.world.finished_plumes() + (if result is none { 0 } else { 1 })
+  claim history.world.plumes.finished
+    == old history.world.plumes.finished + (if result is none { 0 } else { 1 })
 
   if edit @lag is some(lag) and lag.unseen >= frame {
     lag.unseen -= frame

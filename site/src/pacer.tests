@@ -27,7 +27,7 @@ test "a replay keeps to the camera's time and ends as it first did, however it w
   }
 
   expect 0.0 <= history.world.seconds - ended.seconds < 0.034
-  expect history.world.plumes == ended.plumes and history.world.tipping.finished() == 1
+  expect history.world.plumes == ended.plumes and history.world.tipping.finished == 1
 
   // From here on each frame is a step again.
   for _ in 0..6 { _ = pacer.advance(edit history, Temper {}, frame) }

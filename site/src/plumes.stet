@@ -23,15 +23,21 @@ pub data Thread { strand: Strand, thrown_at: F32, plume: u32 }
 // One plume by itself, as it was when its tipping ended.
 pub data Plume { strands: List<Strand> }
 
-pub type Plumes { pub readonly threads: List<Thread> = [], newest: u32 = 0 }
+// The first `finished` plumes are whole, and Back leaves them alone. The next may be partly drawn,
+// and it `has_room` once the others have been thinned for it.
+pub type Plumes {
+  pub readonly threads: List<Thread> = [],
+  pub readonly finished: u32 = 0,
+  has_room: Bool = false,
+}
 
 pub fn Plumes.new() -> Plumes { Plumes {} }
 
 // The sky that these plumes have left, one after another.
 pub fn Plumes.of(kept: [Plume]) -> Plumes {
-  claim result.comes_from(kept)
+  claim result.comes_from(kept) and result.finished == kept.size
 
-  var plumes = Plumes(), newest: u32 = 0
+  var plumes = Plumes { finished: u32(kept.size) }, newest: u32 = 0
   for index, plume in kept {
     invariant every thread in plumes.threads { thread.comes_from(kept) }
 
@@ -113,37 +119,53 @@ pub fn Thread.of(plume: u32, id: GoatId, thrown: Flight, now: F32) -> Thread? {
   Thread { strand, thrown_at: now, plume }
 }
 
-// Adds threads to the plume whose number is `plume`.
-pub fn Plumes.add(edit self, plume: u32, fresh: [Thread]) {
-  proved require every thread in fresh { thread.plume == plume }
-  claim @keeps_all_of(old self) and size_of(plume, @threads) >= fresh.size
+// Adds threads to the unfinished plume.
+pub fn Plumes.add(edit self, fresh: [Thread]) {
+  proved require every thread in fresh { thread.plume == @finished + 1 }
+  claim @only_draws_on(old self)
+  claim size_of(@finished + 1, @threads) >= fresh.size
   claim every thread in fresh { thread.is_among(@threads) }
-  claim every thread in @threads { thread.plume == plume or thread.is_among(old @threads) }
-  claim every other: u32 {
-    other == plume or size_of(other, @threads) <= size_of(other, old @threads)
-  }
+  claim if fresh.is_empty() { identical(self, old self) }
 
-  if plume > @newest and not fresh.is_empty() { @make_room_for(plume) }
+  if fresh.is_empty() { return }
+  if not @has_room { @make_room_for(@finished + 1) }
+  @has_room = true
   @threads.extend(fresh)
 }
 
-// Leaves the first `finished` plumes alone, and takes any later one from `earlier`.
-pub fn Plumes.replace_after(edit self, finished: u32, earlier: [Thread]) {
+pub fn Plumes.finish(edit self) { (@finished, @has_room) = (@finished + 1, false) }
+
+// Takes the unfinished plume back to these threads.
+pub fn Plumes.replace_unfinished(edit self, earlier: [Thread]) {
+  proved require every thread in earlier { thread.plume == @finished + 1 }
   claim never panics
-  claim identical(@up_to(finished), (old self).up_to(finished))
-  claim every thread in @threads { thread.plume <= finished or thread.is_among(earlier) }
+  claim @finished == old @finished and identical(@finished_threads(), old @finished_threads())
+  claim every thread in @threads { thread.plume <= @finished or thread.is_among(earlier) }
   claim every plume: u32 {
     size_of(plume, @threads)
-      == size_of(plume, if plume <= finished { old @threads } else { earlier })
+      == size_of(plume, if plume <= @finished { old @threads } else { earlier })
   }
 
+  finished = @finished
   @threads.retain(thread => thread.plume <= finished)
-  @threads.extend(earlier.filter(thread => thread.plume > finished))
+  @threads.extend(earlier)
 }
 
-// The threads of the first `count` plumes.
-pub spec fn Plumes.up_to(self, count: u32) -> [Thread] {
-  @threads.filter(thread => thread.plume <= count)
+pub spec fn Plumes.finished_threads(self) -> [Thread] {
+  @threads.filter(thread => thread.plume <= @finished)
+}
+
+// Whether only the unfinished plume has gained threads. No other thread has moved or changed, and
+// no plume has gone.
+pub spec fn Plumes.only_draws_on(self, before: Plumes) -> Bool {
+  @finished == before.finished
+    and @keeps_all_of(before)
+    and (every thread in @threads {
+      thread.plume == @finished + 1 or thread.is_among(before.threads)
+    })
+    and every plume: u32 {
+      plume == @finished + 1 or size_of(plume, @threads) <= size_of(plume, before.threads)
+    }
 }
 
 // Whether each plume still has a dozen threads, or all that it had.
@@ -157,17 +179,17 @@ pub spec fn Thread.is_among(self, threads: [Thread]) -> Bool {
   any other in threads { identical(self, other) }
 }
 
-pub spec fn size_of(plume: u32, threads: [Thread]) -> Int {
+pub spec fn size_of(plume: Int, threads: [Thread]) -> Int {
   threads.count(thread => thread.plume == plume)
 }
 
 // Old plumes grow sparser as new ones come, so that the sky doesn't clog. None is ever removed.
 fn Plumes.make_room_for(edit self, newest: u32) {
+  claim @finished == old @finished
   claim @keeps_all_of(old self)
   claim every thread in @threads { thread.is_among(old @threads) }
   claim every plume: u32 { size_of(plume, @threads) <= size_of(plume, old @threads) }
 
-  @newest = newest
   sorted = @threads.sorted_by(thread => (thread.plume, thread.strand.rank))
   @threads.clear()
 

@@ -2,7 +2,7 @@ import shading { vec2 }
 
 // Records one goat's flight.
 fn trace_flight(edit plumes: Plumes, plume: u32, id: GoatId, thrown: Flight, now: F32) {
-  if Thread.of(plume, id, thrown, now) is some(thread) { plumes.add(plume, [thread]) }
+  if Thread.of(plume, id, thrown, now) is some(thread) { plumes.add([thread]) }
 }
 
 fn after_tippings(count: u32) -> List<Thread> {
@@ -10,6 +10,7 @@ fn after_tippings(count: u32) -> List<Thread> {
   var plumes = Plumes()
   for plume in 1..=count {
     for id in 0..head_count { trace_flight(edit plumes, plume, id, thrown, 0) }
+    plumes.finish()
   }
 
   plumes.threads
@@ -31,6 +32,7 @@ test "a thin plume stays in the sky, even if all its threads are among the first
   var plumes = Plumes()
   for plume in 1..=u32(40) {
     for id in 17_000..head_count { trace_flight(edit plumes, plume, id, thrown, 0) }
+    plumes.finish()
   }
 
   for plume in 1..40 {
@@ -42,12 +44,13 @@ test "a thin plume stays in the sky, even if all its threads are among the first
 
 // Traces one tipping, in which every `gap`th of the goats that leave threads is thrown, last first.
 fn tip(edit plumes: Plumes, number: u32, gap: u8) {
-  if gap == 0 { return }
   for rank in reverse 0..488 {
-    if (rank + number) % gap != 0 { continue }
+    if gap == 0 or (rank + number) % gap != 0 { continue }
     arc = Arc { from: vec2(F32(number), 30), velocity: vec2(F32(rank) / -5, 60) }
     trace_flight(edit plumes, number, rank * 41, Flight.new(rank * 41, arc, 0), F32(number))
   }
+
+  plumes.finish()
 }
 
 fn as_seen(plumes: Plumes) -> List<(u32, Strand)> {
@@ -92,6 +95,7 @@ test "two tabs' second plumes are two plumes, and each keeps its colors" {
   var here = Plumes(), there = Plumes()
   tip(edit here, 1, 2)
   tip(edit here, 2, 4)
+  tip(edit there, 1, 2)
   tip(edit there, 2, 8)
   both = Plumes.of([here.plume(1), here.plume(2), there.plume(2)])
   expect both.plume(3).strands.size == 61 and both.plume(2).strands.size == 122

@@ -1,5 +1,6 @@
 // A tipping: the crown touches the earth, the nearest goats step off, and the tree whips upright
-// and throws the rest. Nothing here moves the wood. It only watches it, and says which goats leave.
+// and throws the rest. This watches the wood, says which goats leave, and gathers the threads that
+// they draw. It never moves the wood.
 import shading { Vec2, direction, floor, fract, mix, vec2 }
 import ./dice { Dice }
 import ./ground
@@ -19,37 +20,40 @@ const grip: F32 = 14
 
 pub type Phase = standing | resting | whipping
 
-// `count` is the number of tippings that have a plume, which takes a dozen threads. Until then the
-// threads are `waiting`, and if the tree stands again first, its touchdown is forgotten. `side` is
-// 1 if the crown came down on the right, and -1 for the left. `height` is that of its lowest twig,
-// and `now` is in seconds since the phase began.
+// `finished` is how many tippings were over by this moment, and `threads` are all that the one
+// under way has thrown. `side` is 1 if the crown came down on the right, and -1 for the left.
+// `height` is that of its lowest twig, and `now` is in seconds since the phase began.
 pub type Tipping {
   pub readonly phase: Phase = :standing,
-  pub readonly touchdowns: u32 = 0,
-  pub readonly count: u32 = 0,
-  pub readonly waiting: List<Thread> = [],
+  pub readonly finished: u32 = 0,
+  pub readonly threads: List<Thread> = [],
   side: F32 = 1,
   height: F32 = 0,
   now: F32 = 0,
 }
-  // Only the touchdown that's under way can be without its plume.
-  claim @count == @touchdowns or (@phase != :standing and @count == @touchdowns - 1)
-  claim @phase == :standing or @touchdowns > 0
-  claim @waiting.size < 12 and (@count < @touchdowns or @waiting.is_empty())
-  claim every thread in @waiting { thread.plume == @touchdowns }
+  claim if @phase == :standing { @threads.is_empty() } else { @finished < u32.max_value() }
+  claim every thread in @threads { thread.plume == @finished + 1 }
 
-// A standing tree that has already tipped `count` times.
-pub fn Tipping.new(count: u32 = 0) -> Tipping { Tipping { touchdowns: count, count } }
+// A standing tree.
+pub fn Tipping.new(finished: u32 = 0) -> Tipping { Tipping { finished } }
 
-// How many tippings are over.
-pub fn Tipping.finished(self) -> u32 {
-  if @phase == :standing { @touchdowns } else { @touchdowns - 1 }
+// A crown that's lifted too gently throws too few goats for a plume, and then it was no tipping.
+pub fn Tipping.has_plume(self) -> Bool {
+  claim result == (@threads.size >= 12)
+
+  @threads.size >= plumes.fewest_threads
+}
+
+// The threads that may be shown, which is none until there are enough for a plume.
+pub fn Tipping.plume(self) -> [Thread] {
+  if @has_plume() { @threads } else { @threads[..0] }
 }
 
 pub fn Tipping.advance(edit self, tree: Tree, wood: Wood, seconds: F32) {
   proved require wood.poses.size == tree.limbs.size
   claim never panics except [run_out_of_numbers]
-  claim @follows(old self, wood) and @count == old @count
+  claim @follows(old self, wood)
+  claim @phase == :standing or identical(@threads, old @threads)
 
   lowest = wood.poses[wood.lowest_of(tree.twigs)].tip
   righting = wood.top_of_trunk(tree).turn_speed * @side
@@ -64,47 +68,38 @@ pub fn Tipping.advance(edit self, tree: Tree, wood: Wood, seconds: F32) {
   }
 
   if @phase == :standing { @side = lowest.x.sign() }
-  if @phase == :standing and next == :resting {
-    @touchdowns = @touchdowns.checked_add(1) else run_out_of_numbers()
+  if next == :resting and @finished == u32.max_value() { run_out_of_numbers() }
+  if next == :standing {
+    if @has_plume() { @finished += 1 }
+    @threads.clear()
   }
 
-  if next == :standing { (@touchdowns, @waiting) = (@count, []) }
   @height = lowest.y
   @now = if next == @phase { @now + seconds } else { seconds }
   @phase = next
 }
 
-// Whether this is a real whip, which has thrown enough goats for a plume.
-pub fn Tipping.is_drawing(self) -> Bool { @phase == :whipping and @count == @touchdowns }
-
-// Takes the threads that a whip has just thrown, and returns those that can now go into the sky.
-pub fn Tipping.gather(edit self, threads: [Thread]) -> List<Thread> {
-  proved require @phase == :whipping and every thread in threads { thread.plume == @touchdowns }
+pub fn Tipping.gather(edit self, thrown: [Thread]) {
+  proved require every thread in thrown { @phase == :whipping and thread.plume == @finished + 1 }
   claim never panics
-  claim identical(self, Tipping { ..old self, count: @count, waiting: @waiting })
+  claim identical(self, Tipping { ..old self, threads: @threads })
+  claim identical(@threads, old @threads + thrown)
 
-  // The plume is counted just when it has a dozen threads, and none of them is lost.
-  claim @is_drawing() == (old @is_drawing() or old @waiting.size + threads.size >= 12)
-  claim identical(if @is_drawing() { result } else { @waiting }, old @waiting + threads)
-  claim @is_drawing() or result.is_empty()
-
-  @waiting.extend(threads)
-  if @count < @touchdowns and @waiting.size < plumes.fewest_threads { return [] }
-  @count = @touchdowns
-  replace(edit @waiting, [])
+  @threads.extend(thrown)
 }
 
 pub fn run_out_of_numbers() -> never { panic("the tree has tipped four billion times") }
 
 // Whether a step could lead here from `before`. A tipping begins just when a standing tree's wood
-// is on the earth. Only a whip can count its plume or end it, and it's forgotten if it ends with
-// none.
+// is on the earth. Only a whip can give it a plume or end it, and it's only counted as finished if
+// it ends with one.
 pub spec fn Tipping.follows(self, before: Tipping, wood: Wood) -> Bool {
-  is_touchdown = before.phase == :standing and wood.touches_earth()
-  (@phase == :standing or @touchdowns == before.touchdowns + (if is_touchdown { 1 } else { 0 }))
-    and (@count == before.count or (@is_drawing() and @count == before.count + 1))
+  is_finish = before.has_plume() and @phase == :standing
+  @finished == before.finished + (if is_finish { 1 } else { 0 })
+    and (@phase != :resting or identical(@threads, before.threads))
+    and (@phase != :whipping or @threads.size >= before.threads.size)
     and match before.phase {
-      :standing => @phase == if is_touchdown { :resting } else { :standing }
+      :standing => @phase == if wood.touches_earth() { :resting } else { :standing }
       :resting => @phase != :standing
       :whipping => true
     }
@@ -170,6 +165,6 @@ fn Tipping.leap_of(self, id: GoatId, feet: Vec2) -> Vec2 {
   mirror = vec2(@side, 1)
 
   // No two tippings have the same aim, so that their plumes don't hide each other.
-  aim = mix(1.5, 2.15, fract(F32(@touchdowns) * 0.382 + 0.45)) + (volley - 0.5) * 0.85
+  aim = mix(1.5, 2.15, fract(F32(@finished + 1) * 0.382 + 0.45)) + (volley - 0.5) * 0.85
   direction(aim) * mirror * vec2(92, mix(79, 74, volley)) + (vec2(30, 40) * mirror - feet) * 0.55
 }

@@ -17,7 +17,7 @@ test "while the crown rests, a low goat hops down onto its trail and a high one 
 
 test "the whip throws a goat up and away from the side that came down, unless its wood is slow" {
   side = each(F32(-1), F32(1))
-  whipping = Tipping { phase: :whipping, touchdowns: 1, count: 1, side }
+  whipping = Tipping { phase: :whipping, side }
   var dice = Dice(1)
   feet = vec2(45 * side, 30)
   expect whipping.departure(8, feet, vec2(0, 5), edit dice) is none
@@ -39,8 +39,9 @@ test "goats that step off the very foot of the trunk scatter to both sides" {
 test "a whip's threads wait until there are a dozen, and then all go into its plume" {
   thrown = Flight.new(0, Arc { from: vec2(40, 30), velocity: vec2(-50, 60) }, 0)
   thread = Thread.of(1, 0, thrown, 0) else panic("goat 0 leaves a thread")
-  var whip = Tipping { phase: :whipping, touchdowns: 1 }
-  expect whip.gather(List.filled(11, thread)).is_empty() and whip.count == 0
-  expect whip.gather([thread]).size == 12 and whip.count == 1
-  expect whip.gather([thread]).size == 1 and whip.count == 1
+  var whip = Tipping { phase: :whipping }
+  for (thrown_now, in_plume) in [(11, 0), (1, 12), (1, 13)] {
+    whip.gather(List.filled(thrown_now, thread))
+    expect whip.plume().size == in_plume and whip.has_plume() == (in_plume > 0)
+  }
 }

@@ -17,12 +17,13 @@ import ./tree { Tree }
 import ./wood { PackedWood, Wood }
 
 part world/instant
+part world/rules
 
 // What a person can adjust. Each runs from 0 to 1.
 pub data Temper { stubbornness: F32 = 0.5, spring: F32 = 0.5 }
 
 // `unbent` is the wood in the shape that it grew in, and `inherited` is how many plumes the sky had
-// when this herd came. `settled` is how many were finished when the world last went back.
+// when this herd came.
 pub type World {
   pub readonly tree: Tree,
   pub readonly wood: Wood,
@@ -33,7 +34,6 @@ pub type World {
   pub readonly plumes: Plumes = Plumes(),
   pub readonly inherited: u32 = 0,
   pub readonly seconds: F64 = 0.0,
-  pub readonly settled: u32 = 0,
   unbent: Wood,
   sunbeam: Sunbeam = Sunbeam(),
   dice: Dice,
@@ -43,12 +43,11 @@ pub type World {
   // Nothing refers to a limb that isn't there.
   claim @herd.fits(@tree) and @fruit.fits(@tree) and @tree.has_twig(@ambition.summit)
   claim @unbent.poses.size == @tree.limbs.size
-  claim @inherited <= @tipping.finished()
+  // Back takes the tippings to an earlier moment, but not the finished plumes.
+  claim @inherited <= @tipping.finished <= @plumes.finished
   // Every plume that this herd has added to the count has a dozen threads or more.
   claim every plume: u32 {
-    if @inherited < plume <= max(@tipping.count, @settled) {
-      plumes.size_of(plume, @plumes.threads) >= 12
-    }
+    if @inherited < plume <= @plume_count() { plumes.size_of(plume, @plumes.threads) >= 12 }
   }
 
 pub fn World.new(seed: u32) -> World {
@@ -67,11 +66,11 @@ pub fn World.new(seed: u32) -> World {
 
 // A fresh herd under the plumes of earlier visits, which are given oldest first.
 pub fn World.under(seed: u32, kept: [Plume]) -> World {
-  claim result.tipping.phase == :standing and result.tipping.count == kept.size
-  claim result.plumes.comes_from(kept)
+  claim result.tipping.phase == :standing and result.tipping.finished == kept.size
+  claim result.plumes.comes_from(kept) and result.plumes.finished == kept.size
 
   inherited = u32(kept.size)
-  World { ..World(seed), tipping: Tipping(count: inherited), plumes: Plumes.of(kept), inherited }
+  World { ..World(seed), tipping: Tipping(finished: inherited), plumes: Plumes.of(kept), inherited }
 }
 
 // The world opens with half of the herd still on its way in, and the rest strung out up the tree.
@@ -89,13 +88,13 @@ fn first_place(id: GoatId, goal: Perch, tree: Tree, edit dice: Dice) -> Place {
   :climbing(limb, dice.roll())
 }
 
-// After going back, the sky may have plumes that the tree has yet to tip for again.
-pub fn World.plume_count(self) -> u32 { max(@tipping.count, @settled) }
-
-pub fn World.finished_plumes(self) -> u32 { max(@tipping.finished(), @settled) }
-
 // Whether it has gone back to before the end of a tipping that's over, and has yet to get there.
-pub fn World.is_replaying(self) -> Bool { @tipping.finished() < @settled }
+pub fn World.is_replaying(self) -> Bool { @tipping.finished < @plumes.finished }
+
+// The finished plumes, and one that's being drawn for the first time.
+pub fn World.plume_count(self) -> u32 {
+  @plumes.finished + (if @tipping.has_plume() and not @is_replaying() { 1 } else { 0 })
+}
 
 pub fn World.stance_of(self, id: GoatId) -> Stance {
   claim never panics
@@ -145,59 +144,9 @@ pub fn World.step(edit self, temper: Temper, step: Step) {
 
   // Whatever else is going on, all that the wood does is bear the goats that now stand on it.
   claim identical(@wood, borne(old @wood, @tree, @herd, temper, step))
-
-  // A straight, still limb isn't bent unless some goat stands on it, or on wood that it carries.
-  claim every limb, pose in old @wood.poses {
-    is_unladen = every goat in @herd.goats {
-      if goat.limb() is some(under) { not @tree.carries(limb, under) }
-    }
-
-    if is_unladen and pose.is_at_rest() { @wood.poses[limb].is_at_rest() }
-  }
-
-  // A goat in the air or on the ground takes exactly one step, and is left alone until it's in the
-  // tree. None gets from there to the ground without a whole flight.
-  claim every id, before in old @herd.goats {
-    (next, now) = (before.next_place(@tree, step), @herd.goats[id].place)
-    if next is :flying(_) | :trotting(_) {
-      identical(now, next)
-    } else {
-      now.is_in_tree_or_leaving()
-    }
-  }
-
-  // Each touchdown begins one tipping. Threads are only added in its whip, and only to its own
-  // plume. No plume ever goes.
+  claim @lets_goats_come_back(old self, step)
   claim @tipping.follows(old @tipping, old @wood)
-  claim @plumes.keeps_all_of(old @plumes)
-  claim every plume: u32 {
-    if plumes.size_of(plume, @plumes.threads) > plumes.size_of(plume, old @plumes.threads) {
-      @tipping.phase == :whipping and plume == @tipping.count
-    }
-  }
-
-  // Once its whip is over, a thread never moves or changes.
-  claim every thread in @plumes.threads {
-    thread.is_among(old @plumes.threads)
-      or (@tipping.phase == :whipping and thread.plume == @tipping.count)
-  }
-
-  // Each tipping is over just once, when the tree stands again. Then its plume, if it has one, is
-  // the newest, and no later whip draws on it or on any before it.
-  claim if old @tipping.is_drawing() and @tipping.phase == :standing {
-    @tipping.finished() == old @tipping.finished() + 1 and @tipping.finished() == @tipping.count
-  } else {
-    @tipping.finished() == old @tipping.finished()
-  }
-
-  claim identical(@plumes, old @plumes) or @tipping.count > @tipping.finished()
-
-  // The sky doesn't change at all, even by thinning, for a whip that's too gentle to be counted.
-  claim @tipping.is_drawing() or identical(@plumes, old @plumes)
-
-  // A tipping that's played again draws nothing on the plume that it has already left.
-  claim @settled == old @settled
-  claim if @tipping.count <= @settled { identical(@plumes, old @plumes) }
+  claim sky_follows(@plumes, old @plumes, @tipping)
 
   seconds = flight.to_seconds(step)
   @seconds += seconds
@@ -206,24 +155,37 @@ pub fn World.step(edit self, temper: Temper, step: Step) {
   @ambition.stir(edit @herd, outlook, temper.stubbornness, seconds)
   @herd.walk(@tree, step)
   @tipping.advance(@tree, @wood, seconds)
-  threads = shed_goats(edit @herd, @tipping, outlook, F32(@seconds), edit @dice)
-  if @tipping.phase == :whipping {
-    drawn = @tipping.gather(threads)
-    if @tipping.is_drawing() and @tipping.count > @settled { @plumes.add(@tipping.count, drawn) }
-  }
-
+  thrown = shed_goats(edit @herd, @tipping, outlook, F32(@seconds), edit @dice)
+  draw_plume(edit @plumes, edit @tipping, thrown)
   seat_goats(edit @herd, edit @ambition, outlook, edit @dice)
   loads = @herd.loads(@tree.limbs.size)
   @tend_fruit(loads, seconds)
   @wood.bear(@tree, loads, temper.spring, seconds)
 }
 
-fn borne(before: Wood, tree: Tree, herd: Herd, temper: Temper, step: Step) -> Wood {
-  proved require before.is_sound(tree) and herd.fits(tree)
+// The one way into the sky. It's kept up with the tipping's own plume, except in a replay, when it
+// has all of that already.
+fn draw_plume(edit sky: Plumes, edit tipping: Tipping, thrown: [Thread]) {
+  proved require tipping.finished <= sky.finished + 1
+  proved require every thread in thrown {
+    tipping.phase == :whipping and thread.plume == tipping.finished + 1
+  }
 
-  var wood = before
-  wood.bear(tree, herd.loads(tree.limbs.size), temper.spring, flight.to_seconds(step))
-  wood
+  claim tipping.phase == old tipping.phase and tipping.finished == old tipping.finished
+  claim identical(tipping.threads, old tipping.threads + thrown)
+  claim sky_follows(sky, old sky, tipping)
+
+  // No thread is lost, even one that had to wait for the dozenth.
+  claim if tipping.has_plume() and tipping.finished == old sky.finished {
+    every thread in (if old tipping.has_plume() { thrown } else { tipping.threads }) {
+      thread.is_among(sky.threads)
+    }
+  }
+
+  drawn = tipping.plume().size
+  tipping.gather(thrown)
+  if tipping.finished == sky.finished { sky.add(tipping.plume()[drawn..]) }
+  if tipping.finished > sky.finished { sky.finish() }
 }
 
 fn World.tend_fruit(edit self, loads: [Int], seconds: F32) {
@@ -247,7 +209,9 @@ fn shed_goats(
   proved require herd.fits(outlook.tree) and outlook.wood.poses.size == outlook.tree.limbs.size
   claim never panics
   claim herd.fits(outlook.tree) and herd.only_climbers_differ_from(old herd)
-  claim every thread in result { thread.plume == tipping.touchdowns }
+  claim every thread in result {
+    tipping.phase == :whipping and thread.plume == tipping.finished + 1
+  }
 
   var threads = List<Thread>()
   if tipping.phase == :standing { return threads }
@@ -265,7 +229,7 @@ fn shed_goats(
     thrown = Flight.new(id, Arc { from, velocity }, spin)
     herd.launch(id, thrown)
     if tipping.phase == :whipping
-        and Thread.of(tipping.touchdowns, id, thrown, now) is some(thread) {
+        and Thread.of(tipping.finished + 1, id, thrown, now) is some(thread) {
       threads.push(thread)
     }
   }

@@ -29,10 +29,10 @@ test "left alone, the herd chases the top from bough to bough, until the sun tip
 
   expect changes >= 4
   expect world.herd.census().in_tree > 17_000
-  expect world.tipping.count == 0
+  expect world.plume_count() == 0
 
   run_for(edit world, 20)
-  expect world.tipping.count == 1
+  expect world.plume_count() == 1
 }
 
 test "ripe fruit draws most of the herd out along its side" {
@@ -73,7 +73,7 @@ test "a laden crown touches down, the nearest step off, and the rest are thrown 
   }
 
   run_for(edit world, 25)
-  expect world.tipping.count == 1
+  expect world.plume_count() == 1
   expect world.herd.census().in_tree > 17_000
   expect world.wood.height(world.wood.lowest_of(world.tree.twigs)) > 15
 }
@@ -146,7 +146,7 @@ test "the tree doesn't rise under a load that would hold it down, and it throws 
   ) >= 8000
 
   run_for(edit world, 5)
-  expect world.tipping.phase == :standing and world.tipping.count == 1
+  expect world.tipping.phase == :standing and world.plume_count() == 1
   expect world.plumes.threads.size > 200 and world.plumes.threads.all(thread => thread.plume == 1)
 }
 
@@ -256,7 +256,7 @@ test "with the brush always on the low side, each touchdown ends in a whip and a
       expect is_held_down(world, spring: temper.spring) == (phase == :resting)
     }
 
-    expect world.tipping.count == plume
+    expect world.plume_count() == plume
     expect world.plumes.threads.count(thread => thread.plume == plume) > 100
   }
 }
@@ -266,7 +266,7 @@ test "the same fruit doesn't tip stiff wood" {
   var world = World(1)
   ripen_side(edit world, 1)
   run_for(edit world, 30, Temper { spring: 0 })
-  expect world.tipping.count == 0
+  expect world.plume_count() == 0
 }
 
 test "in the roughest play, the wood answers only to its goats and stays out of the earth" {
@@ -286,14 +286,14 @@ test "in the roughest play, the wood answers only to its goats and stays out of 
     }
   }
 
-  expect world.tipping.count >= 2
+  expect world.plume_count() >= 2
 }
 
 test "through four tippings, every goat that leaves the tree comes down on its own trail" {
   set_time_limit(10m)
   var world = World(1), flights = 0
-  while world.tipping.count < 4 or world.tipping.phase != :standing {
-    world.brush(Stroke.down_edge(if world.tipping.count % 2 == 0 { 1 } else { -1 }))
+  while world.plume_count() < 4 or world.tipping.phase != :standing {
+    world.brush(Stroke.down_edge(if world.plume_count() % 2 == 0 { 1 } else { -1 }))
     world.step(Temper {}, 33_333)
     expect world.seconds < 120.0
     for id, goat in world.herd.goats {
@@ -336,7 +336,7 @@ fn play_tipping(edit world: World, pace: fn(F64) -> (Temper, Step)) -> Int {
     expect world.seconds < deadline
   }
 
-  expect world.tipping.touchdowns == 1 and world.tipping.count == 1
+  expect world.tipping.finished == 1 and world.plume_count() == 1
   expect crown_height(world.wood, world.tree) > 15
   expect world.plumes.threads.all(thread => thread.plume == 1)
 
@@ -355,7 +355,7 @@ test "a touchdown adds one full plume at the page's own steps, from afar and clo
   expect play_tipping(edit world, _ => (Temper {}, step)) > 250
 
   run_for(edit world, 3)
-  expect world.tipping.touchdowns == 1
+  expect world.tipping.finished == 1 and world.tipping.phase == :standing
 }
 
 test "a whip that's cut short by more spring is finished later, and adds one plume" {
@@ -367,7 +367,7 @@ test "a whip that's cut short by more spring is finished later, and adds one plu
   }) > 100
 
   run_for(edit world, 3, Temper { spring: 1 })
-  expect world.tipping.touchdowns == 1
+  expect world.tipping.finished == 1 and world.tipping.phase == :standing
 }
 
 // The sliders and the frame rate stay so for some steps.
@@ -421,7 +421,7 @@ test "in play, a perched goat is at its goal, on the wood or on just one other g
     }
   }
 
-  expect tallest == 4 and world.tipping.count >= 1
+  expect tallest == 4 and world.plume_count() >= 1
 }
 
 // Lets the sun make its next sweep, while nothing else moves.
@@ -495,14 +495,14 @@ test "through a tipping, no goat is seen to vanish and reappear, and each lands 
 
 // Ripens the right edge until one more tipping is over, and returns its plume.
 fn tip_once(edit world: World) -> Plume {
-  (number, deadline) = (world.tipping.finished() + 1, world.seconds + 60.0)
-  while world.tipping.finished() < number {
+  (number, deadline) = (world.tipping.finished + 1, world.seconds + 60.0)
+  while world.tipping.finished < number {
     world.brush_edge(1)
     world.step(Temper {}, 33_333)
     expect world.seconds < deadline
   }
 
-  expect world.tipping.phase == :standing and world.tipping.count == number
+  expect world.tipping.phase == :standing and world.plume_count() == number
   world.plumes.plume(number)
 }
 
@@ -517,7 +517,7 @@ test "under two kept plumes, a fresh herd makes a third with a third plume's col
   var stayed = World(1)
   first_two = [tip_once(edit stayed), tip_once(edit stayed)]
   var returned = World.under(1, first_two)
-  expect returned.tipping.count == 2 and returned.tipping.finished() == 2
+  expect returned.plume_count() == 2 and returned.tipping.finished == 2
   expect returned.herd == World(1).herd and returned.wood == World(1).wood
 
   (usual, third) = (tip_once(edit stayed), tip_once(edit returned))
@@ -561,9 +561,9 @@ test "a finished tipping that's played again, at another pace, leaves its plume 
   threads = copy world.plumes.threads
 
   world.return_to(instant)
-  expect world.tipping.finished() == 0 and threads.size > 300
-  while world.tipping.finished() == 0 {
-    expect world.plume_count() == 1 and world.finished_plumes() == 1
+  expect world.tipping.finished == 0 and threads.size > 300
+  while world.tipping.finished == 0 {
+    expect world.plume_count() == 1 and world.plumes.finished == 1
     world.step(Temper {}, 16_667)
     expect world.plumes.threads == threads and world.seconds < instant.seconds + 5.0
   }
@@ -624,7 +624,7 @@ test "a crown that's lifted too gently counts nothing and thins nothing, and can
   run_until(edit world, :resting)
   sky = copy world.plumes
   world = expect_no_thin_plume(world, (_, phase) => fighting_spring(phase))
-  expect world.plume_count() == 2 and world.finished_plumes() == 2 and world.plumes == sky
+  expect world.plume_count() == 2 and world.plumes.finished == 2 and world.plumes == sky
 
   third = tip_once(edit world)
   expect third.strands.size > 200 and third.strands.all(strand => strand.palette == 3)
@@ -649,7 +649,7 @@ test "close up, no goat moves over 0.6 meters in a frame, in 30 seconds with a t
   world.brush_edge(1)
   watched = List.filled_by(200, k => GoatId(k * 100))
   for _ in 0..9000 { expect longest_move(edit world, watched) <= 0.6 }
-  expect world.finished_plumes() == 1
+  expect world.plumes.finished == 1
 }
 
 // Between the looks it plays in long steps, so that they fall on every part of a tipping.
@@ -663,7 +663,7 @@ test "on any tree and with any sliders, no goat of the whole herd jumps in a clo
   temper = Temper { stubbornness: F32(stubbornness % 11) / 10, spring: 1 - F32(spring % 6) / 10 }
   var world = World(seed)
   everyone = List.filled_by(head_count, id => GoatId(id))
-  while world.finished_plumes() == 0 and world.seconds < 20.0 {
+  while world.plumes.finished == 0 and world.seconds < 20.0 {
     world.brush_edge(if is_left { -1 } else { 1 })
     for _ in 0..if world.tipping.phase == :standing { 10 } else { 2 } { world.step(temper, 33_333) }
     expect longest_move(edit world, everyone, temper: temper) <= 0.6

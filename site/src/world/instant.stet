@@ -1,9 +1,8 @@
 // Recording the world at one instant, and going back to it.
 part of world
 
-// All that changes as the world plays, except for the finished plumes, which Back leaves alone.
-// `threads` are those of a tipping that was under way. `original` is the world that was recorded,
-// which only proofs can see.
+// All that changes as the world plays, except for the sky. `original` is the world that was
+// recorded, which only proofs can see.
 pub type Instant {
   pub readonly seconds: F64,
   herd: PackedHerd,
@@ -13,7 +12,6 @@ pub type Instant {
   tipping: Tipping,
   sunbeam: Sunbeam,
   dice: Dice,
-  threads: List<Thread>,
   pub readonly original: ProofOnly<World>,
 }
   claim identical(@seconds, @original.seconds)
@@ -21,9 +19,6 @@ pub type Instant {
   claim identical(@fruit, @original.fruit) and identical(@ambition, @original.ambition)
   claim identical(@tipping, @original.tipping) and identical(@sunbeam, @original.sunbeam)
   claim identical(@dice, @original.dice)
-  claim if @original.plume_count() > @original.finished_plumes() {
-    plumes.size_of(@original.plume_count(), @threads) >= 12
-  }
 
 pub spec fn World.shares_tree_with(self, other: World) -> Bool {
   identical(@tree, other.tree)
@@ -63,7 +58,6 @@ pub fn World.record(self) -> Instant {
   claim never panics
   claim identical(result.original, self)
 
-  finished = @finished_plumes()
   Instant {
     seconds: @seconds,
     herd: @herd.pack(),
@@ -73,7 +67,6 @@ pub fn World.record(self) -> Instant {
     tipping: @tipping,
     sunbeam: @sunbeam,
     dice: @dice,
-    threads: @plumes.threads.filter(thread => thread.plume > finished),
     original: proof_only(self),
   }
 }
@@ -82,14 +75,14 @@ pub fn World.record(self) -> Instant {
 // is played again without drawing another.
 pub fn World.return_to(edit self, instant: Instant) {
   proved require @shares_tree_with(instant.original)
-  proved require instant.original.finished_plumes() <= @finished_plumes()
+  proved require instant.original.plumes.finished <= @plumes.finished
   claim never panics
   claim @repeats(instant.original)
-  claim @finished_plumes() == old @finished_plumes()
-  claim identical(@plumes.up_to(@finished_plumes()), (old @plumes).up_to(@finished_plumes()))
+  claim @plumes.finished == old @plumes.finished
+  claim identical(@plumes.finished_threads(), old @plumes.finished_threads())
 
-  @settled = @finished_plumes()
-  @plumes.replace_after(@settled, instant.threads)
+  is_over = instant.tipping.finished < @plumes.finished
+  @plumes.replace_unfinished(if is_over { [] } else { instant.tipping.plume() })
   (@herd, @wood) = (instant.herd.unpack(), instant.wood.unpack())
   (@seconds, @fruit, @ambition) = (instant.seconds, instant.fruit, instant.ambition)
   (@tipping, @sunbeam, @dice) = (instant.tipping, instant.sunbeam, instant.dice)
