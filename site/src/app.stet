@@ -7,10 +7,9 @@ import ./art/picture
 import ./camera { Clearing }
 import ./flight
 import ./hand
-import ./history { History }
 import ./news { Reporter }
-import ./pacer { Pacer }
 import ./panel { Controls, Heading }
+import ./playback { Playback }
 import ./requests
 import ./settings
 import ./skies
@@ -45,10 +44,10 @@ task play {
   restart on panel.openings
 
   seed = panel.seed
-  var history = History(World.under(seed, await skies.open(seed)))
-  var temper = panel.temper, pacer = Pacer(), reporter = Reporter(), next_report = 0.0
+  var playback = Playback(World.under(seed, await skies.open(seed)))
+  var temper = panel.temper, reporter = Reporter(), next_report = 0.0
   var last_frame = await Window.next_frame()
-  hand.reset(history.world, fit(canvas), clearing_of(canvas))
+  hand.reset(playback.world(), fit(canvas), clearing_of(canvas))
   loop {
     now = await Window.next_frame()
 
@@ -59,17 +58,16 @@ task play {
       for request in requests.take_all() {
         match request {
           :back => {
-            history.back()
-            pacer = Pacer()
+            playback.back()
             next_report = now
           }
-          :save => snapshot.save_picture(seed, pacer.sight_of(history.world))
+          :save => snapshot.save_picture(seed, playback.sight())
         }
       }
     }
 
-    for stroke in hand.take_strokes() { history.brush(stroke) }
-    for side in hand.take_sides() { history.brush_edge(side) }
+    for stroke in hand.take_strokes() { playback.brush(stroke) }
+    for side in hand.take_sides() { playback.brush_edge(side) }
 
     // The world waits while there's no GPU. None of it is kept there, so nothing is lost.
     if @has_gpu != true { continue }
@@ -77,11 +75,11 @@ task play {
     if not hand.is_paused {
       temper = panel.temper
       step = (seconds * hand.lens.time_scale() * 1e6).to_int_clamped(1, flight.longest_step)
-      if pacer.advance(edit history, temper, step) is some(plume) { skies.keep(seed, plume) }
+      if playback.advance(temper, step) is some(plume) { skies.keep(seed, plume) }
     }
 
-    seen = pacer.sight_of(history.world)
-    requests.report(history.steps_back())
+    seen = playback.sight()
+    requests.report(playback.history.steps_back())
     hand.track(seen, fit(canvas), clearing_of(canvas), seconds)
     picture.draw(canvas, seen, hand.lens.view(), hand.brush(), hand.followed_goat())
     panel.report(reporter.news_of(seen.world, temper.spring))

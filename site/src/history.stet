@@ -138,33 +138,25 @@ pub fn History.brush_edge(edit self, side: F32) {
   if not @world.is_replaying() { @add(:edge(side)) }
 }
 
-// Returns the plume that this step has finished, if there's one, for the browser to keep. A replay
-// takes its next step as it first did, whatever `temper` and `step` are.
+// Takes a new step, and returns the plume that it has finished, if there's one, for the browser to
+// keep. The sliders can't reach a replay, since that has to use `replay_step`.
 pub fn History.step(edit self, temper: Temper, step: Step) -> Plume? {
+  proved require not @world.is_replaying()
   claim terminates
   claim never panics except [tipping.run_out_of_numbers]
+  claim identical(@world, (old @world).stepped(temper, step))
   claim identical(@happened, old @happened + [@world])
 
-  // A replay goes on to the moment that first came next, and leaves the sky as it is. Otherwise
-  // this is just a step of the world, and a tipping that ends in a real whip gives out its plume.
-  claim if old @world.is_replaying() {
-    @is_one_step_on_from(old self)
-      and identical(@world.plumes, old @world.plumes)
-      and result is none
-  } else {
-    identical(@world, (old @world).stepped(temper, step))
-      and (result is not none)
-        == (old @world.tipping.has_plume() and @world.tipping.phase == :standing)
-  }
-
-  // Each plume is given out once, as the count of finished ones goes up to it.
+  // Each plume is given out once, as its tipping ends and the count of finished ones goes up to it.
+  claim (result is not none)
+    == (old @world.tipping.has_plume() and @world.tipping.phase == :standing)
   claim @world.plumes.finished == old @world.plumes.finished + (if result is none { 0 } else { 1 })
   claim if result is some(plume) {
     identical(plume, @world.plumes.plume(@world.plumes.finished)) and plume.strands.size >= 12
   }
 
   finished = @world.plumes.finished
-  if @world.is_replaying() { @replay_step() } else { @take_step(temper, step) }
+  @take_step(temper, step)
   if @world.plumes.finished == finished { return none }
   @world.plumes.plume(@world.plumes.finished)
 }
@@ -180,23 +172,25 @@ spec fn History.is_one_step_on_from(self, before: History) -> Bool {
 
 // The length of the next step, if it's part of a replay.
 pub fn History.step_to_replay(self) -> Step? {
-  claim result is none or @world.is_replaying()
+  claim (result is not none) == @world.is_replaying()
 
   if not @world.is_replaying() { return none }
-  for cue in @script[@played..] {
-    if cue is :step(_, step) { return step }
+  for k in @played..@script.size {
+    invariant @firsts[k - 1].tipping.finished == @world.tipping.finished
+
+    if @script[k] is :step(_, step) { return step }
   }
 
   none
 }
 
-fn History.replay_step(edit self) {
+// Goes on to the moment that first came next, and leaves the sky as it is.
+pub fn History.replay_step(edit self) {
   proved require @world.is_replaying()
   claim terminates
   claim never panics except [tipping.run_out_of_numbers]
   claim @is_one_step_on_from(old self) and identical(@happened, old @happened + [@world])
   claim identical(@world.plumes, old @world.plumes)
-  claim @world.plumes.finished == old @world.plumes.finished
 
   while not @replay_cue() { decreases @script.size - @played }
 

@@ -1,45 +1,46 @@
+import ./playback { Playback }
 import ./tipping { Phase }
 
 // Returns the plumes that were given to be kept.
-fn play(edit history: History, seconds: F64) -> List<Plume> {
+fn play(edit playback: Playback, seconds: F64) -> List<Plume> {
   var kept = List<Plume>()
-  end = history.world.seconds + seconds
-  while history.world.seconds < end {
-    if history.step(Temper {}, 33_333) is some(plume) { kept.push(plume) }
+  end = playback.world().seconds + seconds
+  while playback.world().seconds < end {
+    if playback.advance(Temper {}, 33_333) is some(plume) { kept.push(plume) }
   }
 
   kept
 }
 
 // Ripens the right edge until the crown has touched down and the tipping is in this phase.
-fn tip_until(edit history: History, phase: Phase) -> List<Plume> {
+fn tip_until(edit playback: Playback, phase: Phase) -> List<Plume> {
   var kept = List<Plume>(), has_touched = false
-  deadline = history.world.seconds + 40.0
-  while not has_touched or history.world.tipping.phase != phase {
-    history.brush_edge(1)
-    if history.step(Temper {}, 33_333) is some(plume) { kept.push(plume) }
-    has_touched = has_touched or history.world.tipping.phase != :standing
-    expect history.world.seconds < deadline
+  deadline = playback.world().seconds + 40.0
+  while not has_touched or playback.world().tipping.phase != phase {
+    playback.brush_edge(1)
+    if playback.advance(Temper {}, 33_333) is some(plume) { kept.push(plume) }
+    has_touched = has_touched or playback.world().tipping.phase != :standing
+    expect playback.world().seconds < deadline
   }
 
   kept
 }
 
-fn go_right_back(edit history: History) {
-  for _ in 0..history.steps_back() { history.back() }
+fn go_right_back(edit playback: Playback) {
+  for _ in 0..playback.history.steps_back() { playback.back() }
 }
 
 test "each step back is half a second, to five in all, however long a frame is" {
   set_time_limit(2m)
   step: Step = each(3_333, 16_667, 34_000)
-  var history = History(World(1))
-  while history.world.seconds < 6.2 { _ = history.step(Temper {}, step) }
+  var playback = Playback(World(1))
+  while playback.world().seconds < 6.2 { _ = playback.advance(Temper {}, step) }
 
-  var times: List<F64> = [history.world.seconds]
-  for left in reverse 0..history.steps_back() {
-    history.back()
-    expect history.steps_back() == left
-    times.push(history.world.seconds)
+  var times: List<F64> = [playback.world().seconds]
+  for left in reverse 0..playback.history.steps_back() {
+    playback.back()
+    expect playback.history.steps_back() == left
+    times.push(playback.world().seconds)
   }
 
   expect times.size == 11
@@ -48,113 +49,114 @@ test "each step back is half a second, to five in all, however long a frame is" 
   for k in 1..10 { expect 0.5 <= times[k] - times[k + 1] < 0.54 }
 
   // Playing on a little doesn't let it creep any further.
-  history.back()
-  _ = play(edit history, 0.7)
-  go_right_back(edit history)
-  expect history.world.seconds == times[10]
+  playback.back()
+  _ = play(edit playback, 0.7)
+  go_right_back(edit playback)
+  expect playback.world().seconds == times[10]
 }
 
 test "it goes back as far as the opening, and undoes even a stroke that came before any step" {
-  var history = History(World(2))
-  expect history.steps_back() == 0
+  var playback = Playback(World(2))
+  expect playback.history.steps_back() == 0
   for _ in 0..2 {
-    history.brush_edge(1)
-    _ = play(edit history, 1.2)
-    expect history.steps_back() == 3 and not history.world.fruit.ripe.is_empty()
-    go_right_back(edit history)
-    expect history.world == World(2)
+    playback.brush_edge(1)
+    _ = play(edit playback, 1.2)
+    expect playback.history.steps_back() == 3 and not playback.world().fruit.ripe.is_empty()
+    go_right_back(edit playback)
+    expect playback.world() == World(2)
   }
 }
 
 test "a tipping that's played again isn't kept again, and the next one is" {
   set_time_limit(4m)
-  var history = History(World(1))
-  first = tip_until(edit history, :standing)
+  var playback = Playback(World(1))
+  first = tip_until(edit playback, :standing)
   for _ in 0..2 {
-    go_right_back(edit history)
-    expect history.world.tipping.finished == 0 and history.world.tipping.phase == :standing
-    expect history.world.plume_count() == 1
-    expect tip_until(edit history, :standing).is_empty()
-    expect history.world.plume_count() == 1 and [history.world.plumes.plume(1)] == first
+    go_right_back(edit playback)
+    expect playback.world().tipping.finished == 0 and playback.world().tipping.phase == :standing
+    expect playback.world().plume_count() == 1
+    expect tip_until(edit playback, :standing).is_empty()
+    expect playback.world().plume_count() == 1 and [playback.world().plumes.plume(1)] == first
   }
 
-  second = tip_until(edit history, :standing)
-  expect second.size == 1 and second[0].strands.size > 200 and history.world.plume_count() == 2
+  second = tip_until(edit playback, :standing)
+  expect second.size == 1 and second[0].strands.size > 200 and playback.world().plume_count() == 2
 }
 
 test "stiffer wood can't avert a finished tipping, and the next adds its own plume" {
   set_time_limit(4m)
-  var history = History(World(1))
-  first = tip_until(edit history, :standing)
-  ended = copy history.world
-  go_right_back(edit history)
-  while history.world.seconds < ended.seconds {
-    expect history.world.is_replaying() and history.step(Temper { spring: 0 }, 33_333) is none
+  var playback = Playback(World(1))
+  first = tip_until(edit playback, :standing)
+  ended = copy playback.world()
+  go_right_back(edit playback)
+  while playback.world().seconds < ended.seconds {
+    expect playback.world().is_replaying()
+      and playback.advance(Temper { spring: 0 }, 33_333) is none
   }
 
-  expect history.world.herd == ended.herd and history.world.wood == ended.wood
-  expect not history.world.is_replaying()
-  expect history.world.plume_count() == 1 and [history.world.plumes.plume(1)] == first
+  expect playback.world().herd == ended.herd and playback.world().wood == ended.wood
+  expect not playback.world().is_replaying()
+  expect playback.world().plume_count() == 1 and [playback.world().plumes.plume(1)] == first
 
-  second = tip_until(edit history, :standing)
-  expect second.size == 1 and second[0].strands.size > 200 and history.world.plume_count() == 2
+  second = tip_until(edit playback, :standing)
+  expect second.size == 1 and second[0].strands.size > 200 and playback.world().plume_count() == 2
   expect second[0].strands.all(strand => strand.palette == 2)
 }
 
 test "a tipping that's undone in its whip is kept once, with no thread drawn twice" {
   set_time_limit(4m)
-  var history = History(World(1))
-  expect tip_until(edit history, :whipping).is_empty() and play(edit history, 0.4).is_empty()
-  expect history.world.plume_count() == 1 and not history.world.plumes.threads.is_empty()
+  var playback = Playback(World(1))
+  expect tip_until(edit playback, :whipping).is_empty() and play(edit playback, 0.4).is_empty()
+  expect playback.world().plume_count() == 1 and not playback.world().plumes.threads.is_empty()
 
-  for _ in 0..each(1, 4) { history.back() }
-  kept = tip_until(edit history, :standing)
-  expect kept.size == 1 and history.world.plume_count() == 1
+  for _ in 0..each(1, 4) { playback.back() }
+  kept = tip_until(edit playback, :standing)
+  expect kept.size == 1 and playback.world().plume_count() == 1
   expect Set.of(kept[0].strands.map(strand => strand.rank)).size == kept[0].strands.size > 200
 }
 
 test "with no tipping to replay, the world plays on from Back with the new spring at once" {
   set_time_limit(2m)
-  var history = History(World(1))
-  _ = play(edit history, 3.0)
-  for _ in 0..4 { history.back() }
-  var plain = copy history.world
+  var playback = Playback(World(1))
+  _ = play(edit playback, 3.0)
+  for _ in 0..4 { playback.back() }
+  var plain = copy playback.world()
   for _ in 0..30 {
-    _ = history.step(Temper { spring: 0.8 }, 20_000)
+    _ = playback.advance(Temper { spring: 0.8 }, 20_000)
     plain.step(Temper { spring: 0.8 }, 20_000)
-    expect history.world == plain
+    expect playback.world() == plain
   }
 }
 
 test "a replay keeps the stroke that led to its tipping, and undoes one that came after" {
   set_time_limit(4m)
-  var history = History(World(1))
-  history.brush_edge(1)
-  play_to_plume(edit history, 1)
-  expect play(edit history, 2.0).size == 1
-  history.brush_edge(-1)
-  _ = play(edit history, 0.5)
-  go_right_back(edit history)
-  expect play(edit history, 6.0).is_empty()
-  expect history.world.tipping.finished == 1 and history.world.fruit.ripe.is_empty()
+  var playback = Playback(World(1))
+  playback.brush_edge(1)
+  play_to_plume(edit playback, 1)
+  expect play(edit playback, 2.0).size == 1
+  playback.brush_edge(-1)
+  _ = play(edit playback, 0.5)
+  go_right_back(edit playback)
+  expect play(edit playback, 6.0).is_empty()
+  expect playback.world().tipping.finished == 1 and playback.world().fruit.ripe.is_empty()
 
-  history.brush_edge(-1)
-  _ = play(edit history, 0.1)
-  expect not history.world.fruit.ripe.is_empty()
+  playback.brush_edge(-1)
+  _ = play(edit playback, 0.1)
+  expect not playback.world().fruit.ripe.is_empty()
 }
 
 test "for someone who never goes back, the world plays as it does with no history" {
   set_time_limit(4m)
-  var history = History(World(1)), plain = World(1), kept = List<Plume>()
-  history.brush_edge(1)
+  var playback = Playback(World(1)), plain = World(1), kept = List<Plume>()
+  playback.brush_edge(1)
   plain.brush_edge(1)
   for _ in 0..600 {
-    if history.step(Temper {}, 33_333) is some(plume) { kept.push(plume) }
+    if playback.advance(Temper {}, 33_333) is some(plume) { kept.push(plume) }
     plain.step(Temper {}, 33_333)
     expect kept.size == plain.tipping.finished
   }
 
-  expect history.world == plain and kept == [plain.plumes.plume(1)]
+  expect playback.world() == plain and kept == [plain.plumes.plume(1)]
 }
 
 type Frames = Int where 1 <= it <= 30
@@ -167,71 +169,73 @@ test "whatever is pressed around a tipping, Back shows a real frame and the sky 
   moves: Moves,
 ) {
   set_time_limit(20m)
-  var history = History(World(1))
-  _ = tip_until(edit history, :resting)
-  history = History(history.world)
-  var frames: List<World> = [history.world], kept = List<Plume>()
+  var playback = Playback(World(1))
+  _ = tip_until(edit playback, :resting)
+  playback = Playback(playback.world())
+  var frames: List<World> = [playback.world()], kept = List<Plume>()
   for move in [Move.play(30, false, false), :play(30, false, false)] + moves {
     match move {
       :play(count, is_quick, is_stiff) => for _ in 0..count {
         temper = Temper { spring: if is_stiff { 0 } else { 0.5 } }
-        if history.step(temper, if is_quick { 16_667 } else { 34_000 }) is some(plume) {
-          kept.push(plume)
-        }
 
-        frames.push(history.world)
+        // Each frame is one step, even in a replay.
+        step: Step = playback.history.step_to_replay() else if is_quick { 16_667 } else { 34_000 }
+        if playback.advance(temper, step) is some(plume) { kept.push(plume) }
+        frames.push(playback.world())
       }
-      :ripen(is_left) => history.brush_edge(if is_left { -1 } else { 1 })
-      :back(presses) => for _ in 0..min(presses, history.steps_back()) {
-        history.back()
-        frames.retain(frame => frame.seconds <= history.world.seconds)
-        (shown, real) = (history.world, frames[frames.size - 1])
+      :ripen(is_left) => playback.brush_edge(if is_left { -1 } else { 1 })
+      :back(presses) => for _ in 0..min(presses, playback.history.steps_back()) {
+        playback.back()
+        frames.retain(frame => frame.seconds <= playback.world().seconds)
+        (shown, real) = (playback.world(), frames[frames.size - 1])
         expect shown.seconds == real.seconds and shown.herd == real.herd
         expect shown.wood == real.wood and shown.fruit == real.fruit
       }
     }
 
-    expect history.world.plumes.finished == kept.size
-    for index, plume in kept { expect history.world.plumes.plume(u32(index + 1)) == plume }
+    expect playback.world().plumes.finished == kept.size
+    for index, plume in kept {
+      expect playback.world().plumes.plume(u32(index + 1)) == plume
+    }
   }
 }
 
-fn play_at(edit history: History, spring: F32, frames: Int) {
-  for _ in 0..frames { _ = history.step(Temper { spring }, 33_333) }
+fn play_at(edit playback: Playback, spring: F32, frames: Int) {
+  for _ in 0..frames { _ = playback.advance(Temper { spring }, 33_333) }
 }
 
-fn play_to_plume(edit history: History, count: u32) {
-  deadline = history.world.seconds + 30.0
-  while history.world.plume_count() < count {
-    play_at(edit history, 0.5, 1)
-    expect history.world.seconds < deadline
+fn play_to_plume(edit playback: Playback, count: u32) {
+  deadline = playback.world().seconds + 30.0
+  while playback.world().plume_count() < count {
+    play_at(edit playback, 0.5, 1)
+    expect playback.world().seconds < deadline
   }
 }
 
 // A tipping is just over, and the world has gone as far back before it as it can.
-fn before_a_finished_tipping() -> History {
-  var history = History(World(1))
-  play_at(edit history, 0.5, 240)
-  history.brush_edge(1)
-  play_to_plume(edit history, 1)
-  play_at(edit history, 0.5, 42)
-  expect history.world.plumes.finished == 1
-  go_right_back(edit history)
-  history
+fn before_a_finished_tipping() -> Playback {
+  var playback = Playback(World(1))
+  play_at(edit playback, 0.5, 240)
+  playback.brush_edge(1)
+  play_to_plume(edit playback, 1)
+  play_at(edit playback, 0.5, 42)
+  expect playback.world().plumes.finished == 1
+  go_right_back(edit playback)
+  playback
 }
 
 test "a second tipping that's undone in its whip leaves its plume when it happens again" {
   set_time_limit(4m)
-  var history = before_a_finished_tipping()
-  play_at(edit history, 0, each(120, 240))
-  while history.world.is_replaying() { play_at(edit history, 0.5, 1) }
-  history.brush_edge(1)
-  play_to_plume(edit history, 2)
-  play_at(edit history, 0.5, 5)
-  go_right_back(edit history)
+  var playback = before_a_finished_tipping()
+  play_at(edit playback, 0, each(120, 240))
+  while playback.world().is_replaying() { play_at(edit playback, 0.5, 1) }
+  playback.brush_edge(1)
+  play_to_plume(edit playback, 2)
+  play_at(edit playback, 0.5, 5)
+  go_right_back(edit playback)
 
-  kept = play(edit history, 8.0)
-  expect kept.size == 1 and kept[0].strands.size > 200 and history.world.plume_count() == 2
+  kept = play(edit playback, 8.0)
+  expect kept.size == 1 and kept[0].strands.size > 200 and playback.world().plume_count() == 2
 }
 
 // Whether each thread that's growing has a goat at its end.
@@ -247,14 +251,14 @@ fn are_threads_flown(world: World) -> Bool {
 test "whatever the spring after Back, the goats of a finished tipping fly along its threads" {
   set_time_limit(4m)
   spring = each(F32(0.3), 0.4, 0.8)
-  var history = before_a_finished_tipping()
-  threads = copy history.world.plumes.threads
+  var playback = before_a_finished_tipping()
+  threads = copy playback.world().plumes.threads
   for _ in 0..240 {
-    expect history.step(Temper { spring }, 33_333) is none
-    expect are_threads_flown(history.world)
+    expect playback.advance(Temper { spring }, 33_333) is none
+    expect are_threads_flown(playback.world())
   }
 
-  expect history.world.plume_count() == 1 and history.world.plumes.threads == threads
+  expect playback.world().plume_count() == 1 and playback.world().plumes.threads == threads
 }
 
 // Each slider is at a tenth of this.
@@ -266,35 +270,41 @@ test "whatever is done after Back, a tipping that's over plays again as it first
   meddlings: [Meddling; 3],
 ) {
   set_time_limit(20m)
-  var history = History(World(1))
-  _ = tip_until(edit history, :resting)
-  history = History(history.world)
-  var frames: List<World> = [history.world]
-  while history.world.tipping.phase != :standing {
-    if frames.size == 10 { history.brush_edge(-1) }
+  var playback = Playback(World(1))
+  _ = tip_until(edit playback, :resting)
+  playback = Playback(playback.world())
+  var frames: List<World> = [playback.world()]
+  while playback.world().tipping.phase != :standing {
+    if frames.size == 10 { playback.brush_edge(-1) }
     temper = Temper { stubbornness: F32(frames.size % 3) / 2, spring: F32(frames.size % 2 + 4) / 9 }
-    _ = history.step(temper, 34_000 - frames.size % 5 * 1000)
-    frames.push(history.world)
+    _ = playback.advance(temper, 34_000 - frames.size % 5 * 1000)
+    frames.push(playback.world())
   }
 
   last = frames[frames.size - 1]
   for round, meddling in meddlings {
-    for _ in 0..meddling.presses { history.back() }
+    for _ in 0..meddling.presses { playback.back() }
     temper = Temper {
       stubbornness: F32(meddling.stubbornness) / 10,
       spring: F32(meddling.spring) / 10,
     }
 
     // The first round is cut short by the next Back.
-    to_come = frames.filter(frame => frame.seconds > history.world.seconds)
+    to_come = frames.filter(frame => frame.seconds > playback.world().seconds)
     for first in to_come[..if round == 0 { to_come.size / 2 } else { to_come.size }] {
       if meddling.is_left is some(is_left) {
-        history.brush_edge(if is_left { -1 } else { 1 })
-        history.brush(Stroke.down_edge(if is_left { -1 } else { 1 }))
+        playback.brush_edge(if is_left { -1 } else { 1 })
+        playback.brush(Stroke.down_edge(if is_left { -1 } else { 1 }))
       }
 
-      expect history.step(temper, meddling.step) is none
-      again = history.world
+      // A frame that's shorter than the step is followed by one that shows the rest of it.
+      step = playback.history.step_to_replay() else panic("the replay ended early")
+      expect playback.advance(temper, min(meddling.step, step)) is none
+      if meddling.step < step {
+        expect playback.advance(temper, step - meddling.step) is none
+      }
+
+      again = playback.world()
       expect again.seconds == first.seconds and again.tipping == first.tipping
       expect again.herd == first.herd and again.wood == first.wood and again.fruit == first.fruit
       expect again.plumes == last.plumes and again.plume_count() == 1
@@ -304,20 +314,20 @@ test "whatever is done after Back, a tipping that's over plays again as it first
 
 test "Back undoes a crown that was lifted too gently, and then it tips and leaves one full plume" {
   set_time_limit(4m)
-  var history = History(World(1))
-  play_at(edit history, 0.5, 240)
-  history.brush_edge(-1)
-  play_at(edit history, 0.5, 235)
+  var playback = Playback(World(1))
+  play_at(edit playback, 0.5, 240)
+  playback.brush_edge(-1)
+  play_at(edit playback, 0.5, 235)
   for turn in 0..11 {
-    play_at(edit history, if turn % 2 == 0 { 0.2 } else { 1 }, 5)
+    play_at(edit playback, if turn % 2 == 0 { 0.2 } else { 1 }, 5)
   }
 
-  play_at(edit history, 0.5, 30)
-  expect history.world.tipping.phase == :standing and history.world.plume_count() == 0
-  expect history.world.fruit.ripe.is_empty()
+  play_at(edit playback, 0.5, 30)
+  expect playback.world().tipping.phase == :standing and playback.world().plume_count() == 0
+  expect playback.world().fruit.ripe.is_empty()
 
-  go_right_back(edit history)
-  expect not history.world.is_replaying() and not history.world.fruit.ripe.is_empty()
-  kept = play(edit history, 10.0)
+  go_right_back(edit playback)
+  expect not playback.world().is_replaying() and not playback.world().fruit.ripe.is_empty()
+  kept = play(edit playback, 10.0)
   expect kept.size == 1 and kept[0].strands.size > 200
 }

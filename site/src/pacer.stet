@@ -1,43 +1,0 @@
-// Fits the world's steps to the page's frames. In play each frame is one step. A replay's steps are
-// already settled, and the camera may have closed in or stood back since, so a frame can need
-// several of them, or part of one.
-import ./flight { Step }
-import ./history { History }
-import ./plumes { Plume }
-import ./sight { Lag, Sight }
-import ./tipping
-import ./world { Temper, World }
-
-// Enough to replay a close-up from afar. With no limit, a slow frame would make the next slower.
-const most_steps = 6
-
-pub type Pacer { lag: Lag? = none }
-
-pub fn Pacer.new() -> Pacer { Pacer {} }
-
-pub fn Pacer.sight_of(self, world: World) -> Sight { Sight { world, lag: @lag } }
-
-// Moves on by one frame. Returns the plume that has now been finished, if there's one.
-pub fn Pacer.advance(edit self, edit history: History, temper: Temper, frame: Step) -> Plume? {
-  claim terminates
-  claim never panics except [tipping.run_out_of_numbers]
-  claim history.world.plumes.finished
-    == old history.world.plumes.finished + (if result is none { 0 } else { 1 })
-
-  if edit @lag is some(lag) and lag.unseen >= frame {
-    lag.unseen -= frame
-    return none
-  }
-
-  // The microseconds of this frame that no step has covered yet.
-  var due: Int = frame - (@lag.take()?.unseen else 0)
-  for _ in 0..most_steps {
-    step = history.step_to_replay() else return history.step(temper, due)
-    due -= step
-    if due < 0 { @lag = Lag(history.world, step, -due) }
-    _ = history.step(temper, step)
-    if due <= 0 { break }
-  }
-
-  none
-}
