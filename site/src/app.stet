@@ -54,25 +54,22 @@ task play {
     // A hidden tab gets no frames, so the gap is limited.
     seconds = F32(min(now - last_frame, 100.0) / 1000.0)
     last_frame = now
-    if @has_gpu == true {
-      for request in requests.take_all() {
-        match request {
-          :back => {
-            playback.back()
-            next_report = now
-          }
-          :save => snapshot.save_picture(seed, playback.sight())
+    for request in requests.take_ready(@has_gpu == true) {
+      match request {
+        :back => {
+          playback.back()
+          next_report = now
         }
+        :save => snapshot.save_picture(seed, playback.sight())
+        :swipe(swipe) => playback.brush(hand.stroke_of(swipe))
+        :edge(side) => playback.brush_edge(side)
       }
     }
-
-    for stroke in hand.take_strokes() { playback.brush(stroke) }
-    for side in hand.take_sides() { playback.brush_edge(side) }
 
     // The world waits while there's no GPU. None of it is kept there, so nothing is lost.
     if @has_gpu != true { continue }
 
-    if not hand.is_paused {
+    if not requests.is_paused {
       temper = panel.temper
       step = (seconds * hand.lens.time_scale() * 1e6).to_int_clamped(1, flight.longest_step)
       if playback.advance(temper, step) is some(plume) { skies.keep(seed, plume) }

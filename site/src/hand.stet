@@ -5,7 +5,8 @@ import ./art/markers { Circle }
 import ./camera { Camera, Clearing, Shot }
 import ./fruit { Stroke }
 import ./herd { GoatId }
-import ./painter { Mark, Painter }
+import ./painter { Painter, Swipe }
+import ./requests
 import ./sight { Sight }
 import ./world { World }
 
@@ -20,25 +21,26 @@ var brushwork = Painter()
 // The camera stands back for the first plume, and stays there even if Back undoes that tipping.
 var has_seen_tipping = false
 
-// A pause stops the world and the brush, but not the camera.
-pub live is_paused = @brushwork.is_paused
-
-pub fn set_paused(is_stopped: Bool) { @brushwork.is_paused = is_stopped }
-
 // Where the brush is in the window, if it's over the picture.
 var cursor: Vec2? = none
 
-// The edges of the crown that keys have asked for since the last frame.
-var keyed_sides: List<F32> = []
-
-pub fn press(event: PointerEvent) { @brushwork.press(event) }
+pub fn press(event: PointerEvent) {
+  if @brushwork.press(event, requests.is_paused) is some(dab) { requests.add(:swipe(dab)) }
+}
 
 pub fn move(event: PointerEvent) {
-  if @brushwork.move(event) is some(motion) { steer(motion, event.width, event.height) }
+  match @brushwork.move(event) {
+    :paint(swipe) => requests.add(:swipe(swipe))
+    :steer(motion) => steer(motion, event.width, event.height)
+    none => {}
+  }
+
   @cursor = painter.place_of(event)
 }
 
-pub fn lift(event: PointerEvent) { @brushwork.lift(event) }
+pub fn lift(event: PointerEvent) {
+  if @brushwork.lift(event) is some(dab) { requests.add(:swipe(dab)) }
+}
 
 pub fn cancel(event: PointerEvent) { @brushwork.cancel(event) }
 
@@ -47,10 +49,10 @@ pub fn cancel(event: PointerEvent) { @brushwork.cancel(event) }
 pub fn press_key(event: KeyEvent) {
   middle = vec2(0.5, 0.5)
   match event.key {
-    "ArrowLeft" if not event.shift => ask_for_side(-1)
-    "ArrowRight" if not event.shift => ask_for_side(1)
+    "ArrowLeft" if not event.shift => requests.add(:edge(-1))
+    "ArrowRight" if not event.shift => requests.add(:edge(1))
     "Enter" | " " => {
-      @brushwork.dab(middle)
+      requests.add(:swipe(Swipe.at(middle)))
       @cursor = middle
     }
     else => {
@@ -61,12 +63,6 @@ pub fn press_key(event: KeyEvent) {
   }
 }
 
-fn ask_for_side(side: F32) {
-  if not @is_paused { @keyed_sides.push(side) }
-}
-
-pub fn take_sides() -> List<F32> { replace(edit @keyed_sides, []) }
-
 pub fn leave() { @cursor = none }
 
 // The brush keeps its size in the window, so zooming in makes it finer.
@@ -76,20 +72,9 @@ pub fn brush() -> Circle? {
   Circle { center: @lens.place_at(try @cursor), radius: brush_radius() }
 }
 
-// What has been painted since the last call.
-pub fn take_strokes() -> List<Stroke> {
-  marks = @brushwork.take_marks()
-  marks.map(mark => Stroke {
-    from: @lens.place_at(mark.from),
-    to: @lens.place_at(mark.to),
-    radius: brush_radius(),
-  })
-}
-
-// Back undoes even what the world hasn't been given yet.
-pub fn drop_strokes() {
-  _ = @brushwork.take_marks()
-  @keyed_sides.clear()
+// What a swipe paints in the world, as the camera stands now.
+pub fn stroke_of(swipe: Swipe) -> Stroke {
+  Stroke { from: @lens.place_at(swipe.from), to: @lens.place_at(swipe.to), radius: brush_radius() }
 }
 
 pub fn turn_wheel(event: PointerEvent) {
@@ -98,7 +83,7 @@ pub fn turn_wheel(event: PointerEvent) {
 }
 
 fn steer(motion: gestures.Motion, width: F64, height: F64) {
-  Mark { from, to } = Mark.of(motion, width, height)
+  Swipe { from, to } = Swipe.of(motion, width, height)
   @lens.drag(from, to, F32(motion.scale))
   @subject = :free
 }

@@ -45,19 +45,13 @@ pub fn open_tree(wanted: u32) {
   @chosen.seed = wanted
   @openings += 1
   (@latest, @current) = (none, none)
-  hand.set_paused(false)
-  requests.forget_past()
+  requests.start_afresh()
 }
 
 // The figures catch up at once, so that they don't change in the pause.
 fn toggle_pause() {
-  hand.set_paused(not hand.is_paused)
+  requests.toggle_pause()
   show_report()
-}
-
-fn go_back() {
-  hand.drop_strokes()
-  requests.ask_to_go_back()
 }
 
 pub view Heading() {
@@ -118,15 +112,11 @@ pub view Controls() {
         <span>"Stand back"</span>
       }
     </button>
-    <button
-      class="back"
-      disabled={not (hand.is_paused and requests.can_go_back)}
-      on.click={go_back()}
-    >
+    <button class="back" disabled={not requests.can_go_back} on.click={requests.add(:back)}>
       <Icon name={icons.step_back}/><span>"Back"</span>
     </button>
     <button class="pause" on.click={toggle_pause()}>
-      if hand.is_paused {
+      if requests.is_paused {
         <Icon name={icons.play}/>
         <span>"Go on"</span>
       } else {
@@ -134,7 +124,7 @@ pub view Controls() {
         <span>"Pause"</span>
       }
     </button>
-    <button on.click={requests.ask_to_save()}>
+    <button on.click={requests.add(:save)}>
       <Icon name={icons.image_down}/><span>"Save picture"</span>
     </button>
   </footer>

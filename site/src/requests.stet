@@ -1,26 +1,27 @@
-// Presses of Back and Save picture. The world belongs to the task that plays it, which carries them
-// out at its next frame, in the order that they came.
-pub type Request = back | save
+// What a person wants of the world. It belongs to the task that plays it, which looks here at each
+// frame.
+import ./inbox { Inbox, Request }
 
-var waiting: List<Request> = []
+// A pause stops the world and the brush, but not the camera.
+pub var is_paused = false
+
+var waiting = Inbox()
 
 // How many times the world could go back, as of the last frame.
 var steps_back = 0
 
-pub live can_go_back = @steps_back > @waiting.count(request => request == :back)
+pub live can_go_back = @is_paused and @steps_back > @waiting.backs()
 
-pub fn ask_to_go_back() { @waiting.push(:back) }
+pub fn toggle_pause() { @is_paused = not @is_paused }
 
-pub fn ask_to_save() {
-  if @waiting.last() != :save { @waiting.push(:save) }
-}
+pub fn add(request: Request) { @waiting.add(request, @is_paused) }
 
-pub fn take_all() -> List<Request> { replace(edit @waiting, []) }
+pub fn take_ready(has_gpu: Bool) -> List<Request> { @waiting.take_ready(has_gpu) }
 
 pub fn report(steps: Size) { @steps_back = steps }
 
-// Another tree is opening, which has no past.
-pub fn forget_past() {
-  @steps_back = 0
-  @waiting.retain(request => request != :back)
+// Another tree is opening, which has no past and isn't paused.
+pub fn start_afresh() {
+  (@steps_back, @is_paused) = (0, false)
+  @waiting.drop_backs()
 }
