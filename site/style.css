@@ -20,6 +20,10 @@ h1 { margin: 0; font: italic 400 1.8rem/1.2 var(--font-heading); }
 .remark, .wait { margin: 0.25rem 0 0; opacity: 0.85; }
 header small { opacity: 0.55; color: inherit; }
 main:has(canvas:focus-visible) .for-pointer, main:not(:has(canvas:focus-visible)) .for-keys { display: none; }
+
+/* In an upright window, clearing_of in src/layout.stet fits the tree between the bottom of .troubles
+   and the top of footer. So .troubles has to stay the lowest of the words, and keep its place even
+   when it's empty. */
 .troubles p { width: fit-content; margin: 0.3rem 0 0; padding: 0.1rem 0.6rem; border-radius: 0.7rem; background: #7a1f2bd8; font-size: 0.8rem; }
 .notice { position: fixed; top: 5.4rem; left: 1.6rem; margin: 0; }
 
@@ -62,6 +66,7 @@ footer button:enabled:hover { background: #2a0c14b0; }
   header small { display: none; }
   .remark, .wait { font-size: 0.8rem; }
   .tally { inset: 5.2rem 0 auto; justify-content: center; text-align: center; }
+  /* This goes below .tally, since the camera takes it for the end of the words. */
   .troubles { position: fixed; inset: 7.8rem 0.8rem auto; }
   .troubles p { margin-inline: auto; }
   footer { bottom: 0.3rem; gap: 0.25rem 0.4rem; padding: 0.3rem 0.5rem; }

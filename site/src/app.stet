@@ -1,12 +1,11 @@
 // The page: it steps the world and draws it on each frame.
 import browser
 import gpu
-import graphics
 import widgets/dialog
 import ./art/picture
-import ./camera { Clearing }
 import ./flight
 import ./hand
+import ./layout
 import ./news { Reporter }
 import ./panel { Controls, Heading }
 import ./playback { Playback }
@@ -14,6 +13,7 @@ import ./requests
 import ./settings
 import ./skies
 import ./snapshot
+import ./viewfinder
 import ./world { World }
 
 // A sky is only forgotten after a yes, and nothing else takes anything out of storage.
@@ -47,7 +47,7 @@ task play {
   var playback = Playback(World.under(seed, await skies.open(seed)))
   var temper = panel.temper, reporter = Reporter(), next_report = 0.0
   var last_frame = await Window.next_frame()
-  hand.reset(playback.world(), fit(canvas), clearing_of(canvas))
+  viewfinder.reset(playback.world(), layout.fit(canvas), layout.clearing_of(canvas))
   loop {
     now = await Window.next_frame()
 
@@ -71,40 +71,19 @@ task play {
 
     if not requests.is_paused {
       temper = panel.temper
-      step = (seconds * hand.lens.time_scale() * 1e6).to_int_clamped(1, flight.longest_step)
+      step = (seconds * viewfinder.lens.time_scale() * 1e6).to_int_clamped(1, flight.longest_step)
       if playback.advance(temper, step) is some(plume) { skies.keep(seed, plume) }
     }
 
     seen = playback.sight()
     requests.report(playback.history.steps_back())
-    hand.track(seen, fit(canvas), clearing_of(canvas), seconds)
-    picture.draw(canvas, seen, hand.lens.view(), hand.brush(), hand.followed_goat())
+    viewfinder.track(seen, layout.fit(canvas), layout.clearing_of(canvas), seconds)
+    picture.draw(canvas, seen, viewfinder.lens.view(), hand.brush(), viewfinder.followed_goat())
     panel.report(reporter.news_of(seen.world, temper.spring))
     if now >= next_report {
       panel.show_report()
       next_report = now + report_gap
     }
-  }
-}
-
-// Sizes the canvas to the window, and returns its width over its height.
-fn fit(canvas: HTMLCanvasElement) -> F32 {
-  graphics.resize_to_display(canvas)
-  F32(max(canvas.width, 1)) / F32(max(canvas.height, 1))
-}
-
-// In an upright window the words are above the tree, and the place for troubles is the last of
-// them. Sideways, they keep to the corners and the controls to one row, so the camera can ignore
-// them.
-fn clearing_of(canvas: HTMLCanvasElement) -> Clearing {
-  if canvas.width > canvas.height { return Clearing {} }
-
-  words = document.query_selector(".troubles") else return Clearing {}
-  controls = document.query_selector("footer") else return Clearing {}
-  height = max(canvas.get_bounding_client_rect().height, 1.0)
-  Clearing {
-    top: F32(words.get_bounding_client_rect().bottom / height),
-    bottom: F32(controls.get_bounding_client_rect().top / height),
   }
 }
 

@@ -1,25 +1,13 @@
-// What a mouse, fingers or keys do to the picture.
+// Turns what a mouse, fingers or keys do on the picture into requests and moves of the camera.
 import shading { Vec2, vec2 }
 import extra/gestures
 import ./art/markers { Circle }
-import ./camera { Camera, Clearing, Shot }
 import ./fruit { Stroke }
-import ./herd { GoatId }
 import ./painter { Painter, Swipe }
 import ./requests
-import ./sight { Sight }
-import ./world { World }
+import ./viewfinder
 
-// What the camera keeps to. It's `free` once a person has moved it. A `top_goat` becomes a `goat`
-// at the next frame, and `feet` is where that one was last seen.
-pub type Subject = scene | free | top_goat | goat(id: GoatId, feet: Vec2)
-
-pub var lens = Camera(1.6)
-pub var subject = Subject.scene
 var brushwork = Painter()
-
-// The camera stands back for the first plume, and stays there even if Back undoes that tipping.
-var has_seen_tipping = false
 
 // Where the brush is in the window, if it's over the picture.
 var cursor: Vec2? = none
@@ -66,15 +54,16 @@ pub fn press_key(event: KeyEvent) {
 pub fn leave() { @cursor = none }
 
 // The brush keeps its size in the window, so zooming in makes it finer.
-fn brush_radius() -> F32 { min(@lens.shot.height * 0.095, 13) }
+fn brush_radius() -> F32 { min(viewfinder.lens.shot.height * 0.095, 13) }
 
 pub fn brush() -> Circle? {
-  Circle { center: @lens.place_at(try @cursor), radius: brush_radius() }
+  Circle { center: viewfinder.lens.place_at(try @cursor), radius: brush_radius() }
 }
 
 // What a swipe paints in the world, as the camera stands now.
 pub fn stroke_of(swipe: Swipe) -> Stroke {
-  Stroke { from: @lens.place_at(swipe.from), to: @lens.place_at(swipe.to), radius: brush_radius() }
+  lens = viewfinder.lens
+  Stroke { from: lens.place_at(swipe.from), to: lens.place_at(swipe.to), radius: brush_radius() }
 }
 
 pub fn turn_wheel(event: PointerEvent) {
@@ -84,58 +73,5 @@ pub fn turn_wheel(event: PointerEvent) {
 
 fn steer(motion: gestures.Motion, width: F64, height: F64) {
   Swipe { from, to } = Swipe.of(motion, width, height)
-  @lens.drag(from, to, F32(motion.scale))
-  @subject = :free
-}
-
-pub fn look_at(chosen: Subject) { @subject = chosen }
-
-pub fn followed_goat() -> GoatId? {
-  if @subject is :goat(id, _) { id } else { none }
-}
-
-pub fn reset(world: World, aspect: F32, clearing: Clearing) {
-  @has_seen_tipping = has_tipped(world)
-  @lens = Camera {
-    shot: scene_shot(aspect, clearing),
-    aspect,
-    reach: world.plumes.reach(),
-    clearing,
-  }
-
-  @subject = :scene
-}
-
-fn has_tipped(world: World) -> Bool {
-  world.tipping.finished > 0 or world.tipping.phase != :standing
-}
-
-fn scene_shot(aspect: F32, clearing: Clearing) -> Shot {
-  usual = if @has_seen_tipping { camera.sky_shot(aspect) } else { camera.tree_shot(aspect) }
-  usual.within(clearing)
-}
-
-// Moves the camera on by one frame.
-pub fn track(seen: Sight, aspect: F32, clearing: Clearing, seconds: F32) {
-  world = seen.world
-  (@lens.aspect, @lens.clearing) = (aspect, clearing)
-  if has_tipped(world) { @has_seen_tipping = true }
-
-  // Only a whip adds threads.
-  if world.tipping.phase == :whipping { @lens.reach = world.plumes.reach() }
-  match @subject {
-    :scene => @lens.glide(scene_shot(aspect, clearing), seconds)
-    :free => {}
-    :top_goat => {
-      id = world.top_goat()
-      @subject = :goat(id, seen.stance_of(id).feet)
-    }
-    :goat(id, last_seen) => {
-      // The camera rides along as well as gliding, or a thrown goat would leave it behind.
-      feet = seen.stance_of(id).feet
-      @lens.shot.center += feet - last_seen
-      @lens.glide(camera.close_up(feet), seconds)
-      @subject = :goat(id, feet)
-    }
-  }
+  viewfinder.drag(from, to, F32(motion.scale))
 }

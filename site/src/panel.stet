@@ -1,13 +1,13 @@
 // The words and the controls that lie over the picture.
 import icons { Icon }
 import widgets/dialog
-import ./hand
 import ./news { News }
 import ./requests
 import ./settings
 import ./skies
 import ./sky_list { SkyList }
 import ./snapshot
+import ./viewfinder
 import ./world { Temper }
 
 const most_seeds = 1_000_000
@@ -102,9 +102,9 @@ pub view Controls() {
     <button on.click={@is_listing = true}><Icon name={icons.images}/><span>"Skies"</span></button>
     <button
       class="camera"
-      on.click={hand.look_at(if hand.subject == :scene { :top_goat } else { :scene })}
+      on.click={viewfinder.look_at(if viewfinder.subject == :scene { :top_goat } else { :scene })}
     >
-      if hand.subject == :scene {
+      if viewfinder.subject == :scene {
         <Icon name={icons.crown}/>
         <span>"Meet the top goat"</span>
       } else {
