@@ -1,27 +1,17 @@
-// The page: it steps the world and draws it on each frame.
+// The page, and the order of each frame.
 import browser
 import gpu
 import widgets/dialog
-import ./art/picture
-import ./flight
 import ./hand
-import ./layout
-import ./news { Reporter }
 import ./panel { Controls, Heading }
-import ./playback { Playback }
 import ./requests
 import ./settings
 import ./skies
-import ./snapshot
-import ./viewfinder
-import ./world { World }
+import ./visit
 
 // A sky is only forgotten after a yes, and nothing else takes anything out of storage.
 claim before skies.forget(_) { dialog.confirm returned true }
 claim never uses Storage.set except [skies.keep, skies.forget, settings.remember]
-
-// The figures on the page change this often, in milliseconds, so that they can be read.
-const report_gap = 250.0
 
 var screen: HTMLCanvasElement? = none
 var has_gpu: Bool? = none
@@ -43,47 +33,23 @@ task play {
   run while @screen is some(canvas)
   restart on panel.openings
 
-  seed = panel.seed
-  var playback = Playback(World.under(seed, await skies.open(seed)))
-  var temper = panel.temper, reporter = Reporter(), next_report = 0.0
+  var current = await visit.open(panel.seed)
   var last_frame = await Window.next_frame()
-  viewfinder.reset(playback.world(), layout.fit(canvas), layout.clearing_of(canvas))
+  current.aim_camera(canvas)
   loop {
     now = await Window.next_frame()
 
     // A hidden tab gets no frames, so the gap is limited.
     seconds = F32(min(now - last_frame, 100.0) / 1000.0)
     last_frame = now
-    for request in requests.take_ready(@has_gpu == true) {
-      match request {
-        :back => {
-          playback.back()
-          next_report = now
-        }
-        :save => snapshot.save_picture(seed, playback.sight())
-        :swipe(swipe) => playback.brush(hand.stroke_of(swipe))
-        :edge(side) => playback.brush_edge(side)
-      }
-    }
+    for request in requests.take_ready(@has_gpu == true) { current.serve(request) }
 
     // The world waits while there's no GPU. None of it is kept there, so nothing is lost.
     if @has_gpu != true { continue }
 
-    if not requests.is_paused {
-      temper = panel.temper
-      step = (seconds * viewfinder.lens.time_scale() * 1e6).to_int_clamped(1, flight.longest_step)
-      if playback.advance(temper, step) is some(plume) { skies.keep(seed, plume) }
-    }
-
-    seen = playback.sight()
-    requests.report(playback.history.steps_back())
-    viewfinder.track(seen, layout.fit(canvas), layout.clearing_of(canvas), seconds)
-    picture.draw(canvas, seen, viewfinder.lens.view(), hand.brush(), viewfinder.followed_goat())
-    panel.report(reporter.news_of(seen.world, temper.spring))
-    if now >= next_report {
-      panel.show_report()
-      next_report = now + report_gap
-    }
+    if not requests.is_paused { current.advance(seconds) }
+    current.draw(canvas, seconds)
+    current.report(now)
   }
 }
 

@@ -3,7 +3,7 @@ import test_tabs {
 }
 import ./camera
 import ./ground
-import ./world { Temper }
+import ./world { Temper, World }
 import ./viewing {
   color_of, is_bark, is_fruit, is_leaf, is_white_goat, open_world, paint, patch, pixel_of,
   store_sky, tally, watch,

@@ -12,14 +12,20 @@ import ./world { Temper }
 
 const most_seeds = 1_000_000
 
+// The figures on the page change this often, in milliseconds, so that they can be read.
+const report_gap = 250.0
+
 var chosen = settings.recall()
 
 // How many times a tree has been asked for. It may be the same one again.
 pub var openings = 0
 
-// `latest` is on show, and `current` is of the last frame.
-var latest: News? = none
-var current: News? = none
+// The news of the last frame, and the news that's on show, which may be a little older.
+var newest: News? = none
+var shown: News? = none
+
+// When the news on show is next brought up to date, in milliseconds.
+var due = 0.0
 
 pub live seed = @chosen.seed
 
@@ -35,29 +41,32 @@ task remember {
 }
 
 // Until a tree's first frame, the canvas still has the last one's plumes.
-pub live is_opening = @latest is none
+pub live is_opening = @shown is none
 
-pub fn report(fresh: News) { @current = fresh }
+pub fn report(news: News, now: F64) {
+  @newest = news
+  if now >= @due { (@shown, @due) = (news, now + report_gap) }
+}
 
-pub fn show_report() { @latest = @current }
+pub fn show_next_report() { @due = 0.0 }
 
 pub fn open_tree(wanted: u32) {
   @chosen.seed = wanted
   @openings += 1
-  (@latest, @current) = (none, none)
+  (@newest, @shown, @due) = (none, none, 0.0)
   requests.start_afresh()
 }
 
 // The figures catch up at once, so that they don't change in the pause.
 fn toggle_pause() {
   requests.toggle_pause()
-  show_report()
+  @shown = @newest
 }
 
 pub view Heading() {
   <header>
     <h1>"Every Goat Wants the Top"</h1>
-    if @latest is some(latest) { <p class="remark">{latest.remark.words}</p> }
+    if @shown is some(news) { <p class="remark">{news.remark.words}</p> }
     <p class="wait">"Opening this seed's sky…"</p>
     <small class="for-pointer">"Scroll or pinch to zoom. Shift-drag to pan."</small>
     <small class="for-keys">
@@ -68,12 +77,12 @@ pub view Heading() {
       if snapshot.has_failed { <p>"The browser couldn't make the picture."</p> }
     </div>
   </header>
-  if @latest is some(latest) {
+  if @shown is some(news) {
     <dl class="tally">
-      <Figure label="in the tree" count={latest.census.in_tree}/>
-      <Figure label="on the ground" count={latest.census.on_ground}/>
-      <Figure label="in the air" count={latest.census.in_air}/>
-      <Figure label={if latest.plumes == 1 { "plume" } else { "plumes" }} count={latest.plumes}/>
+      <Figure label="in the tree" count={news.census.in_tree}/>
+      <Figure label="on the ground" count={news.census.on_ground}/>
+      <Figure label="in the air" count={news.census.in_air}/>
+      <Figure label={if news.plumes == 1 { "plume" } else { "plumes" }} count={news.plumes}/>
     </dl>
   }
 }
