@@ -3,6 +3,7 @@ import test_tabs {
 }
 import ./camera
 import ./ground
+import ./playing { frame }
 import ./world { Temper, World }
 import ./viewing {
   color_of, is_bark, is_fruit, is_leaf, is_white_goat, open_world, paint, patch, pixel_of,
@@ -106,7 +107,7 @@ test "a star hangs over the highest twig" {
   set_time_limit(20m)
   tab = open_world()
   var twin = World(1)
-  for _ in 0..4 { twin.step(Temper {}, 33_333) }
+  for _ in 0..4 { twin.step(Temper {}, frame) }
   top = twin.ambition.beacon
   expect top.y.is_near(twin.wood.height(twin.wood.highest_of(twin.tree.twigs)), 1)
   expect patch(tab, top.x, top.y + 5, 1.5).count(color => color.r > 240 and color.g > 220) >= 10

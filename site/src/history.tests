@@ -1,30 +1,5 @@
 import ./playback { Playback }
-import ./tipping { Phase }
-
-// Returns the plumes that were given to be kept.
-fn play(edit playback: Playback, seconds: F64) -> List<Plume> {
-  var kept = List<Plume>()
-  end = playback.world().seconds + seconds
-  while playback.world().seconds < end {
-    if playback.advance(Temper {}, 33_333) is some(plume) { kept.push(plume) }
-  }
-
-  kept
-}
-
-// Ripens the right edge until the crown has touched down and the tipping is in this phase.
-fn tip_until(edit playback: Playback, phase: Phase) -> List<Plume> {
-  var kept = List<Plume>(), has_touched = false
-  deadline = playback.world().seconds + 40.0
-  while not has_touched or playback.world().tipping.phase != phase {
-    playback.brush_edge(1)
-    if playback.advance(Temper {}, 33_333) is some(plume) { kept.push(plume) }
-    has_touched = has_touched or playback.world().tipping.phase != :standing
-    expect playback.world().seconds < deadline
-  }
-
-  kept
-}
+import ./playing { close_up_frame, frame, left, play_for, play_to, quick_frame, right, world_at }
 
 fn go_right_back(edit playback: Playback) {
   for _ in 0..playback.history.steps_back() { playback.back() }
@@ -32,14 +7,14 @@ fn go_right_back(edit playback: Playback) {
 
 test "each step back is half a second, to five in all, however long a frame is" {
   set_time_limit(2m)
-  step: Step = each(3_333, 16_667, 34_000)
+  step: Step = each(close_up_frame, quick_frame, 34_000)
   var playback = Playback(World(1))
   while playback.world().seconds < 6.2 { _ = playback.advance(Temper {}, step) }
 
   var times: List<F64> = [playback.world().seconds]
-  for left in reverse 0..playback.history.steps_back() {
+  for remaining in reverse 0..playback.history.steps_back() {
     playback.back()
-    expect playback.history.steps_back() == left
+    expect playback.history.steps_back() == remaining
     times.push(playback.world().seconds)
   }
 
@@ -50,7 +25,7 @@ test "each step back is half a second, to five in all, however long a frame is" 
 
   // Playing on a little doesn't let it creep any further.
   playback.back()
-  _ = play(edit playback, 0.7)
+  play_for(edit playback, 0.7s)
   go_right_back(edit playback)
   expect playback.world().seconds == times[10]
 }
@@ -59,8 +34,8 @@ test "it goes back as far as the opening, and undoes even a stroke that came bef
   var playback = Playback(World(2))
   expect playback.history.steps_back() == 0
   for _ in 0..2 {
-    playback.brush_edge(1)
-    _ = play(edit playback, 1.2)
+    playback.brush_edge(right)
+    play_for(edit playback, 1.2s)
     expect playback.history.steps_back() == 3 and not playback.world().fruit.ripe.is_empty()
     go_right_back(edit playback)
     expect playback.world() == World(2)
@@ -70,35 +45,34 @@ test "it goes back as far as the opening, and undoes even a stroke that came bef
 test "a tipping that's played again isn't kept again, and the next one is" {
   set_time_limit(4m)
   var playback = Playback(World(1))
-  first = tip_until(edit playback, :standing)
+  first = play_to(edit playback, :over, holding: right)
   for _ in 0..2 {
     go_right_back(edit playback)
     expect playback.world().tipping.finished == 0 and playback.world().tipping.phase == :standing
     expect playback.world().plume_count() == 1
-    expect tip_until(edit playback, :standing).is_empty()
+    expect play_to(edit playback, :over, holding: right).is_empty()
     expect playback.world().plume_count() == 1 and [playback.world().plumes.plume(1)] == first
   }
 
-  second = tip_until(edit playback, :standing)
+  second = play_to(edit playback, :over, holding: right)
   expect second.size == 1 and second[0].strands.size > 200 and playback.world().plume_count() == 2
 }
 
 test "stiffer wood can't avert a finished tipping, and the next adds its own plume" {
   set_time_limit(4m)
   var playback = Playback(World(1))
-  first = tip_until(edit playback, :standing)
+  first = play_to(edit playback, :over, holding: right)
   ended = copy playback.world()
   go_right_back(edit playback)
   while playback.world().seconds < ended.seconds {
-    expect playback.world().is_replaying()
-      and playback.advance(Temper { spring: 0 }, 33_333) is none
+    expect playback.world().is_replaying() and playback.advance(Temper { spring: 0 }, frame) is none
   }
 
   expect playback.world().herd == ended.herd and playback.world().wood == ended.wood
   expect not playback.world().is_replaying()
   expect playback.world().plume_count() == 1 and [playback.world().plumes.plume(1)] == first
 
-  second = tip_until(edit playback, :standing)
+  second = play_to(edit playback, :over, holding: right)
   expect second.size == 1 and second[0].strands.size > 200 and playback.world().plume_count() == 2
   expect second[0].strands.all(strand => strand.palette == 2)
 }
@@ -106,11 +80,12 @@ test "stiffer wood can't avert a finished tipping, and the next adds its own plu
 test "a tipping that's undone in its whip is kept once, with no thread drawn twice" {
   set_time_limit(4m)
   var playback = Playback(World(1))
-  expect tip_until(edit playback, :whipping).is_empty() and play(edit playback, 0.4).is_empty()
+  expect play_to(edit playback, :whip, holding: right).is_empty()
+    and play_for(edit playback, 0.4s).is_empty()
   expect playback.world().plume_count() == 1 and not playback.world().plumes.threads.is_empty()
 
   for _ in 0..each(1, 4) { playback.back() }
-  kept = tip_until(edit playback, :standing)
+  kept = play_to(edit playback, :over, holding: right)
   expect kept.size == 1 and playback.world().plume_count() == 1
   expect Set.of(kept[0].strands.map(strand => strand.rank)).size == kept[0].strands.size > 200
 }
@@ -118,7 +93,7 @@ test "a tipping that's undone in its whip is kept once, with no thread drawn twi
 test "with no tipping to replay, the world plays on from Back with the new spring at once" {
   set_time_limit(2m)
   var playback = Playback(World(1))
-  _ = play(edit playback, 3.0)
+  play_for(edit playback, 3s)
   for _ in 0..4 { playback.back() }
   var plain = copy playback.world()
   for _ in 0..30 {
@@ -131,28 +106,28 @@ test "with no tipping to replay, the world plays on from Back with the new sprin
 test "a replay keeps the stroke that led to its tipping, and undoes one that came after" {
   set_time_limit(4m)
   var playback = Playback(World(1))
-  playback.brush_edge(1)
-  play_to_plume(edit playback, 1)
-  expect play(edit playback, 2.0).size == 1
-  playback.brush_edge(-1)
-  _ = play(edit playback, 0.5)
+  playback.brush_edge(right)
+  play_to(edit playback, :counted)
+  expect play_for(edit playback, 2s).size == 1
+  playback.brush_edge(left)
+  play_for(edit playback, 0.5s)
   go_right_back(edit playback)
-  expect play(edit playback, 6.0).is_empty()
+  expect play_for(edit playback, 6s).is_empty()
   expect playback.world().tipping.finished == 1 and playback.world().fruit.ripe.is_empty()
 
-  playback.brush_edge(-1)
-  _ = play(edit playback, 0.1)
+  playback.brush_edge(left)
+  play_for(edit playback, 0.1s)
   expect not playback.world().fruit.ripe.is_empty()
 }
 
 test "for someone who never goes back, the world plays as it does with no history" {
   set_time_limit(4m)
   var playback = Playback(World(1)), plain = World(1), kept = List<Plume>()
-  playback.brush_edge(1)
-  plain.brush_edge(1)
+  playback.brush_edge(right)
+  plain.brush_edge(right)
   for _ in 0..600 {
-    if playback.advance(Temper {}, 33_333) is some(plume) { kept.push(plume) }
-    plain.step(Temper {}, 33_333)
+    if playback.advance(Temper {}, frame) is some(plume) { kept.push(plume) }
+    plain.step(Temper {}, frame)
     expect kept.size == plain.tipping.finished
   }
 
@@ -169,9 +144,7 @@ test "whatever is pressed around a tipping, Back shows a real frame and the sky 
   moves: Moves,
 ) {
   set_time_limit(20m)
-  var playback = Playback(World(1))
-  _ = tip_until(edit playback, :resting)
-  playback = Playback(playback.world())
+  var playback = Playback(world_at(:touchdown))
   var frames: List<World> = [playback.world()], kept = List<Plume>()
   for move in [Move.play(30, false, false), :play(30, false, false)] + moves {
     match move {
@@ -179,14 +152,15 @@ test "whatever is pressed around a tipping, Back shows a real frame and the sky 
         temper = Temper { spring: if is_stiff { 0 } else { 0.5 } }
 
         // Each frame is one step, even in a replay.
-        step: Step = playback.history.step_to_replay() else if is_quick { 16_667 } else { 34_000 }
+        step: Step = playback.history.step_to_replay()
+          else if is_quick { quick_frame } else { 34_000 }
         if playback.advance(temper, step) is some(plume) { kept.push(plume) }
         frames.push(playback.world())
       }
-      :ripen(is_left) => playback.brush_edge(if is_left { -1 } else { 1 })
+      :ripen(is_left) => playback.brush_edge(if is_left { left } else { right })
       :back(presses) => for _ in 0..min(presses, playback.history.steps_back()) {
         playback.back()
-        frames.retain(frame => frame.seconds <= playback.world().seconds)
+        frames.retain(earlier => earlier.seconds <= playback.world().seconds)
         (shown, real) = (playback.world(), frames[frames.size - 1])
         expect shown.seconds == real.seconds and shown.herd == real.herd
         expect shown.wood == real.wood and shown.fruit == real.fruit
@@ -200,25 +174,13 @@ test "whatever is pressed around a tipping, Back shows a real frame and the sky 
   }
 }
 
-fn play_at(edit playback: Playback, spring: F32, frames: Int) {
-  for _ in 0..frames { _ = playback.advance(Temper { spring }, 33_333) }
-}
-
-fn play_to_plume(edit playback: Playback, count: u32) {
-  deadline = playback.world().seconds + 30.0
-  while playback.world().plume_count() < count {
-    play_at(edit playback, 0.5, 1)
-    expect playback.world().seconds < deadline
-  }
-}
-
 // A tipping is just over, and the world has gone as far back before it as it can.
 fn before_a_finished_tipping() -> Playback {
   var playback = Playback(World(1))
-  play_at(edit playback, 0.5, 240)
-  playback.brush_edge(1)
-  play_to_plume(edit playback, 1)
-  play_at(edit playback, 0.5, 42)
+  play_for(edit playback, 8s)
+  playback.brush_edge(right)
+  play_to(edit playback, :counted)
+  play_for(edit playback, 1.4s)
   expect playback.world().plumes.finished == 1
   go_right_back(edit playback)
   playback
@@ -227,14 +189,15 @@ fn before_a_finished_tipping() -> Playback {
 test "a second tipping that's undone in its whip leaves its plume when it happens again" {
   set_time_limit(4m)
   var playback = before_a_finished_tipping()
-  play_at(edit playback, 0, each(120, 240))
-  while playback.world().is_replaying() { play_at(edit playback, 0.5, 1) }
-  playback.brush_edge(1)
-  play_to_plume(edit playback, 2)
-  play_at(edit playback, 0.5, 5)
+  play_for(edit playback, each(4s, 8s), temper: Temper { spring: 0 })
+  if playback.world().is_replaying() { play_to(edit playback, :over) }
+  playback.brush_edge(right)
+  play_to(edit playback, :counted)
+  play_for(edit playback, 1s / 6)
+  expect playback.world().plume_count() == 2
   go_right_back(edit playback)
 
-  kept = play(edit playback, 8.0)
+  kept = play_for(edit playback, 8s)
   expect kept.size == 1 and kept[0].strands.size > 200 and playback.world().plume_count() == 2
 }
 
@@ -254,7 +217,7 @@ test "whatever the spring after Back, the goats of a finished tipping fly along 
   var playback = before_a_finished_tipping()
   threads = copy playback.world().plumes.threads
   for _ in 0..240 {
-    expect playback.advance(Temper { spring }, 33_333) is none
+    expect playback.advance(Temper { spring }, frame) is none
     expect are_threads_flown(playback.world())
   }
 
@@ -270,12 +233,10 @@ test "whatever is done after Back, a tipping that's over plays again as it first
   meddlings: [Meddling; 3],
 ) {
   set_time_limit(20m)
-  var playback = Playback(World(1))
-  _ = tip_until(edit playback, :resting)
-  playback = Playback(playback.world())
+  var playback = Playback(world_at(:touchdown))
   var frames: List<World> = [playback.world()]
   while playback.world().tipping.phase != :standing {
-    if frames.size == 10 { playback.brush_edge(-1) }
+    if frames.size == 10 { playback.brush_edge(left) }
     temper = Temper { stubbornness: F32(frames.size % 3) / 2, spring: F32(frames.size % 2 + 4) / 9 }
     _ = playback.advance(temper, 34_000 - frames.size % 5 * 1000)
     frames.push(playback.world())
@@ -290,11 +251,11 @@ test "whatever is done after Back, a tipping that's over plays again as it first
     }
 
     // The first round is cut short by the next Back.
-    to_come = frames.filter(frame => frame.seconds > playback.world().seconds)
+    to_come = frames.filter(later => later.seconds > playback.world().seconds)
     for first in to_come[..if round == 0 { to_come.size / 2 } else { to_come.size }] {
       if meddling.is_left is some(is_left) {
-        playback.brush_edge(if is_left { -1 } else { 1 })
-        playback.brush(Stroke.down_edge(if is_left { -1 } else { 1 }))
+        playback.brush_edge(if is_left { left } else { right })
+        playback.brush(Stroke.down_edge(if is_left { left } else { right }))
       }
 
       // A frame that's shorter than the step is followed by one that shows the rest of it.
@@ -315,19 +276,19 @@ test "whatever is done after Back, a tipping that's over plays again as it first
 test "Back undoes a crown that was lifted too gently, and then it tips and leaves one full plume" {
   set_time_limit(4m)
   var playback = Playback(World(1))
-  play_at(edit playback, 0.5, 240)
-  playback.brush_edge(-1)
-  play_at(edit playback, 0.5, 235)
+  play_for(edit playback, 8s)
+  playback.brush_edge(left)
+  play_for(edit playback, 1s * 235 / 30)
   for turn in 0..11 {
-    play_at(edit playback, if turn % 2 == 0 { 0.2 } else { 1 }, 5)
+    play_for(edit playback, 1s / 6, temper: Temper { spring: if turn % 2 == 0 { 0.2 } else { 1 } })
   }
 
-  play_at(edit playback, 0.5, 30)
+  play_for(edit playback, 1s)
   expect playback.world().tipping.phase == :standing and playback.world().plume_count() == 0
   expect playback.world().fruit.ripe.is_empty()
 
   go_right_back(edit playback)
   expect not playback.world().is_replaying() and not playback.world().fruit.ripe.is_empty()
-  kept = play(edit playback, 10.0)
+  kept = play_for(edit playback, 10s)
   expect kept.size == 1 and kept[0].strands.size > 200
 }

@@ -1,5 +1,6 @@
 import shading { vec2 }
 import ./fruit { Stroke }
+import ./playing { frame }
 import ./plumes { Plume }
 import ./world { Temper }
 
@@ -24,7 +25,7 @@ test "however the wood and the herd are set, nobody is told to hold on for over 
   var world = World(1), reporter = Reporter(), steps_held = 0
   for _ in 0..750 {
     world.brush(Stroke { from: vec2(26, 62), to: vec2(26, 40), radius: 13 })
-    world.step(temper, 33_333)
+    world.step(temper, frame)
     remark = reporter.news_of(world, temper.spring).remark
     steps_held = if remark == :tempted { steps_held + 1 } else { 0 }
     expect steps_held <= 15 * 30 + 1

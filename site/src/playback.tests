@@ -1,13 +1,10 @@
 import shading { Vec2 }
+import ./playing { close_up_frame, frame, quick_frame, world_at }
 
 // A finished tipping that was played in steps of this length, and Back has gone to its touchdown.
 // Returns the world as that tipping left it, too.
 fn ready_to_replay(step: Step) -> (Playback, World) {
-  var world = World(1)
-  world.brush_edge(1)
-  while world.tipping.phase == :standing { world.step(Temper {}, 33_333) }
-
-  var playback = Playback(world)
+  var playback = Playback(world_at(:touchdown))
   while playback.advance(Temper {}, step) is none { expect playback.world().seconds < 30.0 }
   ended = copy playback.world()
   for _ in 0..playback.history.steps_back() { playback.back() }
@@ -16,13 +13,13 @@ fn ready_to_replay(step: Step) -> (Playback, World) {
 
 test "a replay keeps to the camera's time and ends as it first did, however it was first watched" {
   set_time_limit(5m)
-  (first, frame): (Step, Step) =
-    each((33_333, 33_333), (33_333, 6_667), (6_667, 33_333), (16_667, 20_000))
+  (first, again): (Step, Step) =
+    each((frame, frame), (frame, 6_667), (6_667, frame), (quick_frame, 20_000))
   (start, ended) = ready_to_replay(first)
   var playback = start, shown = playback.world().seconds
   while playback.world().is_replaying() {
-    expect playback.advance(Temper { spring: 1 }, frame) is none
-    shown += flight.to_seconds(frame)
+    expect playback.advance(Temper { spring: 1 }, again) is none
+    shown += flight.to_seconds(again)
     expect playback.sight().seconds().is_near(F32(shown), 0.001)
   }
 
@@ -30,20 +27,20 @@ test "a replay keeps to the camera's time and ends as it first did, however it w
   expect playback.world().plumes == ended.plumes and playback.world().tipping.finished == 1
 
   // From here on each frame is a step again.
-  for _ in 0..6 { _ = playback.advance(Temper {}, frame) }
+  for _ in 0..6 { _ = playback.advance(Temper {}, again) }
   var plain = copy playback.world()
-  plain.step(Temper { spring: 1 }, frame)
-  _ = playback.advance(Temper { spring: 1 }, frame)
+  plain.step(Temper { spring: 1 }, again)
+  _ = playback.advance(Temper { spring: 1 }, again)
   expect playback.world() == plain and playback.lag is none
 }
 
 test "close up, the goats and the wood glide through a replay that was first seen from afar" {
   set_time_limit(5m)
-  (start, _) = ready_to_replay(33_333)
+  (start, _) = ready_to_replay(frame)
   var playback = start, longest: F32 = 0
   while playback.world().is_replaying() {
     before = places_in(playback.sight())
-    _ = playback.advance(Temper {}, 3_333)
+    _ = playback.advance(Temper {}, close_up_frame)
     for k, place in places_in(playback.sight()) {
       longest = max(longest, (place - before[k]).length())
     }

@@ -1,5 +1,6 @@
 import shading { Vec2, vec2 }
 import test_tabs { BrowserTab, TestColor, TestFile, becomes_true, css, wait }
+import ./playing { play_for }
 import ./png { Png }
 import ./viewing {
   enter_seed, is_leaf, is_white_goat, open_undrawn, patch, press_back, sample_plume, start_whip,
@@ -138,7 +139,7 @@ test "all through a tipping, the picture has room for all the wood, goats and th
     expect places.all(at => low.x < at.x < high.x and low.y < at.y < high.y)
 
     world.brush_edge(side)
-    for _ in 0..24 { world.step(Temper { spring: 1 }, 33_333) }
+    play_for(edit world, 0.8s, temper: Temper { spring: 1 })
   }
 
   expect world.plumes.threads.size > 100

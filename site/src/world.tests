@@ -1,29 +1,15 @@
 import ./kept
+import ./playing {
+  close_up_frame, crown_height, frame, left, play_for, play_to, quick_frame, right, world_at,
+}
 import ./viewing
-
-fn run_for(edit world: World, seconds: Int, temper: Temper = Temper {}) {
-  for _ in 0..seconds * 30 { world.step(temper, 33_333) }
-}
-
-fn run_until(edit world: World, phase: tipping.Phase) {
-  for _ in 0..900 {
-    if world.tipping.phase == phase { return }
-    world.step(Temper {}, 33_333)
-  }
-
-  panic("the tree was never {phase.name}")
-}
-
-fn ripen_side(edit world: World, side: F32) {
-  world.brush(Stroke { from: vec2(side * 32, 60), to: vec2(side * 42, 36), radius: 12 })
-}
 
 test "left alone, the herd chases the top from bough to bough, until the sun tips the tree" {
   set_time_limit(2m)
   var world = World(1), changes = 0
   for _ in 0..900 {
     top = world.tree.limbs[world.ambition.summit].bough
-    world.step(Temper {}, 33_333)
+    world.step(Temper {}, frame)
     if world.tree.limbs[world.ambition.summit].bough != top { changes += 1 }
   }
 
@@ -31,36 +17,34 @@ test "left alone, the herd chases the top from bough to bough, until the sun tip
   expect world.herd.census().in_tree > 17_000
   expect world.plume_count() == 0
 
-  run_for(edit world, 20)
+  play_for(edit world, 20s)
   expect world.plume_count() == 1
 }
 
 test "ripe fruit draws most of the herd out along its side" {
   set_time_limit(2m)
-  side = each(F32(-1), F32(1))
+  side = each(left, right)
   var world = World(1)
-  ripen_side(edit world, side)
-  run_for(edit world, 5)
+  world.brush_edge(side)
+  play_for(edit world, 5s)
   expect world.herd.goats.count(goat => world.wood.poses[goat.goal.limb].tip.x * side > 15) > 15_000
 }
 
 test "a laden crown touches down, the nearest step off, and the rest are thrown and come back" {
   set_time_limit(4m)
-  (seed, side) = each((u32(1), F32(1)), (u32(2), F32(-1)))
-  var world = World(seed)
-  ripen_side(edit world, side)
-  run_until(edit world, :resting)
+  (seed, side) = each((u32(1), right), (u32(2), left))
+  var world = world_at(:touchdown, seed: seed, side: side)
   touch = world.wood.poses[world.wood.lowest_of(world.tree.twigs)].tip
   expect 0 <= touch.y < 0.1 and touch.x * side > 20
 
   lowest = List
     .filled_by(herd.head_count, id => id)
     .filter(id => world.herd.goats[id].place is :perched(_, _) and world.stance_of(id).feet.y < 5)
-  run_until(edit world, :whipping)
+  play_to(edit world, :whip)
   expect lowest.size > 20 and lowest.all(id => world.herd.goats[id].limb() is none)
   expect world.herd.census().in_tree > 9000
 
-  run_for(edit world, 1)
+  play_for(edit world, 1s)
   expect world.herd.goats.count(
     goat => goat.place is :flying(flight) and flight.arc.velocity.x * side < 0
   ) > 8000
@@ -72,19 +56,10 @@ test "a laden crown touches down, the nearest step off, and the rest are thrown 
     )
   }
 
-  run_for(edit world, 25)
+  play_for(edit world, 25s)
   expect world.plume_count() == 1
   expect world.herd.census().in_tree > 17_000
   expect world.wood.height(world.wood.lowest_of(world.tree.twigs)) > 15
-}
-
-// The world when its crown touches down, after one edge was ripened 15 seconds in.
-fn at_touchdown(seed: u32, side: F32) -> World {
-  var world = World(seed)
-  run_for(edit world, 15)
-  world.brush(Stroke.down_edge(side))
-  run_until(edit world, :resting)
-  world
 }
 
 fn loads_of(world: World) -> List<Int> {
@@ -109,11 +84,11 @@ fn is_held_down(world: World, spring: F32 = 0.5) -> Bool {
 
 test "while the crown is down, a limb that has lost its goats goes on moving" {
   set_time_limit(2m)
-  var world = at_touchdown(1, 1), emptied = 0
+  var world = world_at(:touchdown), emptied = 0
   laden = loads_of(world)
-  for _ in 0..15 { world.step(Temper {}, 33_333) }
+  for _ in 0..15 { world.step(Temper {}, frame) }
   before = copy world.wood
-  for _ in 0..3 { world.step(Temper {}, 33_333) }
+  for _ in 0..3 { world.step(Temper {}, frame) }
   expect world.tipping.phase == :resting
 
   loads = loads_of(world)
@@ -128,24 +103,22 @@ test "while the crown is down, a limb that has lost its goats goes on moving" {
   expect emptied > 10
 }
 
-fn crown_height(wood: Wood, tree: Tree) -> F32 { wood.height(wood.lowest_of(tree.twigs)) }
-
 test "the tree doesn't rise under a load that would hold it down, and it throws 8,000 goats" {
   set_time_limit(5m)
-  var world = at_touchdown(each(1, 2, 3, 42), each(F32(-1), F32(1)))
-  expect world.seconds < 15.0 + 20.0 and is_held_down(world)
+  var world = world_at(:touchdown, seed: each(1, 2, 3, 42), side: each(left, right))
+  expect world.seconds < 8.0 + 20.0 and is_held_down(world)
 
-  run_until(edit world, :whipping)
+  play_to(edit world, :whip)
   expect not is_held_down(world)
 
   aboard = ids_aboard(world)
-  run_for(edit world, 1)
+  play_for(edit world, 1s)
   expect crown_height(world.wood, world.tree) > 25
   expect aboard.count(
     id => world.herd.goats[id].place is :flying(flight) and flight.arc.at(2).y > 60
   ) >= 8000
 
-  run_for(edit world, 5)
+  play_for(edit world, 5s)
   expect world.tipping.phase == :standing and world.plume_count() == 1
   expect world.plumes.threads.size > 200 and world.plumes.threads.all(thread => thread.plume == 1)
 }
@@ -158,7 +131,7 @@ fn ids_aboard(world: World) -> List<GoatId> {
 
 test "each goat that steps off is nearer to the earth than all that stay" {
   set_time_limit(2m)
-  down = at_touchdown(1, 1)
+  down = world_at(:touchdown)
   var world = copy down
   for _ in 0..20 {
     aboard = ids_aboard(world)
@@ -173,7 +146,7 @@ test "each goat that steps off is nearer to the earth than all that stay" {
 
 test "if every goat stays where it is, the crown stays down" {
   set_time_limit(2m)
-  world = at_touchdown(1, 1)
+  world = world_at(:touchdown)
   loads = loads_of(world)
   var wood = copy world.wood
   for _ in 0..400 {
@@ -184,7 +157,7 @@ test "if every goat stays where it is, the crown stays down" {
 
 test "if every goat leaves, the crown rises at once and settles into the shape that it grew in" {
   set_time_limit(2m)
-  world = at_touchdown(1, 1)
+  world = world_at(:touchdown)
   no_loads = List.filled(world.tree.limbs.size, 0)
   expect crown_height(wood_after(world, no_loads, 25ms), world.tree)
     > crown_height(world.wood, world.tree)
@@ -198,7 +171,7 @@ test "if every goat leaves, the crown rises at once and settles into the shape t
 
 test "a bough that's emptied while the crown is down straightens without waiting for the whip" {
   set_time_limit(2m)
-  world = at_touchdown(1, 1)
+  world = world_at(:touchdown)
   laden = loads_of(world)
   clear = world.tree.boughs.filter(twigs => twigs.all(twig => world.wood.height(twig) > 5))
   expect clear.size > 3
@@ -215,8 +188,7 @@ test "a bough that's emptied while the crown is down straightens without waiting
 
 test "goats that are still on the low side slow the whip" {
   set_time_limit(2m)
-  var world = at_touchdown(1, 1)
-  run_until(edit world, :whipping)
+  var world = world_at(:whip)
   laden = wood_after(world, loads_of(world), 250ms)
   empty = wood_after(world, List.filled(world.tree.limbs.size, 0), 250ms)
   expect crown_height(world.wood, world.tree) < crown_height(laden, world.tree)
@@ -235,9 +207,9 @@ test "with the brush always on the low side, each touchdown ends in a whip and a
 
   // The second tree's lowest bough lifts well before its trunk does, and the third barely tips.
   (seed, side, temper) = each(
-    (u32(1), F32(1), Temper { stubbornness: 1, spring: 1 }),
-    (u32(998_500), F32(-1), Temper { stubbornness: 1, spring: 1 }),
-    (u32(684_790), F32(-1), Temper { stubbornness: 0.45, spring: 0.37 }),
+    (u32(1), right, Temper { stubbornness: 1, spring: 1 }),
+    (u32(998_500), left, Temper { stubbornness: 1, spring: 1 }),
+    (u32(684_790), left, Temper { stubbornness: 0.45, spring: 0.37 }),
   )
   var world = World(seed)
   for plume in 1..=3 {
@@ -249,7 +221,7 @@ test "with the brush always on the low side, each touchdown ends in a whip and a
       deadline = world.seconds + most_seconds
       while world.tipping.phase != phase {
         ripen_low_edge(edit world, side)
-        world.step(temper, 33_333)
+        world.step(temper, frame)
         expect world.seconds < deadline
       }
 
@@ -264,8 +236,8 @@ test "with the brush always on the low side, each touchdown ends in a whip and a
 test "the same fruit doesn't tip stiff wood" {
   set_time_limit(2m)
   var world = World(1)
-  ripen_side(edit world, 1)
-  run_for(edit world, 30, Temper { spring: 0 })
+  world.brush_edge(right)
+  play_for(edit world, 30s, temper: Temper { spring: 0 })
   expect world.plume_count() == 0
 }
 
@@ -275,7 +247,7 @@ test "in the roughest play, the wood answers only to its goats and stays out of 
   var world = World(seed)
   for step in 0..1500 {
     // The brush never rests, even in the middle of a tipping.
-    side: F32 = if step < 900 { 1 } else { -1 }
+    side = if step < 900 { right } else { left }
     world.brush(Stroke { from: vec2(side * 45, 0), to: vec2(side * 45, 70), radius: 20 })
     var expected = copy world.wood
     world.step(Temper { stubbornness, spring: 1 }, flight.longest_step)
@@ -293,8 +265,8 @@ test "through four tippings, every goat that leaves the tree comes down on its o
   set_time_limit(10m)
   var world = World(1), flights = 0
   while world.plume_count() < 4 or world.tipping.phase != :standing {
-    world.brush(Stroke.down_edge(if world.plume_count() % 2 == 0 { 1 } else { -1 }))
-    world.step(Temper {}, 33_333)
+    world.brush(Stroke.down_edge(if world.plume_count() % 2 == 0 { right } else { left }))
+    world.step(Temper {}, frame)
     expect world.seconds < 120.0
     for id, goat in world.herd.goats {
       if goat.place is :flying(thrown) and thrown.left == thrown.duration {
@@ -312,21 +284,9 @@ test "through four tippings, every goat that leaves the tree comes down on its o
   expect flights > 50_000
 }
 
-// The world just before its crown touches down.
-fn about_to_tip(seed: u32, side: F32, temper: Temper = Temper {}) -> World {
-  var world = World(seed)
-  while crown_height(world.wood, world.tree) > 1 {
-    world.brush(Stroke.down_edge(side))
-    world.step(temper, 33_333)
-    expect world.seconds < 40.0
-  }
-
-  world
-}
-
 // Plays through the world's first tipping, and returns how many threads its plume has. `pace` is
 // told the seconds since the whip began, which are negative until it does.
-fn play_tipping(edit world: World, pace: fn(F64) -> (Temper, Step)) -> Int {
+fn play_paced(edit world: World, pace: fn(F64) -> (Temper, Step)) -> Int {
   deadline = world.seconds + 20.0
   var whipped_at: F64? = none
   while whipped_at is none or world.tipping.phase != :standing {
@@ -350,23 +310,23 @@ test "a touchdown adds one full plume at the page's own steps, from afar and clo
   set_time_limit(10m)
 
   // These are for 60 and 144 frames a second, and then for 60 and 240 when it's zoomed right in.
-  step = each(16_667, 6_944, 3_333, 833)
-  var world = about_to_tip(1, 1)
-  expect play_tipping(edit world, _ => (Temper {}, step)) > 250
+  step = each(quick_frame, 6_944, close_up_frame, 833)
+  var world = world_at(:brink)
+  expect play_paced(edit world, _ => (Temper {}, step)) > 250
 
-  run_for(edit world, 3)
+  play_for(edit world, 3s)
   expect world.tipping.finished == 1 and world.tipping.phase == :standing
 }
 
 test "a whip that's cut short by more spring is finished later, and adds one plume" {
   set_time_limit(10m)
-  (step, at_first) = (each(33_333, 16_667, 3_333), each(F32(0.1), F32(0.5)))
-  var world = at_touchdown(1, 1)
-  expect play_tipping(edit world, since_whip => {
+  (step, at_first) = (each(frame, quick_frame, close_up_frame), each(F32(0.1), F32(0.5)))
+  var world = world_at(:touchdown)
+  expect play_paced(edit world, since_whip => {
     (Temper { spring: if since_whip < 0.0 { at_first } else { 1 } }, step)
   }) > 100
 
-  run_for(edit world, 3, Temper { spring: 1 })
+  play_for(edit world, 3s, temper: Temper { spring: 1 })
   expect world.tipping.finished == 1 and world.tipping.phase == :standing
 }
 
@@ -379,8 +339,12 @@ test "however the sliders and the steps change, a touchdown ends in a whip and a
   settings: [Setting; 6],
 ) {
   set_time_limit(10m)
-  var world = about_to_tip(seed, if is_left { -1 } else { 1 }, Temper { spring: 0.7 })
-  while world.tipping.phase == :standing { world.step(Temper { spring: 1 }, 16_667) }
+  var world = World(seed)
+  play_to(edit world, :brink, holding: if is_left { left } else { right }, temper: Temper {
+    spring: 0.7,
+  })
+
+  while world.tipping.phase == :standing { world.step(Temper { spring: 1 }, quick_frame) }
 
   // The settings go round and round, with an ordinary step after each so that time is sure to pass.
   var paces = List<(Temper, Step)>(), steps_taken = 0
@@ -390,10 +354,12 @@ test "however the sliders and the steps change, a touchdown ends in a whip and a
       spring: 1 - F32(setting.spring % 11) / 10,
     }
 
-    for _ in 0..=setting.steps % 12 { paces.extend([(temper, setting.step), (temper, 16_667)]) }
+    for _ in 0..=setting.steps % 12 {
+      paces.extend([(temper, setting.step), (temper, quick_frame)])
+    }
   }
 
-  expect play_tipping(edit world, _ => {
+  expect play_paced(edit world, _ => {
     steps_taken += 1
     paces[steps_taken % paces.size]
   }) > 20
@@ -403,8 +369,8 @@ test "in play, a perched goat is at its goal, on the wood or on just one other g
   set_time_limit(5m)
   var world = World(3), tallest = 0
   for step in 0..600 {
-    if step >= 300 { world.brush(Stroke.down_edge(1)) }
-    world.step(Temper { stubbornness: 1, spring: 0.8 }, 33_333)
+    if step >= 300 { world.brush(Stroke.down_edge(right)) }
+    world.step(Temper { stubbornness: 1, spring: 0.8 }, frame)
     if step % 10 != 0 and world.tipping.phase == :standing { continue }
 
     var towers = Map<Perch, List<Int>>()
@@ -437,9 +403,9 @@ fn ripe_twigs(world: World) -> List<Size> {
 
 test "the left arrow and the sun ripen the left of a crown that leans to the right" {
   set_time_limit(2m)
-  var world = about_to_tip(1, 1)
+  var world = world_at(:brink)
   world.fruit.shake_off()
-  if each(true, false) { world.brush_edge(-1) } else { wait_for_sun(edit world) }
+  if each(true, false) { world.brush_edge(left) } else { wait_for_sun(edit world) }
   expect ripe_twigs(world).size > 250
 }
 
@@ -458,7 +424,7 @@ test "however a tree is bent, an arrow or the sun ripens the twigs that grew at 
   bent.wood = wood_after(upright, loads, 1s, spring: 1)
 
   // The sun takes the left first, and then the right.
-  for turn, side in [F32(-1), 1, -1, 1] {
+  for turn, side in [left, right, left, right] {
     bent.fruit.shake_off()
     if turn < 2 { wait_for_sun(edit bent) } else { bent.brush_edge(side) }
     ripe = Set.of(ripe_twigs(bent))
@@ -473,7 +439,7 @@ test "however a tree is bent, an arrow or the sun ripens the twigs that grew at 
 
 test "through a tipping, no goat is seen to vanish and reappear, and each lands on its feet" {
   set_time_limit(5m)
-  var world = about_to_tip(2, -1), landings = 0
+  var world = world_at(:brink, seed: 2, side: left), landings = 0
   watched = List.filled_by(herd.head_count / 13, k => GoatId(k * 13))
   for _ in 0..1000 {
     before = watched.map(id => (world.herd.goats[id].place, world.stance_of(id)))
@@ -493,19 +459,6 @@ test "through a tipping, no goat is seen to vanish and reappear, and each lands 
   expect landings > 1000
 }
 
-// Ripens the right edge until one more tipping is over, and returns its plume.
-fn tip_once(edit world: World) -> Plume {
-  (number, deadline) = (world.tipping.finished + 1, world.seconds + 60.0)
-  while world.tipping.finished < number {
-    world.brush_edge(1)
-    world.step(Temper {}, 33_333)
-    expect world.seconds < deadline
-  }
-
-  expect world.tipping.phase == :standing and world.plume_count() == number
-  world.plumes.plume(number)
-}
-
 // The way that a plume leans, in radians from the right.
 fn aim_of(plume: Plume) -> F32 {
   up = plume.strands.sum(strand => strand.arc.velocity.y)
@@ -515,12 +468,18 @@ fn aim_of(plume: Plume) -> F32 {
 test "under two kept plumes, a fresh herd makes a third with a third plume's colors and aim" {
   set_time_limit(5m)
   var stayed = World(1)
-  first_two = [tip_once(edit stayed), tip_once(edit stayed)]
+  var first_two = List<Plume>()
+  for _ in 0..2 {
+    first_two.append(play_to(edit stayed, :over, holding: right))
+  }
+
   var returned = World.under(1, first_two)
   expect returned.plume_count() == 2 and returned.tipping.finished == 2
   expect returned.herd == World(1).herd and returned.wood == World(1).wood
 
-  (usual, third) = (tip_once(edit stayed), tip_once(edit returned))
+  usual = play_to(edit stayed, :over, holding: right)[0]
+  third = play_to(edit returned, :over, holding: right)[0]
+  expect stayed.plume_count() == 3 and returned.plume_count() == 3
   expect third.strands.size > 200 and third.strands.all(strand => strand.palette == 3)
   expect aim_of(third).is_near(aim_of(usual), 0.05)
   expect first_two.all(earlier => not aim_of(third).is_near(aim_of(earlier), 0.08))
@@ -531,57 +490,49 @@ test "under two kept plumes, a fresh herd makes a third with a third plume's col
 
 test "from any part of a tipping that isn't over, the world goes back whole, and plays on the same" {
   set_time_limit(4m)
-  var world = about_to_tip(1, 1)
-  run_until(edit world, each(tipping.Phase.standing, :resting, :whipping))
-  for _ in 0..6 { world.step(Temper {}, 33_333) }
+  var world = world_at(each(:brink, :touchdown, :whip))
+  for _ in 0..6 { world.step(Temper {}, frame) }
   (earlier, instant) = (copy world, world.record())
 
-  run_until(edit world, :whipping)
-  for _ in 0..8 { world.step(Temper {}, 33_333) }
+  play_to(edit world, :whip)
+  for _ in 0..8 { world.step(Temper {}, frame) }
   later = copy world
   expect later.tipping.phase == :whipping
     and later.plumes.threads.size > earlier.plumes.threads.size
 
-  world.brush_edge(-1)
+  world.brush_edge(left)
   world.return_to(instant)
   expect world.plumes.threads == earlier.plumes.threads
   expect world == World { ..earlier, plumes: world.plumes }
 
-  while world.seconds < later.seconds { world.step(Temper {}, 33_333) }
+  while world.seconds < later.seconds { world.step(Temper {}, frame) }
   expect world == later
 }
 
 test "a finished tipping that's played again, at another pace, leaves its plume as it was" {
   set_time_limit(4m)
-  var world = about_to_tip(1, 1)
-  run_until(edit world, each(tipping.Phase.standing, :resting, :whipping))
-  for _ in 0..6 { world.step(Temper {}, 33_333) }
+  var world = world_at(each(:brink, :touchdown, :whip))
+  for _ in 0..6 { world.step(Temper {}, frame) }
   instant = world.record()
-  _ = tip_once(edit world)
+  play_to(edit world, :over)
   threads = copy world.plumes.threads
 
   world.return_to(instant)
   expect world.tipping.finished == 0 and threads.size > 300
   while world.tipping.finished == 0 {
     expect world.plume_count() == 1 and world.plumes.finished == 1
-    world.step(Temper {}, 16_667)
+    world.step(Temper {}, quick_frame)
     expect world.plumes.threads == threads and world.seconds < instant.seconds + 5.0
   }
 
-  expect tip_once(edit world).strands.size > 200 and world.plume_count() == 2
+  expect play_to(edit world, :over, holding: right)[0].strands.size > 200
+  expect world.plume_count() == 2
 }
 
-fn after_the_left_arrow(seed: u32) -> World {
-  var world = World(seed)
-  run_for(edit world, 8)
-  world.brush_edge(-1)
-  world
-}
-
-// Plays for ten seconds. `spring` is told the frame and the phase.
+// Plays for ten seconds. `spring` is told the count of frames and the phase.
 fn expect_no_thin_plume(take world: World, spring: fn(Int, tipping.Phase) -> F32) -> World {
-  for frame in 0..300 {
-    world.step(Temper { spring: spring(frame, world.tipping.phase) }, 33_333)
+  for count in 0..300 {
+    world.step(Temper { spring: spring(count, world.tipping.phase) }, frame)
     for number in 1..=world.plume_count() { expect world.plumes.plume(number).strands.size >= 12 }
   }
 
@@ -591,15 +542,17 @@ fn expect_no_thin_plume(take world: World, spring: fn(Int, tipping.Phase) -> F32
 
 test "waggling the spring at a touchdown leaves no plume of under a dozen threads" {
   set_time_limit(10m)
-  var world = after_the_left_arrow(1)
+  var world = World(1)
+  play_for(edit world, 8s)
+  world.brush_edge(left)
   for since_arrow in 0..=240 {
     if since_arrow >= 230 {
-      _ = expect_no_thin_plume(world, (frame, _) => {
-        if frame >= 55 { 0.5 } else if frame / 5 % 2 == 0 { 0.2 } else { 1 }
+      _ = expect_no_thin_plume(world, (count, _) => {
+        if count >= 55 { 0.5 } else if count / 5 % 2 == 0 { 0.2 } else { 1 }
       })
     }
 
-    world.step(Temper {}, 33_333)
+    world.step(Temper {}, frame)
   }
 }
 
@@ -611,29 +564,29 @@ table fighting_spring(phase: tipping.Phase) -> F32 {
 
 test "a spring that fights every whip leaves no plume of under a dozen threads" {
   set_time_limit(10m)
-  var world = after_the_left_arrow(each(1, 3, 5))
-  run_until(edit world, :resting)
+  var world = world_at(:touchdown, seed: each(1, 3, 5), side: left)
   _ = expect_no_thin_plume(world, (_, phase) => fighting_spring(phase))
 }
 
 test "a crown that's lifted too gently counts nothing and thins nothing, and can tip again" {
   set_time_limit(10m)
   var world = World.under(3, [viewing.sample_plume(1), viewing.sample_plume(2)])
-  run_for(edit world, 8)
-  world.brush_edge(-1)
-  run_until(edit world, :resting)
+  play_for(edit world, 8s)
+  world.brush_edge(left)
+  play_to(edit world, :touchdown)
   sky = copy world.plumes
   world = expect_no_thin_plume(world, (_, phase) => fighting_spring(phase))
   expect world.plume_count() == 2 and world.plumes.finished == 2 and world.plumes == sky
 
-  third = tip_once(edit world)
+  third = play_to(edit world, :over, holding: right)[0]
   expect third.strands.size > 200 and third.strands.all(strand => strand.palette == 3)
+  expect world.plume_count() == 3
 }
 
 // Takes one of a close-up's steps, and returns the farthest that any of these goats moved.
 fn longest_move(edit world: World, watched: [GoatId], temper: Temper = Temper {}) -> F32 {
   before = watched.map(id => world.stance_of(id).feet)
-  world.step(temper, 3_333)
+  world.step(temper, close_up_frame)
   var longest: F32 = 0
   for k, id in watched {
     longest = max(longest, (world.stance_of(id).feet - before[k]).length())
@@ -645,8 +598,8 @@ fn longest_move(edit world: World, watched: [GoatId], temper: Temper = Temper {}
 test "close up, no goat moves over 0.6 meters in a frame, in 30 seconds with a tipping" {
   set_time_limit(20m)
   var world = World(1)
-  run_for(edit world, 15)
-  world.brush_edge(1)
+  play_for(edit world, 15s)
+  world.brush_edge(right)
   watched = List.filled_by(200, k => GoatId(k * 100))
   for _ in 0..9000 { expect longest_move(edit world, watched) <= 0.6 }
   expect world.plumes.finished == 1
@@ -664,8 +617,8 @@ test "on any tree and with any sliders, no goat of the whole herd jumps in a clo
   var world = World(seed)
   everyone = List.filled_by(head_count, id => GoatId(id))
   while world.plumes.finished == 0 and world.seconds < 20.0 {
-    world.brush_edge(if is_left { -1 } else { 1 })
-    for _ in 0..if world.tipping.phase == :standing { 10 } else { 2 } { world.step(temper, 33_333) }
+    world.brush_edge(if is_left { left } else { right })
+    for _ in 0..if world.tipping.phase == :standing { 10 } else { 2 } { world.step(temper, frame) }
     expect longest_move(edit world, everyone, temper: temper) <= 0.6
   }
 }
