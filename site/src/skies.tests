@@ -1,7 +1,7 @@
 import test_tabs { BrowserTab, TestColor, css, wait }
 import ./viewing {
-  enter_seed, high_sky, key_of, open_under, open_undrawn, plume_count, press_back, reload,
-  start_whip, store_sky, tally, tip, watch,
+  enter_seed, high_sky, key_of, open_under, open_undrawn, plume_count, reload, start_whip,
+  store_sky, tally, tip, watch,
 }
 
 with test_tabs
@@ -60,24 +60,6 @@ test "a tipping that's left in the middle of its whip is dropped whole" {
   expect plume_count(tab) == 0
   enter_seed(tab, 1)
   expect plume_count(tab) == 1 and troubles_of(tab).is_empty()
-}
-
-test "Back to before a kept plume neither loses nor doubles it, whatever comes next" {
-  set_time_limit(20m)
-  spring = each("50", "0")
-  tab = open_under(0)
-  tip(tab)
-  tab.click("Pause")
-  press_back(tab, 9)
-  expect tally(tab)[2] < 2000 and plume_count(tab) == 1
-
-  // The tipping has happened, so even stiff wood throws the goats again.
-  tab.type("Spring of the wood", spring)
-  tab.click("Go on")
-  wait(5s)
-  expect tally(tab)[2] > 10_000 and plume_count(tab) == 1
-  reload(tab)
-  expect plume_count(tab) == 1
 }
 
 test "when two tabs tip one seed at the same moment, both plumes are kept" {

@@ -1,7 +1,8 @@
 import test_tabs { BrowserTab, css, role, wait }
 import ./kept
 import ./viewing {
-  enter_seed, key_of, open_under, plume_count, reload, sample_plume, start_whip, store_sky, tip,
+  enter_seed, forget, key_of, open_under, plume_count, reload, sample_plume, start_whip, store_sky,
+  tip,
 }
 
 with test_tabs
@@ -9,13 +10,6 @@ with test_tabs
 const how_to_begin = "No plumes yet. To make one, brush one side of the crown until the tree tips."
 
 fn lines(tab: BrowserTab) -> List<Text> { tab.texts(css(".skies li .plain")) }
-
-fn forget(tab: BrowserTab, seed: u32, answer: Str) {
-  tab.click("Forget seed {seed}")
-  expect tab.is_visible("Forget seed {seed}'s sky?")
-  tab.click(css("dialog.confirm button", text: answer))
-  wait(100ms)
-}
 
 test "the list has the seeds that were tipped, the latest first, and choosing one opens it" {
   set_time_limit(20m)

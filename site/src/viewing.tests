@@ -40,6 +40,14 @@ pub fn enter_seed(tab: BrowserTab, seed: u32) {
   wait(100ms)
 }
 
+// Skies has to be open, and `answer` is a button of the question that follows.
+pub fn forget(tab: BrowserTab, seed: u32, answer: Str) {
+  tab.click("Forget seed {seed}")
+  expect tab.is_visible("Forget seed {seed}'s sky?")
+  tab.click(css("dialog.confirm button", text: answer))
+  wait(100ms)
+}
+
 // The wait is a whole number of frames at 25 a second, so that later ones keep their length.
 pub fn press_back(tab: BrowserTab, times: Int) {
   for _ in 0..times { tab.click("Back") }

@@ -1,7 +1,8 @@
+// Back, and the replay of a finished tipping, as they're seen on the page.
 import test_tabs { BrowserTab, css, wait }
 import ./viewing {
-  enter_seed, is_fruit, open_undrawn, paint, patch, plume_count, press_back, reload, start_whip,
-  tally, watch,
+  enter_seed, forget, is_fruit, open_under, open_undrawn, paint, patch, plume_count, press_back,
+  reload, start_whip, tally, tip, watch,
 }
 import ./world { World }
 
@@ -262,6 +263,24 @@ test "after a replay, a second tipping that Back undoes happens again and is kep
   expect tally(tab)[3] == 2
 }
 
+test "Back to before a kept plume neither loses nor doubles it, whatever comes next" {
+  set_time_limit(20m)
+  spring = each("50", "0")
+  tab = open_under(0)
+  tip(tab)
+  tab.click("Pause")
+  press_back(tab, 9)
+  expect tally(tab)[2] < 2000 and plume_count(tab) == 1
+
+  // The tipping has happened, so even stiff wood throws the goats again.
+  tab.type("Spring of the wood", spring)
+  tab.click("Go on")
+  wait(5s)
+  expect tally(tab)[2] > 10_000 and plume_count(tab) == 1
+  reload(tab)
+  expect plume_count(tab) == 1
+}
+
 test "Back from the middle of a replay returns to the same moment, and its plume is kept once" {
   set_time_limit(20m)
   tab = open_before_a_finished_tipping()
@@ -303,9 +322,7 @@ test "forgetting the sky on show ends its replay, and the plume doesn't come bac
   tab.click("Go on")
   wait(1s)
   tab.click("Skies")
-  tab.click("Forget seed 1")
-  tab.click(css("dialog.confirm button", text: "Forget"))
-  wait(100ms)
+  forget(tab, 1, "Forget")
   expect plume_count(tab) == 0 and not tab.is_visible(replay_words)
 
   wait(8s)
