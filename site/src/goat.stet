@@ -1,5 +1,6 @@
 // One goat: where it is, and how it gets about.
 import ./flight { Flight, Step }
+import ./ground
 import ./tree { Tree }
 
 // `x` is in micrometers from the trunk, and `along` runs from 0 at a limb's base to 1 at its tip. A
@@ -69,6 +70,9 @@ pub fn Goat.has_arrived(self) -> Bool {
   @place is :climbing(limb, along) and limb == @goal.limb and along == @goal.along()
 }
 
+// How far it goes in one step, in micrometers, since meters a second are micrometers a microsecond.
+fn Goat.stride(self, step: Step) -> Int { @pace * step }
+
 // Where the goat is after one more step.
 pub fn Goat.next_place(self, tree: Tree, step: Step) -> Place {
   proved require @fits(tree)
@@ -100,10 +104,11 @@ pub fn Goat.next_place(self, tree: Tree, step: Step) -> Place {
     }
   }
 
+  stride = @stride(step)
   match @place {
-    :trotting(x) => trot(x, @pace * step)
+    :trotting(x) => trot(x, stride)
     :climbing(_, _) if @height > 0 => @place
-    :climbing(limb, along) => climb(tree, limb, along, @goal, flight.to_seconds(@pace * step))
+    :climbing(limb, along) => climb(tree, limb, along, @goal, ground.to_meters(stride))
     :perched(_, _) => @place
     :flying(flight) if flight.left > step => :flying(Flight { ..flight, left: flight.left - step })
     :flying(flight) => :trotting(flight.landing())
@@ -123,7 +128,7 @@ pub fn Goat.next_height(self, step: Step) -> Height {
       and (result - wanted).abs() == max((@height - wanted).abs() - @pace * step, 0)
   }
 
-  stride = @pace * step
+  stride = @stride(step)
   match @place {
     :perched(_, level) => height_at(level).clamp(@height - stride, @height + stride)
     :climbing(_, _) => max(@height - stride, 0)

@@ -3,31 +3,30 @@ import shading { Quad, Rgba, Vec2, fract, mix, smoothstep, vec2 }
 import ../goat { height_at }
 import ../sight { Sight }
 import ../stance
-import ./portrait { Look }
+import ./portrait { Gait, Look }
 import ./stage { Stage, coverage, to_oval }
 
 // A goat's quad is this many of its own lengths from the center to a side.
 const half_size: F32 = 0.75
 const center_height: F32 = 0.58
 
-// `stride` is 0 for a goat that stands, 1 for one that runs, and 2 for one in the air.
-pub data Sprite { feet: Vec2, forward: Vec2, facing: F32, stride: F32, luck: F32 }
+pub data Sprite { feet: Vec2, forward: Vec2, facing: F32, gait: Gait, luck: F32 }
 
 pub fn sprites(seen: Sight) -> List<Sprite> {
   List.filled_by(seen.world.herd.goats.size, id => {
     pose = seen.stance_of(id)
     goat = seen.world.herd.goats[id]
-    stride: F32 = match goat.place {
-      :perched(_, level) if goat.height == height_at(level) => 0
-      :trotting(_) | :climbing(_, _) | :perched(_, _) => 1
-      :flying(_) => 2
+    gait: Gait = match goat.place {
+      :perched(_, level) if goat.height == height_at(level) => :standing
+      :trotting(_) | :climbing(_, _) | :perched(_, _) => :running
+      :flying(_) => :flying
     }
 
     Sprite {
       feet: pose.feet,
       forward: pose.forward,
       facing: pose.facing,
-      stride,
+      gait,
       luck: fract(F32(id) * 0.0414214),
     }
   })
@@ -55,6 +54,6 @@ pub fn Sprite.color_at(self, uv: Vec2, stage: Stage) -> Rgba? {
   }
 
   // The higher a goat stands, the more pleased with itself it is.
-  smugness = if @stride == 0 { smoothstep(10, 75, @feet.y) } else { 0.1 }
-  portrait.color_at(at, Look { luck: @luck, stride: @stride, smugness, time: stage.time }, pixel)
+  smugness = if @gait == :standing { smoothstep(10, 75, @feet.y) } else { 0.1 }
+  portrait.color_at(at, Look { luck: @luck, gait: @gait, smugness, time: stage.time }, pixel)
 }

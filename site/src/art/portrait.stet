@@ -13,7 +13,9 @@ const horn = srgb(0xd9b782)
 const amber = srgb(0xffd666)
 const ink = srgb(0x1a0f14)
 
-pub data Look { luck: F32, stride: F32, smugness: F32, time: F32 }
+pub type Gait = standing | running | flying
+
+pub data Look { luck: F32, gait: Gait, smugness: F32, time: F32 }
 
 pub fn coat_of(luck: F32) -> Rgb {
   if luck < 0.36 { white_coat } else if luck < 0.68 { brown_coat } else { black_coat }
@@ -39,7 +41,7 @@ pub fn color_at(at: Vec2, look: Look, pixel: F32) -> Rgba? {
   var paint = Paint { pixel }
   coat = coat_of(look.luck)
   beat = look.time * 34 + look.luck * 900
-  body_at = at - vec2(0, if look.stride == 1 { abs(sin(beat)) * 0.04 } else { 0 })
+  body_at = at - vec2(0, if look.gait == :running { abs(sin(beat)) * 0.04 } else { 0 })
   paint.fill_with_edge(to_legs(body_at - vec2(0.06, 0), look, beat + 3.1), coat * 0.45)
 
   shading = mix(0.62, 1, smoothstep(0.25, 0.55, at.y))
@@ -66,7 +68,12 @@ fn to_body(at: Vec2, look: Look) -> F32 {
 
 // A foreleg and a hind leg. They swing on the `beat` at a run, and are stretched out in the air.
 fn to_legs(at: Vec2, look: Look, beat: F32) -> F32 {
-  swing = if look.stride == 2 { 0.8 + sin(beat * 0.3) * 0.2 } else { sin(beat) * 0.6 * look.stride }
+  swing: F32 = match look.gait {
+    :standing => 0
+    :running => sin(beat) * 0.6
+    :flying => 0.8 + sin(beat * 0.3) * 0.2
+  }
+
   reach = direction(swing - 1.57) * 0.34
   (shoulder, hip) = (vec2(0.15, 0.37), vec2(-0.24, 0.37))
   fore = to_stroke(at, shoulder, shoulder + reach, 0.055, 0.024)
@@ -105,7 +112,7 @@ fn to_horn(at: Vec2) -> F32 {
 // The pupil is a level bar, and the lid droops with smugness. In the air it's wide open.
 fn paint_eye(edit paint: Paint, at: Vec2, look: Look, lines: Rgb) {
   is_blinking = fract(look.time * 0.6 + look.luck * 77) < 0.03
-  lid = if look.stride == 2 {
+  lid = if look.gait == :flying {
     0.05
   } else if is_blinking {
     -0.02
