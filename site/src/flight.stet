@@ -2,17 +2,12 @@
 // leaves behind are worked out from the same numbers.
 import shading { Vec2, exp, vec2 }
 import ./ground
+import ./timing { to_seconds }
 
 // A goat is woolly, so the air soon slows it. That gives each arc the droop of a feather.
 const drag: F32 = 0.65
 const sinking = vec2(0, -27)
 const longest_seconds: F32 = 30
-
-// The length of one step of the world, in microseconds.
-pub const longest_step = 34_000
-pub type Step = Int where 1 <= it <= longest_step
-
-pub fn to_seconds(microseconds: Int) -> F32 { F32(microseconds) * 1e-6 }
 
 // A goat stops tumbling this many microseconds before it lands.
 const bracing = 400_000

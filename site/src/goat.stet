@@ -1,6 +1,7 @@
 // One goat: where it is, and how it gets about.
-import ./flight { Flight, Step }
+import ./flight { Flight }
 import ./ground
+import ./timing { Step }
 import ./tree { Tree }
 
 // `x` is in micrometers from the trunk, and `along` runs from 0 at a limb's base to 1 at its tip. A

@@ -1,8 +1,9 @@
 // The herd. Other modules can only change it through these methods, so its rules hold whatever they
 // do.
 import shading { vec2 }
-import ./flight { Arc, Flight, Step }
+import ./flight { Arc, Flight }
 import ./goat { Goat, Level, Perch, Place }
+import ./timing { Step }
 import ./tree { Tree }
 
 part herd/packed

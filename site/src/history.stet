@@ -1,8 +1,8 @@
 // A world, and the last few seconds that Back can return it to. A tipping that's over has happened,
 // so from any moment before its end, the world is given just what it was given the first time.
-import ./flight { Step }
 import ./fruit { Stroke }
 import ./plumes { Plume }
+import ./timing { Step }
 import ./tipping
 import ./world { Instant, Temper, World }
 

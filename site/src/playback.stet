@@ -1,11 +1,11 @@
 // Plays a history on the page's frames. In play each frame is one step. A replay's steps are
 // already settled, and the camera may have closed in or stood back since, so a frame can need
 // several of them, or part of one.
-import ./flight { Step }
 import ./fruit { Stroke }
 import ./history { History }
 import ./plumes { Plume }
 import ./sight { Lag, Sight }
+import ./timing { Step }
 import ./tipping
 import ./world { Temper, World }
 

@@ -19,7 +19,7 @@ test "a replay keeps to the camera's time and ends as it first did, however it w
   var playback = start, shown = playback.world().seconds
   while playback.world().is_replaying() {
     expect playback.advance(Temper { spring: 1 }, again) is none
-    shown += flight.to_seconds(again)
+    shown += timing.to_seconds(again)
     expect playback.sight().seconds().is_near(F32(shown), 0.001)
   }
 

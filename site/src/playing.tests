@@ -1,7 +1,7 @@
 // Helpers for the tests that play a world without the page.
-import ./flight { Step }
 import ./playback { Playback }
 import ./plumes { Plume }
+import ./timing { Step }
 import ./tree { Tree }
 import ./wood { Wood }
 import ./world { Temper, World }

@@ -2,6 +2,7 @@
 import shading { Vec2 }
 import ./flight { Arc, Flight }
 import ./herd { GoatId, head_count }
+import ./timing
 import ./tipping
 
 // If every goat left a thread, a plume would be a solid wash, so one in this many does.
@@ -110,7 +111,7 @@ pub fn Thread.of(plume: u32, id: GoatId, thrown: Flight, now: F32) -> Thread? {
 
   strand = Strand {
     arc: thrown.arc,
-    seconds: flight.to_seconds(thrown.duration),
+    seconds: timing.to_seconds(thrown.duration),
     nerve: tipping.nerve_of(id),
     palette: plume,
     rank: u32(id / goats_to_a_thread),

@@ -1,9 +1,9 @@
 // The world as it's shown. That's usually just as it is, but a replay has to take the steps that it
 // first took, so a shorter frame shows it partway through one.
 import shading { Vec2 }
-import ./flight { Step }
 import ./herd { GoatId, head_count }
 import ./stance { Stance }
+import ./timing { Step }
 import ./wood { Pose }
 import ./world { World }
 
@@ -19,7 +19,7 @@ fn Lag.share(self) -> F32 { F32(@unseen) / F32(@step) }
 
 pub data Sight { world: read World, lag: read Lag? = none }
 
-pub fn Sight.seconds(self) -> F32 { F32(@world.seconds) - flight.to_seconds(@lag?.unseen else 0) }
+pub fn Sight.seconds(self) -> F32 { F32(@world.seconds) - timing.to_seconds(@lag?.unseen else 0) }
 
 pub fn Sight.stance_of(self, id: GoatId) -> Stance {
   now = @world.stance_of(id)

@@ -65,7 +65,8 @@ pub action keep(seed: u32, plume: Plume) {
 
   claim before Storage.set_file(_, contents) { contents is not none }
 
-  // A new plume is the newest even if the clock has been put back.
+  // Even if the clock has been put back, a new plume sorts after each that this tab has read or
+  // kept. One of a seed that it hasn't opened may still seem newer.
   @latest = max(Clock.now(), @latest + 1ms)
   key = Label { seed, ended: @latest }.key(page.uuid())
   file = Files.from_bytes("plume", "application/octet-stream", kept.encode(seed, plume))
@@ -91,7 +92,8 @@ pub action forget(seed: u32) {
   @revision += 1
 }
 
-// They're all asked for at once, since a tab that closed partway would leave half a sky.
+// A tab that closes partway leaves part of the sky. They're all asked for at once, which only makes
+// that less likely.
 fn remove_files(folder: Text) -> Bool {
   files = await Storage.files(folder) else return false
   not (await all_of(files, ((key, _)) => await Storage.set_file(key, none))).has(false)

@@ -35,7 +35,7 @@ test "the list has the seeds that were tipped, the latest first, and choosing on
   expect lines(tab) == ["Seed 1 3 plumes", "Seed 2 1 plume"]
 }
 
-test "a new plume is the most recent even if the clock has been put back" {
+test "after the clock is put back, a new plume is listed ahead of a sky that this tab has opened" {
   set_time_limit(20m)
   tab = open_under(0)
   next_century = kept.Label { seed: 2, ended: Moment.from_seconds(5_000_000_000) }

@@ -1,7 +1,6 @@
 // One tree's time on the page, from its opening until another replaces it.
 import browser
 import ./art/picture
-import ./flight
 import ./hand
 import ./inbox { Request }
 import ./layout
@@ -11,6 +10,7 @@ import ./playback { Playback }
 import ./requests
 import ./skies
 import ./snapshot
+import ./timing
 import ./viewfinder
 import ./world { Temper, World }
 
@@ -41,7 +41,7 @@ pub fn Visit.serve(edit self, request: Request) {
 // Plays a frame of this length, and keeps any plume that it finishes.
 pub fn Visit.advance(edit self, seconds: F32) {
   @temper = panel.temper
-  frame = (seconds * viewfinder.lens.time_scale() * 1e6).to_int_clamped(1, flight.longest_step)
+  frame = (seconds * viewfinder.lens.time_scale() * 1e6).to_int_clamped(1, timing.longest_step)
   if @playback.advance(@temper, frame) is some(plume) { skies.keep(@seed, plume) }
 }
 

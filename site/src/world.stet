@@ -2,7 +2,7 @@
 import shading { Vec2, vec2 }
 import ./ambition { Ambition, Outlook }
 import ./dice { Dice }
-import ./flight { Arc, Flight, Step }
+import ./flight { Arc, Flight }
 import ./fruit { Fruit, Stroke }
 import ./goat { Goat, Perch, Place }
 import ./ground
@@ -11,6 +11,7 @@ import ./herd { GoatId, Herd, PackedHerd, head_count }
 import ./plumes { Plume, Plumes, Thread }
 import ./stance { Stance }
 import ./sunbeam { Sunbeam }
+import ./timing { Step }
 import ./tipping { Tipping }
 import ./towers
 import ./tree { Tree }
@@ -148,7 +149,7 @@ pub fn World.step(edit self, temper: Temper, step: Step) {
   claim @tipping.follows(old @tipping, old @wood)
   claim sky_follows(@plumes, old @plumes, @tipping)
 
-  seconds = flight.to_seconds(step)
+  seconds = timing.to_seconds(step)
   @seconds += seconds
   @ambition.find_top(@tree, @wood, temper.stubbornness, seconds)
   outlook = Outlook { tree: @tree, wood: @wood, fruit: @fruit }

@@ -1,8 +1,8 @@
 // The wood answers only to the goats that stand on it.
 import shading { vec2 }
-import ../flight
 import ../fruit { Stroke }
 import ../playing { crown_height, frame, left, right, world_at }
+import ../timing
 import ../wood { Wood }
 import ../world { Temper, World }
 import ./weighing { loads_of, wood_after }
@@ -88,10 +88,10 @@ test "in the roughest play, the wood answers only to its goats and stays out of 
     side = if step < 900 { right } else { left }
     world.brush(Stroke { from: vec2(side * 45, 0), to: vec2(side * 45, 70), radius: 20 })
     var expected = copy world.wood
-    world.step(Temper { stubbornness, spring: 1 }, flight.longest_step)
+    world.step(Temper { stubbornness, spring: 1 }, timing.longest_step)
     expect world.wood.poses.all(pose => 0 <= pose.tip.y < 100 and pose.tip.x.abs() < 100)
     if step % 10 == 0 or world.tipping.phase != :standing {
-      expected.bear(world.tree, loads_of(world), 1, flight.to_seconds(flight.longest_step))
+      expected.bear(world.tree, loads_of(world), 1, timing.to_seconds(timing.longest_step))
       expect world.wood == expected
     }
   }

@@ -1,12 +1,12 @@
 // Each tipping adds one plume, and a crown that's lifted too gently adds none.
 import shading { vec2 }
-import ../flight { Step }
 import ../fruit { Stroke }
 import ../kept
 import ../playing {
   close_up_frame, crown_height, frame, left, play_for, play_to, quick_frame, right, world_at,
 }
 import ../plumes { Plume }
+import ../timing { Step }
 import ../tipping
 import ../viewing
 import ../world { Temper, World }

@@ -15,7 +15,7 @@ fn borne(before: Wood, tree: Tree, herd: Herd, temper: Temper, step: Step) -> Wo
   }
 
   var wood = before
-  wood.bear(tree, herd.loads(tree.limbs.size), temper.spring, flight.to_seconds(step))
+  wood.bear(tree, herd.loads(tree.limbs.size), temper.spring, timing.to_seconds(step))
   wood
 }
 
