@@ -11,14 +11,30 @@ pub fn open_world() -> BrowserTab {
   tab
 }
 
+pub data Screen {
+  width: Int = 1040,
+  height: Int = 650,
+  frame_rate: Int = 30,
+  is_touch: Bool = false,
+}
+
 // The page, before its first frame.
-pub fn open_undrawn() -> BrowserTab {
+pub fn open_undrawn(screen: Screen = Screen {}) -> BrowserTab {
   tab = open_blank_tab()
   tab.add_gpu()
-  tab.resize(1040, 650)
-  tab.set_frame_rate(30)
+  if screen.is_touch { tab.add_touch_screen() }
+  tab.resize(screen.width, screen.height)
+  tab.set_frame_rate(screen.frame_rate)
   tab.set_gpu_drawing(false)
   tab.visit("/")
+  tab
+}
+
+// The page on seed 1, which has this many kept plumes.
+pub fn open_under(count: u32, screen: Screen = Screen {}) -> BrowserTab {
+  tab = open_undrawn(screen: screen)
+  store_sky(tab, 1, count)
+  reload(tab)
   tab
 }
 
@@ -132,12 +148,4 @@ pub fn paint(tab: BrowserTab, from: (F64, F64), to: (F64, F64)) {
   tab.pointer_down()
   tab.point_at(css("canvas"), end.0, end.1)
   tab.pointer_up()
-}
-
-// The page on seed 1, which has this many kept plumes.
-pub fn open_under(count: u32) -> BrowserTab {
-  tab = open_undrawn()
-  store_sky(tab, 1, count)
-  reload(tab)
-  tab
 }
